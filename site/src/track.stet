@@ -1,0 +1,36 @@
+// A record of where the tandem has been. Both tyre marks, and so every cloth, are drawn from one.
+import ./plane { Direction }
+import ./tandem { Tandem, front_rolls, rear_rolls }
+
+// Only this file can make a track, so every track is one that could be ridden without a skid.
+pub type Track { pub readonly steps: List<Tandem> }
+  claim @steps.size >= 1
+  claim every i in 1..@steps.size { is_ridden(@steps[i - 1], @steps[i]) }
+
+spec fn is_ridden(from: Tandem, to: Tandem) -> Bool {
+  rear_rolls(from, to) and front_rolls(from, to)
+}
+
+pub fn Track.new(start: Tandem) -> Track { Track { steps: [start] } }
+
+pub fn Track.end(self) -> Tandem { @steps[@steps.size - 1] }
+
+pub fn Track.roll(edit self, heading: Direction, reach: F64) {
+  require 0.0 <= reach <= 10.0
+
+  // Riding on never redraws what has been ridden.
+  claim @steps.size == old @steps.size + 1
+  claim every i in 0..old @steps.size { identical(@steps[i], (old @steps)[i]) }
+
+  @steps.push(@end().rolled(heading, reach))
+}
+
+// The part of the track from one step onward.
+pub fn Track.since(self, first: Int) -> Track {
+  require 0 <= first < @steps.size
+
+  claim result.steps.size == @steps.size - first
+  claim every i in 0..result.steps.size { identical(result.steps[i], @steps[first + i]) }
+
+  Track { steps: @steps[first..] }
+}
