@@ -9,6 +9,12 @@ pub fn polar(radius: F64, angle: F64) -> Point { point(radius * angle.cos(), rad
 
 pub fn distance(a: Point, b: Point) -> F64 { (b - a).length() }
 
+pub fn distance_to_segment(place: Point, from: Point, to: Point) -> F64 {
+  if from == to { return distance(place, from) }
+  along = (place - from).dot(to - from) / (to - from).length_squared()
+  distance(place, from.mix(to, along.clamp(0.0, 1.0)))
+}
+
 // The turn from one direction to another, the short way round. Clockwise on the screen is positive.
 pub fn angle_between(from: Point, to: Point) -> F64 { from.cross(to).atan2(from.dot(to)) }
 
@@ -46,3 +52,6 @@ expect Direction.along(point(0.0, 0.0)) is none
 expect Direction.along(point(F64.nan(), 1.0)) is none
 expect Direction.along(point(3.0, -4.0))?.unit() == point(0.6, -0.8)
 expect Direction.east().turned(0.5).angle().is_near(0.5, 1e-12)
+expect distance_to_segment(point(1.0, 3.0), point(0.0, 0.0), point(4.0, 0.0)) == 3.0
+expect distance_to_segment(point(7.0, 4.0), point(0.0, 0.0), point(4.0, 0.0)) == 5.0
+expect distance_to_segment(point(3.0, 4.0), point(0.0, 0.0), point(0.0, 0.0)) == 5.0

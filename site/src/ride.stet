@@ -1,0 +1,104 @@
+// Grandmother's steering. A ride is planned as fast as the pointer moves, and is ridden a moment
+// later, so its tracks don't depend on the frame rate.
+import ./plane { Direction, Point, angle_between, distance }
+import ./route { Route, paces }
+import ./tandem { Tandem, wheelbase }
+import ./track { Track }
+
+// The most that one step moves her wheel forward, and the most that it swings his aside.
+const stride = 2.0
+const longest_swing = 4.0
+
+pub type Ride {
+  route: Route,
+  pub readonly plan: Track,
+  // The step at which she sets off along the route, once it's known which way that goes.
+  pub readonly set_off_at: Int? = none,
+  ridden: F64 = 0.0,
+}
+
+// The tandem is never picked up, so a ride begins with getting to its start.
+pub fn Ride.new(tandem: Tandem, start: Point) -> Ride {
+  var ride = Ride { route: Route(start), plan: Track(tandem) }
+  ride.go_straight_to(start)
+  ride
+}
+
+pub fn Ride.follow(edit self, pointer: Point) { @steer_along(@route.extend(pointer)) }
+
+// Stops where the pointer was last seen. She can follow it again afterward.
+pub fn Ride.pull_up(edit self) { @steer_along(@route.catch_up()) }
+
+// Faces the way that she set off. If her track has come back to its start, this closes his too.
+pub fn Ride.face_as_at_start(edit self) {
+  if @set_off_at is some(first) { @turn_to(@plan.steps[first].heading, 0.0) }
+}
+
+pub fn Ride.position(self) -> Int { @ridden.to_int_clamped() }
+
+pub fn Ride.tandem(self) -> Tandem { @plan.steps[@position()] }
+
+pub fn Ride.steps_left(self) -> Int { @plan.steps.size - 1 - @position() }
+
+pub fn Ride.advance(edit self, steps: F64) {
+  @ridden = min(@ridden + steps, F64(@plan.steps.size - 1))
+}
+
+// The steps that she has ridden so far along the route itself.
+pub fn Ride.behind(self) -> [Tandem] {
+  end = @position() + 1
+  @plan.steps[min(@set_off_at else end, end)..end]
+}
+
+// Keeps only the latest steps that she has ridden, so that a ride can go on for ever.
+pub fn Ride.forget_all_but(edit self, kept: Int) {
+  dropped = @position() - kept
+  if dropped <= 0 { return }
+  @plan = @plan.since(dropped)
+  @ridden -= F64(dropped)
+  @set_off_at = @set_off_at.map(first => max(0, first - dropped))
+}
+
+// The line is paced out in equal strides, and she rounds each corner from the middle of one stride
+// to the middle of the next. Each pace is measured from where she really is, so she can't drift.
+fn Ride.steer_along(edit self, line: [Point]) {
+  for place in line {
+    for next in paces(@next_corner(), place, stride) {
+      heading = Direction.along(next - @next_corner()) else panic("a pace has no length")
+      if @set_off_at is none { @set_off(heading) } else { @turn_to(heading, stride / 2.0) }
+    }
+  }
+}
+
+fn Ride.next_corner(self) -> Point {
+  end = @plan.end()
+  if @set_off_at is none { end.rear } else { end.rear + end.heading.unit() * (stride / 2.0) }
+}
+
+fn Ride.set_off(edit self, heading: Direction) {
+  @turn_to(heading, 0.0)
+  @set_off_at = @plan.steps.size - 1
+  @go_straight(stride / 2.0)
+}
+
+// Cuts the corner that's `reach` ahead, in as many pieces of one arc as keep his track smooth.
+fn Ride.turn_to(edit self, heading: Direction, reach: F64) {
+  before = @plan.end().heading
+  turn = angle_between(before.unit(), heading.unit())
+  pieces = (turn.abs() * wheelbase / longest_swing).ceil().to_int_clamped(low: 1)
+  piece = turn / F64(pieces)
+  share = if pieces == 1 { 1.0 } else { ((piece / 2.0).tan() / (turn / 2.0).tan()).abs() }
+  for done in 1..=pieces { @plan.roll(before.turned(piece * F64(done)), reach * share) }
+}
+
+fn Ride.go_straight_to(edit self, place: Point) {
+  rear = @plan.end().rear
+  heading = Direction.along(place - rear) else return
+  @turn_to(heading, 0.0)
+  @go_straight(distance(rear, place))
+}
+
+fn Ride.go_straight(edit self, length: F64) {
+  pieces = (length / stride).ceil().to_int_clamped(low: 1)
+  for _ in 0..pieces { @plan.roll(@plan.end().heading, length / F64(pieces) / 2.0) }
+}
