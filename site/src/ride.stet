@@ -11,6 +11,7 @@ const longest_swing = 4.0
 
 pub type Ride {
   route: Route,
+  last_pace: Point,
   pub readonly plan: Track,
   // The step at which she sets off along the route, once it's known which way that goes.
   pub readonly set_off_at: Int? = none,
@@ -19,7 +20,7 @@ pub type Ride {
 
 // The tandem is never picked up, so a ride begins with getting to its start.
 pub fn Ride.new(tandem: Tandem, start: Point) -> Ride {
-  var ride = Ride { route: Route(start), plan: Track(tandem) }
+  var ride = Ride { route: Route(start), last_pace: start, plan: Track(tandem) }
   ride.go_straight_to(start)
   ride
 }
@@ -44,7 +45,12 @@ pub fn Ride.advance(edit self, steps: F64) {
   @ridden = min(@ridden + steps, F64(@plan.steps.size - 1))
 }
 
-// The steps that she has ridden so far along the route itself.
+// The plan without the journey to its start.
+pub fn Ride.course(self) -> Track { @plan.since(@plan.steps.size - @course_size()) }
+
+pub fn Ride.course_size(self) -> Int { @set_off_at.map(first => @plan.steps.size - first) else 1 }
+
+// The steps that she has ridden so far on the course.
 pub fn Ride.behind(self) -> [Tandem] {
   end = @position() + 1
   @plan.steps[min(@set_off_at else end, end)..end]
@@ -60,19 +66,16 @@ pub fn Ride.forget_all_but(edit self, kept: Int) {
 }
 
 // The line is paced out in equal strides, and she rounds each corner from the middle of one stride
-// to the middle of the next. Each pace is measured from where she really is, so she can't drift.
+// to the middle of the next. The headings depend on nothing but the route, so rounding can't send a
+// replay the other way round a hairpin.
 fn Ride.steer_along(edit self, line: [Point]) {
   for place in line {
-    for next in paces(@next_corner(), place, stride) {
-      heading = Direction.along(next - @next_corner()) else panic("a pace has no length")
+    for pace in paces(@last_pace, place, stride) {
+      heading = Direction.along(pace - @last_pace) else panic("a pace has no length")
       if @set_off_at is none { @set_off(heading) } else { @turn_to(heading, stride / 2.0) }
+      @last_pace = pace
     }
   }
-}
-
-fn Ride.next_corner(self) -> Point {
-  end = @plan.end()
-  if @set_off_at is none { end.rear } else { end.rear + end.heading.unit() * (stride / 2.0) }
 }
 
 fn Ride.set_off(edit self, heading: Direction) {
@@ -88,7 +91,8 @@ fn Ride.turn_to(edit self, heading: Direction, reach: F64) {
   pieces = (turn.abs() * wheelbase / longest_swing).ceil().to_int_clamped(low: 1)
   piece = turn / F64(pieces)
   share = if pieces == 1 { 1.0 } else { ((piece / 2.0).tan() / (turn / 2.0).tan()).abs() }
-  for done in 1..=pieces { @plan.roll(before.turned(piece * F64(done)), reach * share) }
+  for done in 1..pieces { @plan.roll(before.turned(piece * F64(done)), reach * share) }
+  @plan.roll(heading, reach * share)
 }
 
 fn Ride.go_straight_to(edit self, place: Point) {

@@ -1,0 +1,103 @@
+// One loop in the making, from the first press until it closes.
+import ./plane { Point, distance, distance_to_segment }
+import ./ride { Ride }
+import ./tandem { Tandem }
+
+// Coming this near to the start closes the loop, once the pointer has been twice as far away.
+pub const home_radius = 24.0
+
+// A press this near to where she's waiting carries on with the same loop.
+pub const pickup_radius = 50.0
+
+// A hand that's trying to keep still moves this much.
+const tremor = 3.0
+
+// The dye runs out after this many steps, which is some twenty laps of a large circle.
+pub const most_steps = 16_000
+
+// A drawing is picked up from the press that resumes it until the pointer has left her side.
+pub type Stage = held | waiting | picked_up | closed
+
+pub type Drawing {
+  // Where the pointer went during each press. Replaying these rides the same tracks again.
+  pub readonly strokes: List<List<Point>>,
+  pub readonly ride: Ride,
+  pub readonly stage: Stage = :held,
+  pub readonly home: Point,
+  pub readonly last_seen: Point,
+  has_left_home: Bool = false,
+}
+
+pub fn Drawing.new(tandem: Tandem, home: Point) -> Drawing {
+  Drawing { strokes: [[home]], ride: Ride(tandem, home), home, last_seen: home }
+}
+
+pub fn Drawing.move_to(edit self, place: Point) {
+  if @stage is :waiting | :closed { return }
+  is_home = @has_left_home and distance_to_segment(@home, @last_seen, place) <= home_radius
+
+  // Nobody picks her up exactly by the wheel, and riding to the press would spoil the line.
+  least_move = if @stage == :picked_up { pickup_radius } else { tremor }
+  if not is_home and distance(@last_seen, place) < least_move { return }
+
+  @strokes[@strokes.size - 1].push(place)
+  @last_seen = place
+  if distance(@home, place) > 2.0 * home_radius { @has_left_home = true }
+  if is_home { @come_home() } else { @ride_on(place) }
+}
+
+// A line that has met itself anywhere is a loop too. That's only decided when the pointer is let
+// go, so that curls and five-pointed stars can cross themselves on the way round.
+pub fn Drawing.release(edit self) {
+  if @stage is :waiting | :closed { return }
+  @ride.pull_up()
+  @stage = if meets_itself(@ride.course().steps) { :closed } else { :waiting }
+}
+
+// Returns false, and changes nothing, unless she's waiting by that place.
+pub fn Drawing.pick_up(edit self, place: Point) -> Bool {
+  if @stage != :waiting or distance(place, @last_seen) > pickup_radius { return false }
+  @strokes.push([])
+  @stage = :picked_up
+  true
+}
+
+pub fn Drawing.advance(edit self, steps: F64) { @ride.advance(steps) }
+
+pub fn replay(strokes: [List<Point>]) -> Drawing? {
+  var drawing = Drawing(Tandem(), try (try strokes.first()).first())
+  for stroke in strokes {
+    _ = drawing.pick_up(drawing.last_seen)
+    for place in stroke { drawing.move_to(place) }
+    drawing.release()
+  }
+
+  drawing
+}
+
+fn Drawing.come_home(edit self) {
+  @ride.follow(@home)
+  @ride.pull_up()
+  @ride.face_as_at_start()
+  @stage = :closed
+}
+
+fn Drawing.ride_on(edit self, place: Point) {
+  @ride.follow(place)
+  if @ride.course_size() >= most_steps { @stage = :closed }
+}
+
+// Whether her wheel comes back to a place that it had left well behind.
+fn meets_itself(steps: [Tandem]) -> Bool {
+  // With marks 7 to 9 apart, two lines that cross have a pair of marks within 9.5 of each other.
+  // Neither limit is a whole number of strides, where rounding would decide the answer.
+  var marks = List<Point>()
+  for step in steps {
+    if marks.last() is some(last) and distance(last, step.rear) < 7.0 { continue }
+    left_behind = marks[..max(0, marks.size - 7)]
+    if left_behind.any(mark => distance(mark, step.rear) <= 9.5) { return true }
+    marks.push(step.rear)
+  }
+
+  false
+}

@@ -1,0 +1,86 @@
+import ./plane { point, polar }
+
+fn drawn(places: [(Int, Int)]) -> Drawing {
+  var drawing = Drawing(Tandem(), point(0.0, 0.0))
+  for (x, y) in places { drawing.move_to(point(F64(x), F64(y))) }
+  drawing
+}
+
+test "coming back to the start closes both tracks" {
+  drawing = drawn([(200, 0), (200, 200), (0, 200), (5, 20)])
+  steps = drawing.ride.course().steps
+  expect drawing.stage == :closed
+  expect distance(steps[0].rear, point(0.0, 0.0)) < 1e-9
+  expect distance(steps[0].rear, steps[steps.size - 1].rear) <= 3.0
+  expect distance(steps[0].front(), steps[steps.size - 1].front()) <= 3.0
+}
+
+test "a quick pointer that skips over the start still closes the loop" {
+  expect drawn([(200, 0), (200, 200), (10, 200), (10, -150)]).stage == :closed
+}
+
+test "dithering at the start isn't a loop" {
+  var drawing = drawn([(10, 0), (2, 5), (30, 0)])
+  drawing.release()
+  expect drawing.stage == :waiting
+}
+
+test "a line that crosses itself closes when it's let go, and not before" {
+  var drawing = drawn([(300, 0), (300, 100), (200, 100), (200, -100)])
+  expect drawing.stage == :held
+  drawing.release()
+  expect drawing.stage == :closed
+}
+
+test "an open line waits, and can be picked up only where it ends" {
+  var drawing = drawn([(200, 0), (200, 200)])
+  drawing.release()
+  drawing.move_to(point(0.0, 0.0))
+  expect drawing.stage == :waiting
+  expect not drawing.pick_up(point(100.0, 200.0))
+  expect drawing.pick_up(point(200.0, 170.0))
+  drawing.move_to(point(200.0, 175.0))
+  expect drawing.last_seen == point(200.0, 200.0)
+  drawing.move_to(point(0.0, 0.0))
+  expect drawing.stage == :closed
+}
+
+test "an endless scribble closes when the dye runs out" {
+  var drawing = drawn([])
+  for i in 0..2000 { drawing.move_to(polar(300.0, F64(i) * 0.1)) }
+  expect drawing.stage == :closed
+  expect most_steps <= drawing.ride.course_size() < most_steps + 20
+}
+
+test "a replay rides the same tracks, wherever the tandem was" (moves: List<(i8, i8, Bool)>) {
+  expect_same_replay(moves)
+}
+
+test "rounding decides neither a near miss nor the way round a hairpin" {
+  expect_same_replay([(41, 16, true), (-18, -122, true), (7, 78, false)])
+  expect_same_replay([(0, 0, false), (100, 0, false), (-100, 0, false)])
+}
+
+fn expect_same_replay(moves: [(i8, i8, Bool)]) {
+  elsewhere = drawn([(-90, 70)]).ride.plan.end()
+  var drawing = Drawing(elsewhere, point(300.0, 0.0))
+  drawing.move_to(point(250.0, 0.0))
+  for (x, y, lets_go) in moves {
+    drawing.move_to(point(F64(x), F64(y)))
+    if lets_go {
+      drawing.release()
+      _ = drawing.pick_up(drawing.last_seen)
+    }
+  }
+
+  drawing.release()
+  replayed = replay(drawing.strokes) else panic("it has a stroke")
+  (first, second) = (drawing.ride.course().steps, replayed.ride.course().steps)
+  expect replayed.stage == drawing.stage and first.size == second.size
+  for i, step in first {
+    expect distance(step.rear, second[i].rear) < 1e-3
+    expect distance(step.front(), second[i].front()) < 1e-3
+  }
+}
+
+expect replay([]) is none
