@@ -25,7 +25,7 @@ pub type Drawing {
   pub readonly stage: Stage = :held,
   pub readonly home: Point,
   pub readonly last_seen: Point,
-  has_left_home: Bool = false,
+  pub readonly has_left_home: Bool = false,
 }
 
 pub fn Drawing.new(tandem: Tandem, home: Point) -> Drawing {

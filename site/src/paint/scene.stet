@@ -1,0 +1,38 @@
+// Paints everything that moves over the ground.
+import browser
+import ../art/bicycle { bicycle }
+import ../colors { green, red }
+import ../drawing { Drawing, home_radius, pickup_radius }
+import ../outing { Outing }
+import ../ride { Ride }
+import ./figures { paint_backing, paint_figures }
+import ./pens { Pen, circle, dot, fill, stroke }
+import ./tyres { paint_dry_tracks, paint_tracks }
+
+pub fn paint_scene(pen: Pen, outing: Outing) {
+  match outing.activity {
+    :strolling(ride) => paint_dry_tracks(pen, ride.behind())
+    :dyeing(drawing) => {
+      paint_wet_tracks(pen, drawing.ride)
+      paint_rings(pen, drawing)
+    }
+  }
+
+  figures = bicycle(outing.tandem())
+  paint_backing(pen, figures)
+  paint_figures(pen, figures, none)
+}
+
+fn paint_wet_tracks(pen: Pen, ride: Ride) {
+  paint_tracks(pen, ride.behind().map(step => step.rear), ride.behind().map(step => step.front()))
+}
+
+// One ring shows where the loop closes, and another where to pick her up if she's waiting.
+fn paint_rings(pen: Pen, drawing: Drawing) {
+  home = circle(drawing.home, home_radius)
+  fill(pen, home, "rgb(207 52 32 / 0.14)")
+  stroke(pen, home, 3.0, red)
+  if drawing.stage == :waiting {
+    dot(pen, circle(drawing.last_seen, pickup_radius), 4.0, 9.0, green)
+  }
+}

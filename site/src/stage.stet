@@ -1,0 +1,44 @@
+// The ground that they ride on: its canvases, its pointer and its frames.
+import browser
+import ./paint/pens { wiped }
+import ./paint/scene { paint_scene }
+import ./plane { Point }
+import ./viewport { Viewport }
+import ./workshop
+
+// A hidden tab gets no frames, and nobody should have moved much by the time it's shown again.
+const longest_frame_seconds = 0.1
+
+pub view Stage() {
+  <section class="stage">
+    <canvas
+      id="riders"
+      role="img"
+      aria-label="Grandmother and her grandson on a tandem, seen from above"
+      on.pointerdown={if event.button == 0 { workshop.press(event.id, place_of(event)) }}
+      on.pointermove={workshop.move_to(event.id, place_of(event))}
+      on.pointerup={workshop.release(event.id)}
+      on.pointercancel={workshop.release(event.id)}
+      on.mount={await animate(element)}
+    ></canvas>
+  </section>
+}
+
+fn place_of(event: PointerEvent) -> Point {
+  Viewport { width: event.width, height: event.height }.ground_at(event.x, event.y)
+}
+
+fn viewport_of(canvas: HTMLCanvasElement) -> Viewport {
+  box = canvas.get_bounding_client_rect()
+  Viewport { width: box.width, height: box.height, density: min(window.device_pixel_ratio, 2.0) }
+}
+
+fn animate(canvas: HTMLCanvasElement) {
+  var last_frame = await Window.next_frame()
+  loop {
+    now = await Window.next_frame()
+    workshop.pass(((now - last_frame) / 1000.0).clamp(0.0, longest_frame_seconds))
+    last_frame = now
+    paint_scene(wiped(canvas, viewport_of(canvas)), workshop.outing)
+  }
+}

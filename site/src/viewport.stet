@@ -1,0 +1,19 @@
+// How the ground is fitted to a canvas. The ground's origin is always at the canvas's middle.
+import ./plane { Point, point }
+
+// The width and height are in CSS pixels, and the density is the screen's pixels to each of those.
+pub data Viewport { width: F64, height: F64, density: F64 = 1.0 }
+
+// A small screen shows everything smaller, so that the grandson still has room to swing.
+pub fn Viewport.zoom(self) -> F64 { (min(@width, @height) / 800.0).clamp(0.6, 1.5) }
+
+// The place on the ground that's at the bottom right corner.
+pub fn Viewport.corner(self) -> Point { point(@width, @height) / (2.0 * @zoom()) }
+
+// Places are rounded so that a drawing takes little room to save.
+pub fn Viewport.ground_at(self, x: F64, y: F64) -> Point {
+  (point(x, y) / @zoom() - @corner()).map(part => part.round_to(1))
+}
+
+expect Viewport { width: 900.0, height: 800.0 }.ground_at(500.0, 100.0) == point(50.0, -300.0)
+expect Viewport { width: 360.0, height: 600.0 }.ground_at(0.0, 330.0) == point(-300.0, 50.0)
