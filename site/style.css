@@ -70,3 +70,32 @@ body {
   cursor: crosshair;
   touch-action: none;
 }
+
+.bubble {
+  position: absolute;
+  left: clamp(115px, var(--x), 100% - 115px);
+  top: clamp(10px, var(--y) - 85px, 100% - 110px);
+  margin: 0;
+  padding: 5px 13px;
+  translate: -50% 0;
+  border: 2px solid var(--ink);
+  border-radius: 16px;
+  background: white;
+  color: var(--ink);
+  font: italic 700 1.05rem var(--font-heading);
+  white-space: nowrap;
+  pointer-events: none;
+}
+
+.bubble::after {
+  content: "";
+  position: absolute;
+  left: calc(50% - 5px);
+  bottom: -7px;
+  width: 11px;
+  height: 11px;
+  rotate: 45deg;
+  border: solid var(--ink);
+  border-width: 0 2px 2px 0;
+  background: white;
+}

@@ -1,5 +1,5 @@
 import test_tabs { css, wait }
-import ./colors { green, indigo, marigold, red, wax }
+import ./colors { indigo, ink, marigold, red, wax }
 import ./helpers { color_on, drag_through, move_to, open_page }
 import ./plane { point }
 
@@ -24,5 +24,14 @@ test "her tyre lays dots along the pointer's path, and his swings a ribbon round
   tab.pointer_up()
   wait(1s)
   expect color_on(tab, "#riders", point(0.0, 148.0 - 23.0)) == red
-  expect color_on(tab, "#riders", point(0.0, 148.0 + 130.0 - 10.0)) == green
+  expect color_on(tab, "#riders", point(0.0, 148.0 + 130.0 + 26.0)) == ink
+}
+
+test "after a swerve he makes an excuse, and then drops the subject" {
+  tab = open_page()
+  drag_through(tab, [point(-200.0, 0.0), point(-200.0, 100.0)])
+  wait(500ms)
+  expect tab.texts(css(".bubble")) == ["I meant to do that."]
+  wait(3s)
+  expect tab.count(css(".bubble")) == 0
 }

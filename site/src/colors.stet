@@ -8,3 +8,5 @@ pub const wax = "#fbf1d9"
 pub const ink = "#12143a"
 
 pub const green = "#0b8472"
+pub const skin = "#8d5636"
+pub const silver = "#e4e2e6"

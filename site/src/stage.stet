@@ -9,6 +9,8 @@ import ./workshop
 // A hidden tab gets no frames, and nobody should have moved much by the time it's shown again.
 const longest_frame_seconds = 0.1
 
+var viewport = Viewport { width: 0.0, height: 0.0 }
+
 pub view Stage() {
   <section class="stage">
     <canvas
@@ -21,7 +23,15 @@ pub view Stage() {
       on.pointercancel={workshop.release(event.id)}
       on.mount={await animate(element)}
     ></canvas>
+    if workshop.grandson.remark() is some(words) { <SpeechBubble words={words} key={words}/> }
   </section>
+}
+
+// The bubble stays where he spoke, since nobody could read one that kept up with him.
+view SpeechBubble(words: Str) {
+  var place = @viewport.screen_at(workshop.outing.tandem().front())
+
+  <p class="bubble" style.--x="{@place.x}px" style.--y="{@place.y}px">{words}</p>
 }
 
 fn place_of(event: PointerEvent) -> Point {
@@ -39,6 +49,7 @@ fn animate(canvas: HTMLCanvasElement) {
     now = await Window.next_frame()
     workshop.pass(((now - last_frame) / 1000.0).clamp(0.0, longest_frame_seconds))
     last_frame = now
-    paint_scene(wiped(canvas, viewport_of(canvas)), workshop.outing)
+    @viewport = viewport_of(canvas)
+    paint_scene(wiped(canvas, @viewport), workshop.outing, workshop.grandson)
   }
 }

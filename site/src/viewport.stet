@@ -15,5 +15,8 @@ pub fn Viewport.ground_at(self, x: F64, y: F64) -> Point {
   (point(x, y) / @zoom() - @corner()).map(part => part.round_to(1))
 }
 
+pub fn Viewport.screen_at(self, place: Point) -> Point { (place + @corner()) * @zoom() }
+
 expect Viewport { width: 900.0, height: 800.0 }.ground_at(500.0, 100.0) == point(50.0, -300.0)
 expect Viewport { width: 360.0, height: 600.0 }.ground_at(0.0, 330.0) == point(-300.0, 50.0)
+expect Viewport { width: 900.0, height: 800.0 }.screen_at(point(50.0, 0.0)) == point(500.0, 400.0)

@@ -1,8 +1,10 @@
 // The page's state.
+import ./grandson { Grandson }
 import ./outing { Outing }
 import ./plane { Point }
 
 pub var outing = Outing()
+pub var grandson = Grandson {}
 
 // The pointer that's drawing. Any other finger is ignored until this one lifts.
 var holder: Int? = none
@@ -25,4 +27,8 @@ pub fn release(pointer: Int) {
 
 fn is_held_by_another(pointer: Int) -> Bool { @holder is not none and @holder != pointer }
 
-pub fn pass(seconds: F64) { @outing.pass(seconds) }
+pub fn pass(seconds: F64) {
+  before = @outing.tandem()
+  @outing.pass(seconds)
+  @grandson.endure(before, @outing.tandem(), seconds)
+}

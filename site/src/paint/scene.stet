@@ -1,26 +1,28 @@
 // Paints everything that moves over the ground.
 import browser
 import ../art/bicycle { bicycle }
-import ../colors { green, red }
+import ../art/boy { seated_grandson }
+import ../art/grandmother { seated_grandmother }
+import ../colors { green, red, wax }
 import ../drawing { Drawing, home_radius, pickup_radius }
+import ../grandson { Grandson }
 import ../outing { Outing }
 import ../ride { Ride }
 import ./figures { paint_backing, paint_figures }
 import ./pens { Pen, circle, dot, fill, stroke }
 import ./tyres { paint_dry_tracks, paint_tracks }
 
-pub fn paint_scene(pen: Pen, outing: Outing) {
+pub fn paint_scene(pen: Pen, outing: Outing, grandson: Grandson) {
   match outing.activity {
     :strolling(ride) => paint_dry_tracks(pen, ride.behind())
-    :dyeing(drawing) => {
-      paint_wet_tracks(pen, drawing.ride)
-      paint_rings(pen, drawing)
-    }
+    :dyeing(drawing) => paint_wet_tracks(pen, drawing.ride)
   }
 
-  figures = bicycle(outing.tandem())
+  tandem = outing.tandem()
+  figures = bicycle(tandem) + [seated_grandmother(tandem)] + seated_grandson(tandem, grandson)
   paint_backing(pen, figures)
   paint_figures(pen, figures, none)
+  if outing.activity is :dyeing(drawing) { paint_rings(pen, drawing) }
 }
 
 fn paint_wet_tracks(pen: Pen, ride: Ride) {
@@ -31,6 +33,7 @@ fn paint_wet_tracks(pen: Pen, ride: Ride) {
 fn paint_rings(pen: Pen, drawing: Drawing) {
   home = circle(drawing.home, home_radius)
   fill(pen, home, "rgb(207 52 32 / 0.14)")
+  stroke(pen, home, 6.0, wax)
   stroke(pen, home, 3.0, red)
   if drawing.stage == :waiting {
     dot(pen, circle(drawing.last_seen, pickup_radius), 4.0, 9.0, green)
