@@ -1,6 +1,6 @@
 import test_tabs { css, wait }
 import ./colors { indigo, ink, marigold, red, wax }
-import ./helpers { color_on, drag_through, move_to, open_page }
+import ./helpers { color_on, drag_through, draw_square, dye_on, move_to, open_page }
 import ./plane { point }
 
 with test_tabs
@@ -34,4 +34,17 @@ test "after a swerve he makes an excuse, and then drops the subject" {
   expect tab.texts(css(".bubble")) == ["I meant to do that."]
   wait(3s)
   expect tab.count(css(".bubble")) == 0
+}
+
+test "closing a loop floods the space between the tracks, and nowhere else" {
+  tab = open_page()
+  draw_square(tab)
+  wait(1200ms)
+
+  // The frame fans out from each corner. These places are 30, 70 and 110 from the bottom right one.
+  expect dye_on(tab, "#riders", point(76.0, 119.0)) == marigold
+  expect dye_on(tab, "#riders", point(47.0, 148.0)) == red
+  expect dye_on(tab, "#riders", point(20.0, 176.0)) == indigo
+  expect color_on(tab, "#riders", point(60.0, 60.0)) == "clear"
+  expect color_on(tab, "#riders", point(170.0, 170.0)) == "clear"
 }

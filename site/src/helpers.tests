@@ -26,6 +26,19 @@ pub fn color_on(tab: BrowserTab, canvas: Str, place: Point) -> Text {
   hex(tab.color_at(css(canvas), middle.x + place.x, middle.y + place.y))
 }
 
+// The commonest color round a place, which sees past a vein of crackle or a line of wax.
+pub fn dye_on(tab: BrowserTab, canvas: Str, place: Point) -> Text {
+  colors = List.filled_by(5, i => color_on(tab, canvas, place + polar(F64(i) * 0.8, F64(i) * 2.4)))
+  colors.max_by(color => colors.count(other => other == color)) else panic("there are five")
+}
+
 pub fn hex(color: TestColor) -> Text {
   if color.a == 0 { "clear" } else { "#{color.r.hex(2)}{color.g.hex(2)}{color.b.hex(2)}" }
+}
+
+// A square that's 200 across, round the middle of the stage, clockwise from the middle of its top.
+pub fn draw_square(tab: BrowserTab) {
+  corners = [(0, -1), (1, -1), (1, 1), (-1, 1), (-1, -1), (0, -1)]
+  drag_through(tab, corners.map(((x, y)) => point(F64(x), F64(y)) * 100.0))
+  tab.pointer_up()
 }

@@ -3,6 +3,7 @@ import ./drawing { Drawing }
 import ./plane { Point }
 import ./ride { Ride }
 import ./tandem { Tandem }
+import ./track { Track }
 
 // How many steps of dry tyre marks show before they fade.
 pub const dry_steps = 240
@@ -11,10 +12,17 @@ pub const dry_steps = 240
 const seconds_behind = 0.09
 const least_steps_a_second = 150.0
 
+pub const celebration_seconds = 3.4
+
 pub type Activity =
   // She follows a pointer that isn't pressed, on dry tyres.
   | strolling(Ride)
   | dyeing(Drawing)
+  // A loop closed this long ago, and its cloth is being printed.
+  | celebrating(ride: Ride, seconds: F64)
+
+// A loop that has been ridden to its end, and the strokes of the pointer that made it.
+pub data Loop { track: Track, strokes: List<List<Point>> }
 
 pub type Outing { pub readonly activity: Activity }
 
@@ -24,25 +32,34 @@ fn stroll_from(tandem: Tandem) -> Activity { :strolling(Ride(tandem, tandem.rear
 
 pub fn Outing.ride(self) -> read Ride {
   match @activity {
-    :strolling(ride) => ride
+    :strolling(ride) | :celebrating(ride, _) => ride
     :dyeing(drawing) => drawing.ride
   }
 }
 
 pub fn Outing.tandem(self) -> Tandem { @ride().tandem() }
 
-pub fn Outing.press(edit self, place: Point) {
+// If she's still on her way round a loop that has closed, she finishes it first, and it's returned.
+pub fn Outing.press(edit self, place: Point) -> Loop? {
   if edit @activity is :dyeing(drawing) {
-    if drawing.pick_up(place) { return }
+    if drawing.pick_up(place) { return none }
+    if drawing.stage == :closed { drawing.advance(F64.infinity()) }
   }
 
+  finished = @finished_loop()
   @activity = :dyeing(Drawing(@tandem(), place))
+  finished
 }
 
 pub fn Outing.move_to(edit self, place: Point) {
+  if @activity is :celebrating(_, seconds) and seconds >= celebration_seconds {
+    @activity = stroll_from(@tandem())
+  }
+
   match edit @activity {
     :strolling(ride) => ride.follow(place)
     :dyeing(drawing) => drawing.move_to(place)
+    :celebrating(_, _) => {}
   }
 }
 
@@ -57,7 +74,8 @@ pub fn Outing.release(edit self) {
   }
 }
 
-pub fn Outing.pass(edit self, seconds: F64) {
+// Returns the loop that she finishes in that time, if there is one.
+pub fn Outing.pass(edit self, seconds: F64) -> Loop? {
   steps = seconds * max(least_steps_a_second, F64(@ride().steps_left()) / seconds_behind)
   match edit @activity {
     :strolling(ride) => {
@@ -65,5 +83,16 @@ pub fn Outing.pass(edit self, seconds: F64) {
       ride.forget_all_but(dry_steps)
     }
     :dyeing(drawing) => drawing.advance(steps)
+    :celebrating(_, so_far) => so_far += seconds
   }
+
+  finished = try @finished_loop()
+  @activity = :celebrating(Ride(@tandem(), @tandem().rear), 0.0)
+  finished
+}
+
+fn Outing.finished_loop(self) -> Loop? {
+  :dyeing(drawing) = @activity else return none
+  if drawing.stage != :closed or drawing.ride.steps_left() > 0 { return none }
+  Loop { track: drawing.ride.course(), strokes: drawing.strokes }
 }

@@ -1,5 +1,7 @@
 // The ground that they ride on: its canvases, its pointer and its frames.
 import browser
+import ./colors { indigo, marigold, red }
+import ./paint/block { carve, paint_spreading }
 import ./paint/pens { wiped }
 import ./paint/scene { paint_scene }
 import ./plane { Point }
@@ -10,6 +12,14 @@ import ./workshop
 const longest_frame_seconds = 0.1
 
 var viewport = Viewport { width: 0.0, height: 0.0 }
+
+var carved: HTMLCanvasElement? = none
+
+task carve_motif {
+  restart on workshop.loops_closed
+
+  @carved = workshop.motif.map(motif => carve(motif, [indigo, red, marigold]))
+}
 
 pub view Stage() {
   <section class="stage">
@@ -50,6 +60,12 @@ fn animate(canvas: HTMLCanvasElement) {
     workshop.pass(((now - last_frame) / 1000.0).clamp(0.0, longest_frame_seconds))
     last_frame = now
     @viewport = viewport_of(canvas)
-    paint_scene(wiped(canvas, @viewport), workshop.outing, workshop.grandson)
+    pen = wiped(canvas, @viewport)
+    if (workshop.outing.activity, workshop.motif, @carved)
+        is (:celebrating(_, seconds), some(motif), some(image)) {
+      paint_spreading(pen, motif, image, min(seconds, 1.0))
+    }
+
+    paint_scene(pen, workshop.outing, workshop.grandson)
   }
 }

@@ -1,10 +1,13 @@
 // The page's state.
 import ./grandson { Grandson }
-import ./outing { Outing }
+import ./motif { Motif }
+import ./outing { Loop, Outing }
 import ./plane { Point }
 
 pub var outing = Outing()
 pub var grandson = Grandson {}
+pub var motif: Motif? = none
+pub var loops_closed = 0
 
 // The pointer that's drawing. Any other finger is ignored until this one lifts.
 var holder: Int? = none
@@ -12,7 +15,7 @@ var holder: Int? = none
 pub fn press(pointer: Int, place: Point) {
   if is_held_by_another(pointer) { return }
   @holder = pointer
-  @outing.press(place)
+  if @outing.press(place) is some(finished) { print(finished) }
 }
 
 pub fn move_to(pointer: Int, place: Point) {
@@ -29,6 +32,11 @@ fn is_held_by_another(pointer: Int) -> Bool { @holder is not none and @holder !=
 
 pub fn pass(seconds: F64) {
   before = @outing.tandem()
-  @outing.pass(seconds)
+  if @outing.pass(seconds) is some(finished) { print(finished) }
   @grandson.endure(before, @outing.tandem(), seconds)
+}
+
+fn print(finished: Loop) {
+  @motif = Motif(finished.track)
+  @loops_closed += 1
 }

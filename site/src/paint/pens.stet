@@ -30,9 +30,25 @@ pub fn wiped(canvas: HTMLCanvasElement, viewport: Viewport) -> Pen {
   pen
 }
 
+// A pen for a new canvas that's not on the page, with the origin at its middle.
+pub fn blank(width: Int, height: Int, scale: F64) -> Pen {
+  canvas = document.create_element("canvas")
+  canvas.width = width
+  canvas.height = height
+  pen = pen_for(canvas)
+  pen.set_transform(scale, 0, 0, scale, F64(width) / 2.0, F64(height) / 2.0)
+  pen
+}
+
 pub fn path_through(places: [Point]) -> Path2D {
   path = Path2D()
   for place in places { path.line_to(place.x, place.y) }
+  path
+}
+
+pub fn paths_through(lines: [List<Point>]) -> Path2D {
+  path = Path2D()
+  for line in lines { path.add_path(path_through(line)) }
   path
 }
 

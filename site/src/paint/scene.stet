@@ -16,6 +16,7 @@ pub fn paint_scene(pen: Pen, outing: Outing, grandson: Grandson) {
   match outing.activity {
     :strolling(ride) => paint_dry_tracks(pen, ride.behind())
     :dyeing(drawing) => paint_wet_tracks(pen, drawing.ride)
+    :celebrating(_, _) => {}
   }
 
   tandem = outing.tandem()
