@@ -66,6 +66,14 @@ body {
   height: 100%;
 }
 
+#cloth {
+  transition: opacity 350ms;
+}
+
+#cloth.faded {
+  opacity: 0.07;
+}
+
 #riders {
   cursor: crosshair;
   touch-action: none;

@@ -41,10 +41,30 @@ test "closing a loop floods the space between the tracks, and nowhere else" {
   draw_square(tab)
   wait(1200ms)
 
-  // The frame fans out from each corner. These places are 30, 70 and 110 from the bottom right one.
+  // The frame fans out from each corner. These places are 30 and 110 from the bottom right one.
   expect dye_on(tab, "#riders", point(76.0, 119.0)) == marigold
-  expect dye_on(tab, "#riders", point(47.0, 148.0)) == red
   expect dye_on(tab, "#riders", point(20.0, 176.0)) == indigo
   expect color_on(tab, "#riders", point(60.0, 60.0)) == "clear"
   expect color_on(tab, "#riders", point(170.0, 170.0)) == "clear"
+
+  // Between those two the dye is red, with darker veins.
+  crackled = List.filled_by(12, i => color_on(tab, "#riders", point(36.0 + F64(i), 148.0)))
+  expect crackled.has(red) and crackled.all(color => color <= red)
+  expect crackled.any(color => color < "#a0")
+}
+
+test "the motif then repeats across the ground, with no bare patch" {
+  tab = open_page()
+  draw_square(tab)
+  wait(4s)
+
+  // The block reaches about 254 and a stamp 160, so the fan from the last test is 0.63 as large.
+  for origin in [point(0.0, 0.0), point(-460.0, 0.0), point(230.0, 230.0), point(0.0, -460.0)] {
+    expect dye_on(tab, "#cloth", origin + point(76.0, 119.0) * 0.63) == marigold
+    expect dye_on(tab, "#cloth", origin + point(20.0, 176.0) * 0.63) == indigo
+  }
+
+  for corner in [point(-490.0, -400.0), point(489.0, 399.0)] {
+    expect color_on(tab, "#cloth", corner) != "clear"
+  }
 }

@@ -1,6 +1,7 @@
 // What the two of them are up to, and how the pointer and the passing of time change that.
 import ./drawing { Drawing }
 import ./plane { Point }
+import ./printing { Phase, phase_at, printed_at }
 import ./ride { Ride }
 import ./tandem { Tandem }
 import ./track { Track }
@@ -11,8 +12,6 @@ pub const dry_steps = 240
 // She hurries more the further behind the pointer she is, so that she's about this late.
 const seconds_behind = 0.09
 const least_steps_a_second = 150.0
-
-pub const celebration_seconds = 3.4
 
 pub type Activity =
   // She follows a pointer that isn't pressed, on dry tyres.
@@ -39,6 +38,11 @@ pub fn Outing.ride(self) -> read Ride {
 
 pub fn Outing.tandem(self) -> Tandem { @ride().tandem() }
 
+// How far the latest cloth has got.
+pub fn Outing.phase(self) -> Phase {
+  phase_at(if @activity is :celebrating(_, seconds) { seconds } else { printed_at })
+}
+
 // If she's still on her way round a loop that has closed, she finishes it first, and it's returned.
 pub fn Outing.press(edit self, place: Point) -> Loop? {
   if edit @activity is :dyeing(drawing) {
@@ -52,7 +56,7 @@ pub fn Outing.press(edit self, place: Point) -> Loop? {
 }
 
 pub fn Outing.move_to(edit self, place: Point) {
-  if @activity is :celebrating(_, seconds) and seconds >= celebration_seconds {
+  if @activity is :celebrating(_, seconds) and seconds >= printed_at {
     @activity = stroll_from(@tandem())
   }
 

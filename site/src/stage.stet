@@ -1,10 +1,9 @@
 // The ground that they ride on: its canvases, its pointer and its frames.
 import browser
-import ./colors { indigo, marigold, red }
-import ./paint/block { carve, paint_spreading }
 import ./paint/pens { wiped }
 import ./paint/scene { paint_scene }
 import ./plane { Point }
+import ./printer
 import ./viewport { Viewport }
 import ./workshop
 
@@ -13,16 +12,9 @@ const longest_frame_seconds = 0.1
 
 var viewport = Viewport { width: 0.0, height: 0.0 }
 
-var carved: HTMLCanvasElement? = none
-
-task carve_motif {
-  restart on workshop.loops_closed
-
-  @carved = workshop.motif.map(motif => carve(motif, [indigo, red, marigold]))
-}
-
 pub view Stage() {
   <section class="stage">
+    <ClothOnGround/>
     <canvas
       id="riders"
       role="img"
@@ -35,6 +27,27 @@ pub view Stage() {
     ></canvas>
     if workshop.grandson.remark() is some(words) { <SpeechBubble words={words} key={words}/> }
   </section>
+}
+
+// The cloth has a canvas of its own, which is only painted when it changes. It fades while new
+// tracks are being laid, so that they can be seen.
+view ClothOnGround() {
+  live phase = workshop.outing.phase()
+
+  task paint {
+    restart on printer.edition, @viewport, @phase
+
+    await next_draw()
+    pen = wiped(document.element("canvas#cloth"), @viewport)
+    bolt = printer.bolt else return
+    if @phase is :repeating(share) { bolt.unroll(pen, @viewport.corner(), share: share) }
+  }
+
+  <canvas
+    id="cloth"
+    aria-hidden="true"
+    class.faded={workshop.outing.activity is :dyeing(_)}
+  ></canvas>
 }
 
 // The bubble stays where he spoke, since nobody could read one that kept up with him.
@@ -60,12 +73,6 @@ fn animate(canvas: HTMLCanvasElement) {
     workshop.pass(((now - last_frame) / 1000.0).clamp(0.0, longest_frame_seconds))
     last_frame = now
     @viewport = viewport_of(canvas)
-    pen = wiped(canvas, @viewport)
-    if (workshop.outing.activity, workshop.motif, @carved)
-        is (:celebrating(_, seconds), some(motif), some(image)) {
-      paint_spreading(pen, motif, image, min(seconds, 1.0))
-    }
-
-    paint_scene(pen, workshop.outing, workshop.grandson)
+    paint_scene(wiped(canvas, @viewport), workshop.outing, workshop.grandson, printer.bolt)
   }
 }

@@ -1,13 +1,11 @@
 // The page's state.
 import ./grandson { Grandson }
-import ./motif { Motif }
-import ./outing { Loop, Outing }
+import ./outing { Outing }
 import ./plane { Point }
+import ./printer
 
 pub var outing = Outing()
 pub var grandson = Grandson {}
-pub var motif: Motif? = none
-pub var loops_closed = 0
 
 // The pointer that's drawing. Any other finger is ignored until this one lifts.
 var holder: Int? = none
@@ -15,7 +13,7 @@ var holder: Int? = none
 pub fn press(pointer: Int, place: Point) {
   if is_held_by_another(pointer) { return }
   @holder = pointer
-  if @outing.press(place) is some(finished) { print(finished) }
+  if @outing.press(place) is some(finished) { printer.print(finished.track) }
 }
 
 pub fn move_to(pointer: Int, place: Point) {
@@ -32,11 +30,6 @@ fn is_held_by_another(pointer: Int) -> Bool { @holder is not none and @holder !=
 
 pub fn pass(seconds: F64) {
   before = @outing.tandem()
-  if @outing.pass(seconds) is some(finished) { print(finished) }
+  if @outing.pass(seconds) is some(finished) { printer.print(finished.track) }
   @grandson.endure(before, @outing.tandem(), seconds)
-}
-
-fn print(finished: Loop) {
-  @motif = Motif(finished.track)
-  @loops_closed += 1
 }

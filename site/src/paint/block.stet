@@ -1,8 +1,9 @@
 // A motif that has been painted once, like a printer's block, so that it's cheap to stamp.
 import browser
+import ../cloth { Stamp }
 import ../motif { Motif }
 import ./flood { paint_flood }
-import ./pens { Pen, blank, path_through }
+import ./pens { Pen, blank }
 import ./tyres { paint_tracks }
 
 const pixels = 1024
@@ -10,23 +11,30 @@ const pixels = 1024
 // His ribbon overhangs his track by this much.
 const margin = 12.0
 
-pub fn carve(motif: Motif, dyes: [Text]) -> HTMLCanvasElement {
-  pen = blank(pixels, pixels, F64(pixels) / (2.0 * reach(motif)))
+pub fn carve(motif: Motif, dyes: [Text], ribbon_color: Str) -> HTMLCanvasElement {
+  pen = blank(pixels, pixels, F64(pixels) / (2.0 * as_ridden(motif).radius))
   pen.translate(-motif.middle.x, -motif.middle.y)
   paint_flood(pen, motif, dyes)
-  paint_tracks(pen, motif.hers, motif.his)
+  paint_tracks(pen, motif.hers, motif.his, ribbon_color: ribbon_color)
   pen.canvas
 }
 
-// How far a motif's block reaches from its middle, where it was ridden.
-pub fn reach(motif: Motif) -> F64 { motif.radius + margin }
+// The stamp that lies exactly on the tracks.
+pub fn as_ridden(motif: Motif) -> Stamp {
+  Stamp { at: motif.middle, radius: motif.radius + margin }
+}
 
-// Shows the dye part of the way from her track to his.
-pub fn paint_spreading(pen: Pen, motif: Motif, block: HTMLCanvasElement, share: F64) {
-  corner = motif.middle - reach(motif)
+pub fn press(pen: Pen, image: HTMLCanvasElement, stamp: Stamp) {
   pen.save()
-  pen.clip(path_through(motif.flood_to(share)))
-  pen.draw_image(block, corner.x, corner.y, 2.0 * reach(motif), 2.0 * reach(motif))
+  move_onto(pen, stamp)
+  pen.image_smoothing_quality = :medium
+  pen.draw_image(image, -1, -1, 2, 2)
   pen.restore()
-  paint_tracks(pen, motif.hers, motif.his)
+}
+
+// Afterward the stamp is the circle of radius 1 round the pen's origin.
+pub fn move_onto(pen: Pen, stamp: Stamp) {
+  pen.translate(stamp.at.x, stamp.at.y)
+  pen.rotate(stamp.angle)
+  pen.scale(if stamp.is_mirrored { -stamp.radius } else { stamp.radius }, stamp.radius)
 }

@@ -3,20 +3,24 @@ import browser
 import ../art/bicycle { bicycle }
 import ../art/boy { seated_grandson }
 import ../art/grandmother { seated_grandmother }
+import ../cloth { Stamp }
 import ../colors { green, red, wax }
 import ../drawing { Drawing, home_radius, pickup_radius }
 import ../grandson { Grandson }
 import ../outing { Outing }
+import ../printing { Phase }
 import ../ride { Ride }
+import ./block { as_ridden, press }
 import ./figures { paint_backing, paint_figures }
-import ./pens { Pen, circle, dot, fill, stroke }
+import ./pens { Pen, circle, dot, fill, path_through, stroke }
 import ./tyres { paint_dry_tracks, paint_tracks }
+import ./yardage { Bolt }
 
-pub fn paint_scene(pen: Pen, outing: Outing, grandson: Grandson) {
+pub fn paint_scene(pen: Pen, outing: Outing, grandson: Grandson, bolt: Bolt?) {
   match outing.activity {
     :strolling(ride) => paint_dry_tracks(pen, ride.behind())
     :dyeing(drawing) => paint_wet_tracks(pen, drawing.ride)
-    :celebrating(_, _) => {}
+    :celebrating(_, _) => if bolt is some(new) { paint_new_motif(pen, new, outing.phase()) }
   }
 
   tandem = outing.tandem()
@@ -28,6 +32,26 @@ pub fn paint_scene(pen: Pen, outing: Outing, grandson: Grandson) {
 
 fn paint_wet_tracks(pen: Pen, ride: Ride) {
   paint_tracks(pen, ride.behind().map(step => step.rear), ride.behind().map(step => step.front()))
+}
+
+fn paint_new_motif(pen: Pen, bolt: Bolt, phase: Phase) {
+  motif = bolt.cloth.motif
+  ridden = as_ridden(motif)
+  match phase {
+    :flooding(share) => {
+      pen.save()
+      pen.clip(path_through(motif.flood_to(share)))
+      press(pen, bolt.main_block, ridden)
+      pen.restore()
+      paint_tracks(pen, motif.hers, motif.his)
+    }
+    :settling(share) => {
+      laid = bolt.cloth.repeat.stamps()[0]
+      radius = ridden.radius + (laid.radius - ridden.radius) * share
+      press(pen, bolt.main_block, Stamp { at: ridden.at.mix(laid.at, share), radius })
+    }
+    :repeating(_) => {}
+  }
 }
 
 // One ring shows where the loop closes, and another where to pick her up if she's waiting.

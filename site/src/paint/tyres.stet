@@ -9,10 +9,10 @@ import ./pens { Pen, dot, path_through, stroke }
 const scallop_spacing = 12.0
 
 // Hers is a neat dotted line, and his is a broad scalloped ribbon.
-pub fn paint_tracks(pen: Pen, hers: [Point], his: [Point]) {
+pub fn paint_tracks(pen: Pen, hers: [Point], his: [Point], ribbon_color: Str = marigold) {
   ribbon = path_through(his)
   dot(pen, ribbon, 20.0, scallop_spacing, ink)
-  dot(pen, ribbon, 15.5, scallop_spacing, marigold)
+  dot(pen, ribbon, 15.5, scallop_spacing, ribbon_color)
   dot(pen, ribbon, 5.5, scallop_spacing, red)
 
   line = path_through(hers)
