@@ -47,6 +47,25 @@ body {
   opacity: 0.8;
 }
 
+.panel {
+  grid-area: panel;
+  display: flex;
+  flex-direction: column;
+  gap: 12px;
+  padding: 6px 22px 18px;
+  overflow-y: auto;
+  background: none;
+  color: var(--wax);
+}
+
+.portrait {
+  position: relative;
+  flex: 1 0 150px;
+  max-height: 460px;
+  border-radius: 128px 128px 10px 10px;
+  background: repeating-conic-gradient(at 50% 100%, var(--indigo) 0 5deg, #28358a 5deg 10deg);
+}
+
 /* Until it's dyed, the ground is woven calico. */
 .stage {
   grid-area: stage;
@@ -59,7 +78,8 @@ body {
     var(--calico);
 }
 
-.stage canvas {
+.stage canvas,
+.portrait canvas {
   position: absolute;
   inset: 0;
   width: 100%;

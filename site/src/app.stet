@@ -1,3 +1,4 @@
+import ./portrait { Portrait }
 import ./stage { Stage }
 
 view Page() {
@@ -7,5 +8,8 @@ view Page() {
       <p>"Her wheel goes where you point. His goes wherever it must."</p>
     </header>
     <Stage/>
+    <aside class="panel dark">
+      <Portrait/>
+    </aside>
   </main>
 }

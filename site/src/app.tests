@@ -1,6 +1,8 @@
 import test_tabs { css, wait }
 import ./colors { indigo, ink, marigold, red, wax }
-import ./helpers { color_on, drag_through, draw_square, dye_on, move_to, open_page }
+import ./helpers {
+  color_on, drag_through, draw_square, dye_on, hex, is_greenish, skirt_colors, move_to, open_page,
+}
 import ./plane { point }
 
 with test_tabs
@@ -67,4 +69,25 @@ test "the motif then repeats across the ground, with no bare patch" {
   for corner in [point(-490.0, -400.0), point(489.0, 399.0)] {
     expect color_on(tab, "#cloth", corner) != "clear"
   }
+}
+
+test "she sets off again in a dress made from the cloth" {
+  tab = open_page()
+  draw_square(tab)
+  wait(1500ms)
+  expect tab.texts(css(".bubble")) == ["Exactly as I planned."]
+  expect skirt_colors(tab).all(color => hex(color) == "#ffffff")
+  expect color_on(tab, "#riders", point(0.0, -112.0)) == "#ffffff"
+
+  wait(3s)
+  expect skirt_colors(tab).any(is_greenish)
+  expect color_on(tab, "#riders", point(0.0, -112.0)) == "clear"
+
+  // This parks her in the middle, facing right, where the back of her skirt can be read.
+  drag_through(tab, [point(-100.0, 0.0), point(0.0, 0.0)])
+  tab.pointer_up()
+  wait(1s)
+  expect List
+    .filled_by(12, i => tab.color_at(css("#riders"), 488.0, 382.0 + 3.0 * F64(i)))
+    .any(is_greenish)
 }

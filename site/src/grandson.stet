@@ -23,6 +23,14 @@ const excuses: List<Text> = [
   "Too fast for you, Grandma?",
 ]
 
+const boasts: List<Text> = [
+  "Exactly as I planned.",
+  "My own design.",
+  "No need to thank me.",
+  "Grandma helped a little.",
+  "It's all in the knees.",
+]
+
 // Where his cap left his head, the way that it was flung, and how far it is through its flight.
 pub data Flight { from: Point, fling: Point, progress: F64 = 0.0 }
 
@@ -36,6 +44,7 @@ pub data Grandson {
   last_remark: Text = "",
   since_remark: F64 = remark_seconds + silence_seconds,
   excuses_made: Int = 0,
+  boasts_made: Int = 0,
 }
 
 pub fn Grandson.endure(edit self, before: Tandem, after: Tandem, seconds: F64) {
@@ -56,7 +65,12 @@ pub fn Grandson.endure(edit self, before: Tandem, after: Tandem, seconds: F64) {
   }
 }
 
-pub fn Grandson.say(edit self, words: Str) {
+pub fn Grandson.take_credit(edit self) {
+  @say(boasts[@boasts_made % boasts.size])
+  @boasts_made += 1
+}
+
+fn Grandson.say(edit self, words: Str) {
   @last_remark = words
   @since_remark = 0.0
 }

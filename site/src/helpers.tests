@@ -42,3 +42,17 @@ pub fn draw_square(tab: BrowserTab) {
   drag_through(tab, corners.map(((x, y)) => point(F64(x), F64(y)) * 100.0))
   tab.pointer_up()
 }
+
+// The colors in a row across the skirt of the portrait.
+pub fn skirt_colors(tab: BrowserTab) -> List<TestColor> {
+  box = tab.bounding_box(css("#portrait"))
+  List.filled_by(12, i => {
+    tab.color_at(
+      css("#portrait"),
+      box.width / 2.0 + box.height * F64(i - 6) / 60.0,
+      box.height * 0.76,
+    )
+  })
+}
+
+pub fn is_greenish(color: TestColor) -> Bool { color.g > color.r + 60 and color.g > color.b }

@@ -1,7 +1,8 @@
 // What the two of them are up to, and how the pointer and the passing of time change that.
 import ./drawing { Drawing }
+import ./lap { lap_of_honor }
 import ./plane { Point }
-import ./printing { Phase, phase_at, printed_at }
+import ./printing { Phase, laid_at, phase_at, printed_at }
 import ./ride { Ride }
 import ./tandem { Tandem }
 import ./track { Track }
@@ -17,7 +18,7 @@ pub type Activity =
   // She follows a pointer that isn't pressed, on dry tyres.
   | strolling(Ride)
   | dyeing(Drawing)
-  // A loop closed this long ago, and its cloth is being printed.
+  // A loop closed this long ago, and she rides a lap once its cloth is laid.
   | celebrating(ride: Ride, seconds: F64)
 
 // A loop that has been ridden to its end, and the strokes of the pointer that made it.
@@ -87,11 +88,14 @@ pub fn Outing.pass(edit self, seconds: F64) -> Loop? {
       ride.forget_all_but(dry_steps)
     }
     :dyeing(drawing) => drawing.advance(steps)
-    :celebrating(_, so_far) => so_far += seconds
+    :celebrating(ride, so_far) => {
+      so_far += seconds
+      if so_far > laid_at { ride.advance(seconds * least_steps_a_second) }
+    }
   }
 
   finished = try @finished_loop()
-  @activity = :celebrating(Ride(@tandem(), @tandem().rear), 0.0)
+  @activity = :celebrating(lap_of_honor(@tandem()), 0.0)
   finished
 }
 

@@ -1,6 +1,6 @@
 // The ground that they ride on: its canvases, its pointer and its frames.
 import browser
-import ./paint/pens { wiped }
+import ./paint/pens { viewport_of, wiped }
 import ./paint/scene { paint_scene }
 import ./plane { Point }
 import ./printer
@@ -61,11 +61,6 @@ fn place_of(event: PointerEvent) -> Point {
   Viewport { width: event.width, height: event.height }.ground_at(event.x, event.y)
 }
 
-fn viewport_of(canvas: HTMLCanvasElement) -> Viewport {
-  box = canvas.get_bounding_client_rect()
-  Viewport { width: box.width, height: box.height, density: min(window.device_pixel_ratio, 2.0) }
-}
-
 fn animate(canvas: HTMLCanvasElement) {
   var last_frame = await Window.next_frame()
   loop {
@@ -73,6 +68,12 @@ fn animate(canvas: HTMLCanvasElement) {
     workshop.pass(((now - last_frame) / 1000.0).clamp(0.0, longest_frame_seconds))
     last_frame = now
     @viewport = viewport_of(canvas)
-    paint_scene(wiped(canvas, @viewport), workshop.outing, workshop.grandson, printer.bolt)
+    paint_scene(
+      wiped(canvas, @viewport),
+      workshop.outing,
+      workshop.grandson,
+      printer.bolt,
+      printer.dress,
+    )
   }
 }

@@ -1,6 +1,6 @@
 // The page's state.
 import ./grandson { Grandson }
-import ./outing { Outing }
+import ./outing { Loop, Outing }
 import ./plane { Point }
 import ./printer
 
@@ -13,7 +13,7 @@ var holder: Int? = none
 pub fn press(pointer: Int, place: Point) {
   if is_held_by_another(pointer) { return }
   @holder = pointer
-  if @outing.press(place) is some(finished) { printer.print(finished.track) }
+  if @outing.press(place) is some(finished) { print(finished) }
 }
 
 pub fn move_to(pointer: Int, place: Point) {
@@ -30,6 +30,14 @@ fn is_held_by_another(pointer: Int) -> Bool { @holder is not none and @holder !=
 
 pub fn pass(seconds: F64) {
   before = @outing.tandem()
-  if @outing.pass(seconds) is some(finished) { printer.print(finished.track) }
+  if @outing.pass(seconds) is some(finished) { print(finished) }
   @grandson.endure(before, @outing.tandem(), seconds)
+
+  // The dress waits until there's cloth to cut it from.
+  if @outing.phase() is :repeating(_) { printer.sew_dress() }
+}
+
+fn print(finished: Loop) {
+  printer.print(finished.track)
+  @grandson.take_credit()
 }

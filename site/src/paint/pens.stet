@@ -13,6 +13,11 @@ pub fn pen_for(canvas: HTMLCanvasElement) -> Pen {
   pen
 }
 
+pub fn viewport_of(canvas: HTMLCanvasElement) -> Viewport {
+  box = canvas.get_bounding_client_rect()
+  Viewport { width: box.width, height: box.height, density: min(window.device_pixel_ratio, 2.0) }
+}
+
 // Wipes the canvas, and returns a pen that draws in the ground's units.
 pub fn wiped(canvas: HTMLCanvasElement, viewport: Viewport) -> Pen {
   width = (viewport.width * viewport.density).round().to_int_clamped(low: 1)

@@ -16,17 +16,26 @@ import ./pens { Pen, circle, dot, fill, path_through, stroke }
 import ./tyres { paint_dry_tracks, paint_tracks }
 import ./yardage { Bolt }
 
-pub fn paint_scene(pen: Pen, outing: Outing, grandson: Grandson, bolt: Bolt?) {
+pub fn paint_scene(
+  pen: Pen,
+  outing: Outing,
+  grandson: Grandson,
+  bolt: Bolt?,
+  dress: CanvasPattern?,
+) {
   match outing.activity {
     :strolling(ride) => paint_dry_tracks(pen, ride.behind())
     :dyeing(drawing) => paint_wet_tracks(pen, drawing.ride)
-    :celebrating(_, _) => if bolt is some(new) { paint_new_motif(pen, new, outing.phase()) }
+    :celebrating(ride, _) => {
+      if bolt is some(new) { paint_new_motif(pen, new, outing.phase()) }
+      paint_dry_tracks(pen, ride.behind())
+    }
   }
 
   tandem = outing.tandem()
   figures = bicycle(tandem) + [seated_grandmother(tandem)] + seated_grandson(tandem, grandson)
   paint_backing(pen, figures)
-  paint_figures(pen, figures, none)
+  paint_figures(pen, figures, dress)
   if outing.activity is :dyeing(drawing) { paint_rings(pen, drawing) }
 }
 

@@ -15,6 +15,9 @@ const echo_width = 3.6
 // The ground's tile has this many pixels to a unit.
 const sharpness = 2.0
 
+const dress_scale = 0.22
+const dress_pixels = 320
+
 // Everything that it takes to print a cloth.
 pub type Bolt {
   pub readonly cloth: Cloth,
@@ -50,7 +53,15 @@ pub fn Bolt.unroll(self, pen: Pen, corner: Point, share: F64 = 1.0) {
   }
 }
 
-pub fn Bolt.print(self, pen: Pen, stamp: Stamp) {
+// The cloth at the size that suits a dress.
+pub fn Bolt.dress_length(self) -> CanvasPattern {
+  tile = @cloth.repeat.tile
+  pen = blank(dress_pixels, dress_pixels, F64(dress_pixels) / tile)
+  @unroll(pen, point(tile, tile) / 2.0)
+  tiled(pen, tile * dress_scale)
+}
+
+fn Bolt.print(self, pen: Pen, stamp: Stamp) {
   press(pen, if stamp.is_accent { @accent_block } else { @main_block }, stamp)
   share = @heart else return
   heart = Stamp { ..stamp, radius: stamp.radius * share, is_mirrored: not stamp.is_mirrored }
@@ -65,9 +76,14 @@ fn dyed_ground(cloth: Cloth) -> CanvasPattern {
   pen.fill_rect(-half, -half, 2.0 * half, 2.0 * half)
   paint_echoes(pen, cloth)
   stroke(pen, paths_through(veins(half, 1100.0)), 0.6, "rgb(18 20 58 / 0.3)")
+  tiled(pen, cloth.repeat.tile)
+}
 
+// Repeats a pen's square canvas, with one tile centered on the origin.
+fn tiled(pen: Pen, side: F64) -> CanvasPattern {
+  scale = side / F64(pen.canvas.width)
   pattern = pen.create_pattern(pen.canvas, "repeat") else panic("the tile is empty")
-  pattern.set_transform(a: 1.0 / sharpness, d: 1.0 / sharpness, e: -half, f: -half)
+  pattern.set_transform(a: scale, d: scale, e: -side / 2.0, f: -side / 2.0)
   pattern
 }
 
