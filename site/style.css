@@ -66,6 +66,36 @@ body {
   background: repeating-conic-gradient(at 50% 100%, var(--indigo) 0 5deg, #28358a 5deg 10deg);
 }
 
+.choices h2 {
+  margin: 0 0 5px;
+  color: var(--marigold);
+  font: italic 700 1rem/1.1 var(--font-heading);
+  letter-spacing: 0;
+}
+
+.choices > div {
+  display: flex;
+  gap: 6px;
+}
+
+.choices button {
+  flex: 1;
+  min-width: 0;
+  padding-inline: 0;
+}
+
+.panel button,
+.hint button {
+  border: 1px solid #4a56a8;
+  background: var(--indigo);
+  color: var(--wax);
+}
+
+.panel button:hover,
+.hint button:hover {
+  border-color: var(--marigold);
+}
+
 /* Until it's dyed, the ground is woven calico. */
 .stage {
   grid-area: stage;
@@ -126,4 +156,31 @@ body {
   border: solid var(--ink);
   border-width: 0 2px 2px 0;
   background: white;
+}
+
+.hint {
+  position: absolute;
+  inset: auto 10px 16px;
+  display: flex;
+  gap: 12px;
+  align-items: center;
+  width: fit-content;
+  margin-inline: auto;
+  padding: 9px 20px;
+  border-radius: 24px;
+  background: var(--ink);
+  color: var(--wax);
+  font-size: 1rem;
+  line-height: 1.25;
+  text-align: center;
+  pointer-events: none;
+}
+
+.hint p {
+  margin: 0;
+}
+
+.hint button {
+  flex: none;
+  pointer-events: auto;
 }

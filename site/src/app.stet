@@ -1,15 +1,16 @@
-import ./portrait { Portrait }
+import ./panel { Panel }
 import ./stage { Stage }
+import ./workshop
+
+task open_with_a_lesson { workshop.teach(:petals) }
 
 view Page() {
-  <main class="page">
+  <main class="page" on.keydown.escape={workshop.rub_out()}>
     <header class="masthead dark">
       <h1>"Grandmother " <em>"Is Steering"</em></h1>
       <p>"Her wheel goes where you point. His goes wherever it must."</p>
     </header>
     <Stage/>
-    <aside class="panel dark">
-      <Portrait/>
-    </aside>
+    <Panel/>
   </main>
 }

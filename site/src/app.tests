@@ -91,3 +91,42 @@ test "she sets off again in a dress made from the cloth" {
     .filled_by(12, i => tab.color_at(css("#riders"), 488.0, 382.0 + 3.0 * F64(i)))
     .any(is_greenish)
 }
+
+test "the page opens with a lesson, which ends in a cloth and an invitation" {
+  tab = open_page()
+  expect tab.texts(css(".hint p")) == ["For petals, sway a little on the way round."]
+  wait(8s)
+  expect tab.texts(css(".hint p")) == ["Press and draw a loop. A little wiggle goes a long way."]
+  expect color_on(tab, "#cloth", point(480.0, 390.0)) != "clear"
+
+  tab.click("Fans")
+  expect tab.texts(css(".hint p")) == ["For fans, ride straight and then turn a sharp corner."]
+  expect tab.count(css("#cloth.faded")) == 1
+  tab.press("escape")
+  expect tab.count(css("#cloth.faded")) == 0
+}
+
+test "a line that's left open prints nothing until it's dragged on to the ring" {
+  tab = open_page()
+  drag_through(tab, [point(0.0, 0.0), point(200.0, 0.0), point(200.0, 200.0)])
+  tab.pointer_up()
+  wait(4s)
+  expect tab.texts(css(".hint p")) == ["It isn't a loop yet. Drag her on to the red ring."]
+  expect color_on(tab, "#riders", point(-24.0, 0.0)) == red
+  expect color_on(tab, "#cloth", point(0.0, 0.0)) == "clear"
+
+  drag_through(tab, [point(190.0, 210.0), point(10.0, 10.0)])
+  wait(4s)
+  expect color_on(tab, "#cloth", point(0.0, 0.0)) != "clear"
+}
+
+test "an open line can be rubbed out" {
+  tab = open_page()
+  drag_through(tab, [point(-300.0, 0.0), point(200.0, 0.0)])
+  tab.pointer_up()
+  wait(1s)
+  expect color_on(tab, "#riders", point(0.0, 0.0)) != "clear"
+  tab.click("Rub it out")
+  wait(200ms)
+  expect color_on(tab, "#riders", point(0.0, 0.0)) == "clear"
+}

@@ -1,6 +1,7 @@
 // What the two of them are up to, and how the pointer and the passing of time change that.
 import ./drawing { Drawing }
 import ./lap { lap_of_honor }
+import ./lessons { Lesson }
 import ./plane { Point }
 import ./printing { Phase, laid_at, phase_at, printed_at }
 import ./ride { Ride }
@@ -13,15 +14,17 @@ pub const dry_steps = 240
 // She hurries more the further behind the pointer she is, so that she's about this late.
 const seconds_behind = 0.09
 const least_steps_a_second = 150.0
+const lesson_steps_a_second = 210.0
 
 pub type Activity =
   // She follows a pointer that isn't pressed, on dry tyres.
   | strolling(Ride)
   | dyeing(Drawing)
+  | teaching(lesson: Lesson, ride: Ride)
   // A loop closed this long ago, and she rides a lap once its cloth is laid.
   | celebrating(ride: Ride, seconds: F64)
 
-// A loop that has been ridden to its end, and the strokes of the pointer that made it.
+// A loop that has been ridden to its end, and the strokes of the pointer that made it, if any did.
 pub data Loop { track: Track, strokes: List<List<Point>> }
 
 pub type Outing { pub readonly activity: Activity }
@@ -32,28 +35,51 @@ fn stroll_from(tandem: Tandem) -> Activity { :strolling(Ride(tandem, tandem.rear
 
 pub fn Outing.ride(self) -> read Ride {
   match @activity {
-    :strolling(ride) | :celebrating(ride, _) => ride
+    :strolling(ride) | :teaching(_, ride) | :celebrating(ride, _) => ride
     :dyeing(drawing) => drawing.ride
   }
 }
 
 pub fn Outing.tandem(self) -> Tandem { @ride().tandem() }
 
+pub fn Outing.has_wet_tyres(self) -> Bool { @activity is :dyeing(_) | :teaching(_, _) }
+
 // How far the latest cloth has got.
 pub fn Outing.phase(self) -> Phase {
   phase_at(if @activity is :celebrating(_, seconds) { seconds } else { printed_at })
 }
 
-// If she's still on her way round a loop that has closed, she finishes it first, and it's returned.
+// This, and each other interruption, returns any loop that it made her finish.
 pub fn Outing.press(edit self, place: Point) -> Loop? {
   if edit @activity is :dyeing(drawing) {
     if drawing.pick_up(place) { return none }
+  }
+
+  finished = @hurry_home()
+  @activity = :dyeing(Drawing(@tandem(), place))
+  finished
+}
+
+pub fn Outing.teach(edit self, lesson: Lesson, showing: Int) -> Loop? {
+  finished = @hurry_home()
+  @activity = :teaching(lesson, lesson.ride(@tandem(), showing))
+  finished
+}
+
+// Gives up a lesson, or a line that hasn't closed.
+pub fn Outing.rub_out(edit self) -> Loop? {
+  finished = @hurry_home()
+  if @has_wet_tyres() { @activity = stroll_from(@tandem()) }
+  finished
+}
+
+// A loop that has closed is never lost, even if she was still on her way round it.
+fn Outing.hurry_home(edit self) -> Loop? {
+  if edit @activity is :dyeing(drawing) {
     if drawing.stage == :closed { drawing.advance(F64.infinity()) }
   }
 
-  finished = @finished_loop()
-  @activity = :dyeing(Drawing(@tandem(), place))
-  finished
+  @finished_loop()
 }
 
 pub fn Outing.move_to(edit self, place: Point) {
@@ -64,7 +90,7 @@ pub fn Outing.move_to(edit self, place: Point) {
   match edit @activity {
     :strolling(ride) => ride.follow(place)
     :dyeing(drawing) => drawing.move_to(place)
-    :celebrating(_, _) => {}
+    :teaching(_, _) | :celebrating(_, _) => {}
   }
 }
 
@@ -88,6 +114,7 @@ pub fn Outing.pass(edit self, seconds: F64) -> Loop? {
       ride.forget_all_but(dry_steps)
     }
     :dyeing(drawing) => drawing.advance(steps)
+    :teaching(_, ride) => ride.advance(seconds * lesson_steps_a_second)
     :celebrating(ride, so_far) => {
       so_far += seconds
       if so_far > laid_at { ride.advance(seconds * least_steps_a_second) }
@@ -100,7 +127,13 @@ pub fn Outing.pass(edit self, seconds: F64) -> Loop? {
 }
 
 fn Outing.finished_loop(self) -> Loop? {
-  :dyeing(drawing) = @activity else return none
-  if drawing.stage != :closed or drawing.ride.steps_left() > 0 { return none }
-  Loop { track: drawing.ride.course(), strokes: drawing.strokes }
+  if @ride().steps_left() > 0 { return none }
+  match @activity {
+    :dyeing(drawing) if drawing.stage == :closed => Loop {
+      track: drawing.ride.course(),
+      strokes: drawing.strokes,
+    }
+    :teaching(_, ride) => Loop { track: ride.course(), strokes: [] }
+    else => none
+  }
 }

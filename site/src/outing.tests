@@ -50,3 +50,18 @@ test "a click calls her over, and she then follows the pointer again" {
   expect outing.activity is :strolling(_)
   expect distance(outing.tandem().rear, point(100.0, 100.0)) < 1e-9
 }
+
+test "each lesson ends in a loop whose two tracks both close" (lesson: Lesson) {
+  var outing = Outing()
+  _ = outing.teach(lesson, each(0..3))
+  outing.move_to(point(300.0, 300.0))
+  [finished] = loops_within(edit outing, 100) else panic("there should be one loop")
+  (first, last) = (finished.track.steps[0], finished.track.end())
+  expect distance(first.rear, last.rear) <= 3.0 and distance(first.front(), last.front()) <= 3.0
+}
+
+test "neither a lesson nor rubbing out loses a loop that has closed" {
+  var taught = with_square_drawn(), rubbed = with_square_drawn()
+  expect taught.teach(:fans, 0) is not none and rubbed.rub_out() is not none
+  expect rubbed.rub_out() is none
+}

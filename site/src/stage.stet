@@ -1,5 +1,6 @@
 // The ground that they ride on: its canvases, its pointer and its frames.
 import browser
+import ./hint { Hint }
 import ./paint/pens { viewport_of, wiped }
 import ./paint/scene { paint_scene }
 import ./plane { Point }
@@ -26,6 +27,7 @@ pub view Stage() {
       on.mount={await animate(element)}
     ></canvas>
     if workshop.grandson.remark() is some(words) { <SpeechBubble words={words} key={words}/> }
+    <Hint/>
   </section>
 }
 
@@ -43,11 +45,7 @@ view ClothOnGround() {
     if @phase is :repeating(share) { bolt.unroll(pen, @viewport.corner(), share: share) }
   }
 
-  <canvas
-    id="cloth"
-    aria-hidden="true"
-    class.faded={workshop.outing.activity is :dyeing(_)}
-  ></canvas>
+  <canvas id="cloth" aria-hidden="true" class.faded={workshop.outing.has_wet_tyres()}></canvas>
 }
 
 // The bubble stays where he spoke, since nobody could read one that kept up with him.

@@ -1,11 +1,14 @@
 // The page's state.
 import ./grandson { Grandson }
+import ./lessons { Lesson }
 import ./outing { Loop, Outing }
 import ./plane { Point }
 import ./printer
 
 pub var outing = Outing()
 pub var grandson = Grandson {}
+
+var showings = Map<Lesson, Int>()
 
 // The pointer that's drawing. Any other finger is ignored until this one lifts.
 var holder: Int? = none
@@ -27,6 +30,16 @@ pub fn release(pointer: Int) {
 }
 
 fn is_held_by_another(pointer: Int) -> Bool { @holder is not none and @holder != pointer }
+
+pub fn teach(lesson: Lesson) {
+  showing = @showings.get(lesson) else 0
+  @showings[lesson] = showing + 1
+  if @outing.teach(lesson, showing) is some(finished) { print(finished) }
+}
+
+pub fn rub_out() {
+  if @outing.rub_out() is some(finished) { print(finished) }
+}
 
 pub fn pass(seconds: F64) {
   before = @outing.tandem()

@@ -26,6 +26,10 @@ pub fn paint_scene(
   match outing.activity {
     :strolling(ride) => paint_dry_tracks(pen, ride.behind())
     :dyeing(drawing) => paint_wet_tracks(pen, drawing.ride)
+    :teaching(_, ride) => {
+      paint_chalk_line(pen, ride)
+      paint_wet_tracks(pen, ride)
+    }
     :celebrating(ride, _) => {
       if bolt is some(new) { paint_new_motif(pen, new, outing.phase()) }
       paint_dry_tracks(pen, ride.behind())
@@ -41,6 +45,11 @@ pub fn paint_scene(
 
 fn paint_wet_tracks(pen: Pen, ride: Ride) {
   paint_tracks(pen, ride.behind().map(step => step.rear), ride.behind().map(step => step.front()))
+}
+
+// In a lesson, this is the line that a pointer would have to draw.
+fn paint_chalk_line(pen: Pen, ride: Ride) {
+  stroke(pen, path_through(ride.course().steps.map(step => step.rear)), 2.5, "rgb(31 42 112 / 0.3)")
 }
 
 fn paint_new_motif(pen: Pen, bolt: Bolt, phase: Phase) {

@@ -1,0 +1,25 @@
+// One line that says what to do next.
+import ./outing { Activity }
+import ./workshop
+
+pub view Hint() {
+  live words = advice(workshop.outing.activity)
+  live is_waiting = workshop.outing.activity is :dyeing(drawing) and drawing.stage == :waiting
+
+  <div class="hint dark">
+    <p role="status">{@words}</p>
+    if @is_waiting {
+      <button class="small" on.click={workshop.rub_out()}>"Rub it out"</button>
+    }
+  </div>
+}
+
+fn advice(activity: Activity) -> Text {
+  match activity {
+    :teaching(lesson, _) => lesson.tip
+    :dyeing(drawing) if drawing.stage == :waiting =>
+      "It isn't a loop yet. Drag her on to the red ring."
+    :dyeing(_) => "Come back to the red ring, or cross her dots and let go."
+    :strolling(_) | :celebrating(_, _) => "Press and draw a loop. A little wiggle goes a long way."
+  }
+}
