@@ -96,6 +96,20 @@ body {
   border-color: var(--marigold);
 }
 
+.panel button[aria-pressed="true"] {
+  border-color: var(--marigold);
+  background: var(--marigold);
+  color: var(--ink);
+}
+
+.panel button.swatch {
+  background: repeating-radial-gradient(circle at 0 100%, var(--color) 0 7px, var(--echo) 7.5px 9.5px, var(--color) 10px);
+}
+
+.swatch[aria-pressed="true"] {
+  box-shadow: 0 0 0 2px var(--wax), inset 0 0 0 2px var(--ink);
+}
+
 /* Until it's dyed, the ground is woven calico. */
 .stage {
   grid-area: stage;

@@ -1,3 +1,4 @@
+import widgets/toasts
 import ./panel { Panel }
 import ./stage { Stage }
 import ./workshop
@@ -12,5 +13,6 @@ view Page() {
     </header>
     <Stage/>
     <Panel/>
+    <toasts.ToastList/>
   </main>
 }

@@ -5,12 +5,13 @@ import ./motif { Motif }
 import ./plane { Point, point, polar }
 
 // The motif always has all three dyes. `echo` is for the lines that ripple out from it.
-pub table Ground | label: Str | color: Str | echo: Str | outer: Str | middle: Str | inner: Str {
-  lagoon         | "Lagoon"   | green      | "#075c58" | indigo     | red         | marigold
-  midnight       | "Midnight" | "#151a4e"  | "#3a57b5" | red        | indigo      | marigold
-  hibiscus       | "Hibiscus" | "#a51650"  | "#e2598a" | indigo     | marigold    | red
-  saffron        | "Saffron"  | "#f8c63c"  | "#e07c14" | red        | indigo      | marigold
-  shea           | "Shea"     | wax        | "#7f9bd1" | indigo     | red         | marigold
+pub table Ground | label: Str | color: Literal | echo: Literal | outer: Str | middle: Str
+    | inner: Str {
+  lagoon   | "Lagoon"   | "#0b8472" | "#075c58" | indigo | red      | marigold
+  midnight | "Midnight" | "#151a4e" | "#3a57b5" | red    | indigo   | marigold
+  hibiscus | "Hibiscus" | "#a51650" | "#e2598a" | indigo | marigold | red
+  saffron  | "Saffron"  | "#f8c63c" | "#e07c14" | red    | indigo   | marigold
+  shea     | "Shea"     | "#fbf1d9" | "#7f9bd1" | indigo | red      | marigold
 }
 
 // The dyes from his track inward.

@@ -1,6 +1,9 @@
 // The controls beside the stage.
+import icons { Icon }
+import ./cloth { Ground, Repeat }
 import ./lessons { Lesson }
 import ./portrait { Portrait }
+import ./printer
 import ./workshop
 
 pub view Panel() {
@@ -11,7 +14,39 @@ pub view Panel() {
         <button on.click={workshop.teach(lesson)}>{lesson.label}</button>
       }
     </Choices>
+    <Styles/>
+    <button disabled={printer.bolt is none} on.click={printer.save_picture()}>
+      <Icon name={icons.download}/>
+      "Save as a picture"
+    </button>
   </aside>
+}
+
+view Styles() {
+  <Choices label="Ground">
+    for ground in Ground.all {
+      <button
+        class="swatch"
+        aria-label={ground.label}
+        aria-pressed={printer.ground == ground}
+        style.--color={ground.color}
+        style.--echo={ground.echo}
+        disabled={printer.bolt is none}
+        on.click={printer.restyle(new_ground: ground)}
+      ></button>
+    }
+  </Choices>
+  <Choices label="Repeat">
+    for repeat in Repeat.all {
+      <button
+        aria-pressed={printer.repeat == repeat}
+        disabled={printer.bolt is none}
+        on.click={printer.restyle(new_repeat: repeat)}
+      >
+        {repeat.label}
+      </button>
+    }
+  </Choices>
 }
 
 view Choices(label: Str, children: view()) {

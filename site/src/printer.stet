@@ -1,9 +1,15 @@
 // The cloth that's on the ground, painted and ready to print wherever it's shown.
 import browser
-import ./cloth { Cloth, Ground }
+import widgets/toasts
+import ./cloth { Cloth, Ground, Repeat }
 import ./motif { Motif }
+import ./paint/pens { blank }
 import ./paint/yardage { Bolt }
+import ./plane { point }
 import ./track { Track }
+
+const picture_pixels = 2400
+const tiles_in_picture = 2.0
 
 pub var bolt: Bolt? = none
 
@@ -14,10 +20,25 @@ pub var edition = 0
 pub var dress: CanvasPattern? = none
 pub var dress_edition = 0
 
+pub live ground = @bolt?.cloth.ground
+pub live repeat = @bolt?.cloth.repeat
+
 // Each new cloth is dyed on the next ground.
 pub fn print(track: Track) {
-  ground = @bolt?.cloth.ground.next() else Ground.lagoon
-  @bolt = Bolt(Cloth { motif: Motif(track), ground, repeat: :half_drop })
+  lay(Cloth {
+    motif: Motif(track),
+    ground: @ground?.next() else :lagoon,
+    repeat: @repeat else :half_drop,
+  })
+}
+
+pub fn restyle(new_ground: Ground? = none, new_repeat: Repeat? = none) {
+  now = @bolt?.cloth else return
+  lay(Cloth { ..now, ground: new_ground else now.ground, repeat: new_repeat else now.repeat })
+}
+
+pub fn lay(take cloth: Cloth) {
+  @bolt = Bolt(cloth)
   @edition += 1
 }
 
@@ -25,4 +46,19 @@ pub fn sew_dress() {
   if @dress_edition == @edition { return }
   @dress = @bolt?.dress_length()
   @dress_edition = @edition
+}
+
+// The picture is a whole number of tiles across, so copies of it join up.
+pub action save_picture() {
+  skip if running
+
+  saved = @bolt else return
+  side = saved.cloth.repeat.tile * tiles_in_picture
+  pen = blank(picture_pixels, picture_pixels, F64(picture_pixels) / side)
+  saved.unroll(pen, point(side, side) / 2.0)
+  if await pen.canvas.blob("image/png") is some(picture) {
+    Files.download(File([picture], "grandmothers-cloth.png", type: "image/png"))
+  } else {
+    toasts.show("The picture couldn't be made.", kind: :error)
+  }
 }

@@ -1,0 +1,55 @@
+import test_tabs { BrowserTab, css, wait }
+import ./colors { indigo, marigold }
+import ./helpers { draw_square, dye_on, is_greenish, open_page, skirt_colors }
+import ./plane { point }
+
+with test_tabs
+
+fn page_with_cloth() -> BrowserTab {
+  tab = open_page()
+  draw_square(tab)
+  wait(4s)
+  tab
+}
+
+test "there's nothing to dye or save until there's a cloth" {
+  tab = open_page()
+  expect tab.is_disabled("Shea") and tab.is_disabled("Mirror")
+  expect tab.is_disabled("Save as a picture")
+}
+
+test "choosing a ground dyes both the cloth and the dress" {
+  tab = page_with_cloth()
+  expect tab.attribute("Lagoon", "aria-pressed") == "true"
+  expect dye_on(tab, "#cloth", point(0.0, 0.0)) == "#0b8472"
+
+  tab.click("Hibiscus")
+  wait(200ms)
+  expect tab.attribute("Lagoon", "aria-pressed") == "false"
+  expect dye_on(tab, "#cloth", point(0.0, 0.0)) == "#a51650"
+  expect not skirt_colors(tab).any(is_greenish)
+}
+
+test "the mirror repeat reflects the motif, and swaps its dyes" {
+  tab = page_with_cloth()
+  tab.click("Mirror")
+  wait(200ms)
+
+  // This is in the inner band of the bottom right fan, at this repeat's size.
+  expect dye_on(tab, "#cloth", point(42.0, 66.0)) == marigold
+  expect dye_on(tab, "#cloth", point(280.0 - 42.0, 66.0)) == indigo
+  expect dye_on(tab, "#cloth", point(42.0, 280.0 - 66.0)) == indigo
+  expect dye_on(tab, "#cloth", point(280.0 - 42.0, 280.0 - 66.0)) == marigold
+}
+
+test "the cloth is saved as a large PNG" {
+  tab = page_with_cloth()
+  tab.click("Save as a picture")
+  wait(1s)
+  [file] = tab.downloads() else panic("there should be one download")
+  expect file.name == "grandmothers-cloth.png" and file.body[1..].starts_with("PNG")
+  expect file.body.be32(16) == 2400 and file.body.be32(20) == 2400
+
+  // A blank picture would compress to far less.
+  expect file.body.size > 1_000_000
+}
