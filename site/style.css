@@ -75,12 +75,13 @@ body {
 
 .choices > div {
   display: flex;
-  gap: 6px;
+  gap: 5px;
 }
 
 .choices button {
-  flex: 1;
+  flex: auto;
   min-width: 0;
+  font-size: 0.85rem;
   padding-inline: 0;
 }
 

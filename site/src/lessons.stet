@@ -9,11 +9,12 @@ const sightings = 420
 pub table Lesson | label: Str | tip: Str {
   petals         | "Petals"   | "For petals, sway a little on the way round."
   fans           | "Fans"     | "For fans, ride straight and then turn a sharp corner."
-  stars          | "Stars"    | "For stars, ride a small circle with the tiniest shiver."
-  curls          | "Curls"    | "For curls, add little loops to a large one."
+  stars          | "Stars"    | "For stars, ride short sides with blunt corners."
+  suns           | "Suns"     | "For suns, ride a small circle with the tiniest shiver."
+  daisies        | "Daisies"  | "For daisies, add little curls on the outside."
 }
 
-// Each showing of a lesson has a different number of arms from the one before.
+// A lesson has three variants, which are shown in turn.
 pub fn Lesson.ride(self, tandem: Tandem, showing: Int) -> Ride {
   var ride = Ride(tandem, @pointer_at(0.0, showing))
   for i in 1..=sightings {
@@ -28,10 +29,11 @@ pub fn Lesson.ride(self, tandem: Tandem, showing: Int) -> Ride {
 fn Lesson.pointer_at(self, angle: F64, showing: Int) -> Point {
   variant = showing.floor_mod(3)
   match self {
-    :petals => polar(125.0 + 13.0 * ([7.0, 5.0, 8.0][variant] * angle).sin(), angle)
-    :fans => on_polygon([5.0, 3.0, 6.0][variant], 105.0, angle)
-    :stars => polar(85.0 + 3.2 * ([9.0, 11.0, 8.0][variant] * angle).sin(), angle)
-    :curls => polar(125.0, angle) - polar(42.0, [5.0, 6.0, 7.0][variant] * -angle)
+    :petals => polar(105.0 + 11.0 * ([6.0, 7.0, 5.0][variant] * angle).sin(), angle)
+    :fans => on_polygon([3.0, 4.0, 3.0][variant], [120.0, 120.0, 60.0][variant], angle)
+    :stars => on_polygon([5.0, 6.0, 8.0][variant], 105.0, angle)
+    :suns => polar(85.0 + 3.2 * ([9.0, 11.0, 8.0][variant] * angle).sin(), angle)
+    :daisies => polar(125.0, angle) - polar(42.0, [5.0, 4.0, 6.0][variant] * -angle)
   }
 }
 
