@@ -111,6 +111,26 @@ body {
   box-shadow: 0 0 0 2px var(--wax), inset 0 0 0 2px var(--ink);
 }
 
+.shelf > div {
+  display: grid;
+  grid-template-columns: repeat(6, 1fr);
+}
+
+.shelf button {
+  height: auto;
+  padding: 2px;
+}
+
+.shelf canvas {
+  width: 100%;
+}
+
+.shelf p {
+  margin: 0;
+  font-size: 0.85rem;
+  opacity: 0.7;
+}
+
 /* Until it's dyed, the ground is woven calico. */
 .stage {
   grid-area: stage;

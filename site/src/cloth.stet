@@ -1,4 +1,5 @@
 // A cloth is a motif, the dyes that it's printed in and the way that it repeats.
+import json { Json }
 import math { pi, tau }
 import ./colors { green, indigo, marigold, red, wax }
 import ./motif { Motif }
@@ -14,6 +15,8 @@ pub table Ground | label: Str | color: Literal | echo: Literal | outer: Str | mi
   shea     | "Shea"     | "#fbf1d9" | "#7f9bd1" | indigo | red      | marigold
 }
 
+pub Ground is Json
+
 // The dyes from his track inward.
 pub fn Ground.dyes(self) -> List<Text> { [@outer, @middle, @inner] }
 
@@ -25,6 +28,8 @@ pub table Repeat | label: Str  | tile: F64 {
   mirror         | "Mirror"    | 560.0
   rosette        | "Rosette"   | 600.0
 }
+
+pub Repeat is Json
 
 pub data Cloth { motif: Motif, ground: Ground, repeat: Repeat }
 

@@ -4,6 +4,8 @@ import ./cloth { Ground, Repeat }
 import ./lessons { Lesson }
 import ./portrait { Portrait }
 import ./printer
+import ./shelf { Shelf }
+import ./wardrobe
 import ./workshop
 
 pub view Panel() {
@@ -15,6 +17,7 @@ pub view Panel() {
       }
     </Choices>
     <Styles/>
+    <Shelf/>
     <button disabled={printer.bolt is none} on.click={printer.save_picture()}>
       <Icon name={icons.download}/>
       "Save as a picture"
@@ -32,7 +35,7 @@ view Styles() {
         style.--color={ground.color}
         style.--echo={ground.echo}
         disabled={printer.bolt is none}
-        on.click={printer.restyle(new_ground: ground)}
+        on.click={wardrobe.restyle(ground, printer.repeat)}
       ></button>
     }
   </Choices>
@@ -41,7 +44,7 @@ view Styles() {
       <button
         aria-pressed={printer.repeat == repeat}
         disabled={printer.bolt is none}
-        on.click={printer.restyle(new_repeat: repeat)}
+        on.click={wardrobe.restyle(printer.ground, repeat)}
       >
         {repeat.label}
       </button>

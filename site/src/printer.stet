@@ -20,21 +20,19 @@ pub var edition = 0
 pub var dress: CanvasPattern? = none
 pub var dress_edition = 0
 
-pub live ground = @bolt?.cloth.ground
-pub live repeat = @bolt?.cloth.repeat
+pub live ground = @bolt?.cloth.ground else Ground.lagoon
+pub live repeat = @bolt?.cloth.repeat else Repeat.half_drop
 
 // Each new cloth is dyed on the next ground.
 pub fn print(track: Track) {
-  lay(Cloth {
-    motif: Motif(track),
-    ground: @ground?.next() else :lagoon,
-    repeat: @repeat else :half_drop,
-  })
+  next_ground = if @bolt is none { @ground } else { @ground.next() }
+  lay(Cloth { motif: Motif(track), ground: next_ground, repeat: @repeat })
 }
 
-pub fn restyle(new_ground: Ground? = none, new_repeat: Repeat? = none) {
-  now = @bolt?.cloth else return
-  lay(Cloth { ..now, ground: new_ground else now.ground, repeat: new_repeat else now.repeat })
+pub fn restyle(new_ground: Ground, new_repeat: Repeat) {
+  if @bolt is some(laid) {
+    lay(Cloth { ..laid.cloth, ground: new_ground, repeat: new_repeat })
+  }
 }
 
 pub fn lay(take cloth: Cloth) {

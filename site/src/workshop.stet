@@ -1,9 +1,11 @@
 // The page's state.
 import ./grandson { Grandson }
+import ./keepsake { Keepsake }
 import ./lessons { Lesson }
 import ./outing { Loop, Outing }
 import ./plane { Point }
 import ./printer
+import ./wardrobe
 
 pub var outing = Outing()
 pub var grandson = Grandson {}
@@ -41,6 +43,11 @@ pub fn rub_out() {
   if @outing.rub_out() is some(finished) { print(finished) }
 }
 
+pub fn wear(kept: Keepsake) {
+  rub_out()
+  wardrobe.wear(kept)
+}
+
 pub fn pass(seconds: F64) {
   before = @outing.tandem()
   if @outing.pass(seconds) is some(finished) { print(finished) }
@@ -51,6 +58,6 @@ pub fn pass(seconds: F64) {
 }
 
 fn print(finished: Loop) {
-  printer.print(finished.track)
+  wardrobe.print(finished)
   @grandson.take_credit()
 }

@@ -6,12 +6,15 @@ import ./flood { paint_flood }
 import ./pens { Pen, blank }
 import ./tyres { paint_tracks }
 
-const pixels = 1024
-
 // His ribbon overhangs his track by this much.
 const margin = 12.0
 
-pub fn carve(motif: Motif, dyes: [Text], ribbon_color: Str) -> HTMLCanvasElement {
+pub fn carve(
+  motif: Motif,
+  dyes: [Text],
+  ribbon_color: Str,
+  pixels: Int = 1024,
+) -> HTMLCanvasElement {
   pen = blank(pixels, pixels, F64(pixels) / (2.0 * as_ridden(motif).radius))
   pen.translate(-motif.middle.x, -motif.middle.y)
   paint_flood(pen, motif, dyes)

@@ -1,0 +1,18 @@
+// A cloth as it's saved. Only the pointer's strokes are kept, so even a saved cloth has to be
+// ridden.
+import json { Json }
+import ./cloth { Cloth, Ground, Repeat }
+import ./drawing { replay }
+import ./motif { Motif }
+import ./plane { Point, is_within }
+
+// Saved text can be edited, and a stroke that's far beyond any screen would take too long to ride.
+pub data Keepsake { key id: Text, strokes: List<List<Point>>, ground: Ground, repeat: Repeat }
+  where strokes.all(stroke => stroke.all(place => is_within(place, 50_000.0)))
+
+pub Keepsake is Json
+
+pub fn Keepsake.cloth(self) -> Cloth? {
+  ridden = try replay(@strokes)
+  Cloth { motif: Motif(ridden.ride.course()), ground: @ground, repeat: @repeat }
+}

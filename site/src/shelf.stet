@@ -1,0 +1,45 @@
+// A swatch for each cloth in the wardrobe.
+import browser
+import ./colors { marigold }
+import ./keepsake { Keepsake }
+import ./paint/block { carve }
+import ./paint/pens { pen_for }
+import ./wardrobe
+import ./workshop
+
+const swatch_pixels = 96
+
+pub view Shelf() {
+  <div class="choices shelf" role="group" aria-label="Your cloths">
+    <h2>"Your cloths"</h2>
+    if wardrobe.keepsakes.is_empty() {
+      <p>"The last {wardrobe.capacity} that you draw are kept here."</p>
+    }
+    <div>
+      for i, kept in wardrobe.keepsakes {
+        <button
+          class="swatch"
+          aria-label="Wear cloth {i + 1}"
+          aria-pressed={wardrobe.worn == kept.id}
+          style.--color={kept.ground.color}
+          style.--echo={kept.ground.color}
+          on.click={workshop.wear(kept)}
+        >
+          <canvas
+            key={kept.ground}
+            aria-hidden="true"
+            width={swatch_pixels}
+            height={swatch_pixels}
+            on.mount={paint_swatch(element, kept)}
+          ></canvas>
+        </button>
+      }
+    </div>
+  </div>
+}
+
+fn paint_swatch(canvas: HTMLCanvasElement, kept: Keepsake) {
+  cloth = kept.cloth() else return
+  image = carve(cloth.motif, cloth.ground.dyes(), marigold, pixels: swatch_pixels)
+  pen_for(canvas).draw_image(image, 0, 0)
+}

@@ -1,0 +1,73 @@
+import json
+import test_tabs { BrowserTab, css, wait }
+import ./helpers { color_on, drag_through, draw_square, dye_on, hex, open_page }
+import ./plane { Point, point, polar }
+
+with test_tabs
+
+fn cloth_sample(tab: BrowserTab) -> List<Text> {
+  List.filled_by(12, i => color_on(tab, "#cloth", polar(70.0 + 8.0 * F64(i), F64(i))))
+}
+
+fn saved_triangles(count: Int, size: F64) -> Text {
+  stroke: List<Point> = [point(0.0, 0.0), point(size, 0.0), point(0.0, size), point(0.0, 0.0)]
+  json.encode(List.filled_by(count, i => Keepsake {
+    id: "old-{i}",
+    strokes: [stroke],
+    ground: :shea,
+    repeat: :mirror,
+  }))
+}
+
+test "a cloth comes back after a reload just as it was left" {
+  tab = open_page()
+  draw_square(tab)
+  wait(4s)
+  tab.click("Saffron")
+  tab.click("Rosette")
+  before = cloth_sample(tab)
+
+  tab.reload()
+  tab.click("Wear cloth 1")
+  wait(200ms)
+  expect cloth_sample(tab) == before and not before.has("clear")
+  expect tab.count(css("#cloth.faded")) == 0
+  expect tab.attribute("Saffron", "aria-pressed") == "true"
+}
+
+test "the oldest cloth makes room for a new one" {
+  tab = open_page()
+  tab.store(:local, "cloths", saved_triangles(12, 90.0))
+  draw_square(tab)
+  wait(1s)
+  saved = tab.stored(:local, "cloths") else ""
+  expect tab.count(css(".shelf button")) == 12
+  expect saved.contains("old-10") and not saved.contains("old-11")
+  expect tab.attribute("Wear cloth 1", "aria-pressed") == "true"
+}
+
+test "a lesson isn't kept, and dyeing its cloth doesn't change one that is" {
+  tab = open_page()
+  tab.store(:local, "cloths", saved_triangles(1, 90.0))
+  tab.click("Wear cloth 1")
+  tab.click("Fans")
+  wait(4s)
+  tab.click("Hibiscus")
+  expect tab.attribute("Wear cloth 1", "aria-pressed") == "false"
+  expect tab.stored(:local, "cloths") == saved_triangles(1, 90.0)
+}
+
+test "a saved stroke that no screen could hold is refused" {
+  tab = open_page()
+  tab.store(:local, "cloths", saved_triangles(1, 777.0).replace("777", "777000000"))
+  tab.reload()
+  expect tab.is_visible("The last 12 that you draw are kept here.")
+}
+
+test "a cloth is printed even if it can't be saved" {
+  tab = open_page()
+  tab.set_storage_full(true)
+  draw_square(tab)
+  wait(4s)
+  expect not cloth_sample(tab).has("clear")
+}

@@ -1,0 +1,50 @@
+// The cloths that have been drawn in this browser, newest first.
+import page
+import storage
+import ./cloth { Ground, Repeat }
+import ./keepsake { Keepsake }
+import ./outing { Loop }
+import ./printer
+
+pub const capacity = 12
+
+live saved = storage.slot("cloths", List<Keepsake>())
+pub live keepsakes = @saved.value
+
+// The id of the one that's on the ground.
+pub var worn: Text? = none
+
+// A lesson's cloth is printed but isn't kept, so that it can't push out one of yours.
+pub fn print(finished: Loop) {
+  printer.print(finished.track)
+  @worn = none
+  if finished.strokes.is_empty() { return }
+
+  newest = Keepsake {
+    id: page.uuid(),
+    strokes: finished.strokes,
+    ground: printer.ground,
+    repeat: printer.repeat,
+  }
+
+  @worn = newest.id
+  @saved.change(all => {
+    all.insert(0, newest)
+    all.truncate(capacity)
+  })
+}
+
+pub fn wear(kept: Keepsake) {
+  printer.lay(kept.cloth() else return)
+  @worn = kept.id
+}
+
+pub fn restyle(ground: Ground, repeat: Repeat) {
+  printer.restyle(ground, repeat)
+  id = @worn else return
+  @saved.change(all => {
+    for edit kept in all {
+      if kept.id == id { kept = Keepsake { ..kept, ground, repeat } }
+    }
+  })
+}
