@@ -219,3 +219,44 @@ body {
   flex: none;
   pointer-events: auto;
 }
+
+/* On a phone the stage comes first, and the controls are scrolled to below it. */
+@media (max-width: 720px) and (orientation: portrait) {
+  .page {
+    grid-template: "masthead" auto "stage" 72svh "panel" auto / minmax(0, 1fr);
+    height: auto;
+  }
+
+  .masthead {
+    padding: 12px 16px 10px;
+  }
+
+  .panel {
+    padding: 12px 16px 20px;
+  }
+
+  .portrait {
+    order: 1;
+    flex: none;
+    align-self: center;
+    width: 256px;
+    height: 380px;
+  }
+}
+
+@media (max-width: 720px), (max-height: 680px) {
+  .masthead h1 {
+    font-size: 1.55rem;
+  }
+
+  .masthead p {
+    margin-top: 4px;
+    font-size: 0.8rem;
+  }
+
+  .hint {
+    bottom: 10px;
+    padding: 7px 14px;
+    font-size: 0.85rem;
+  }
+}

@@ -3,8 +3,6 @@ import ./panel { Panel }
 import ./stage { Stage }
 import ./workshop
 
-task open_with_a_lesson { workshop.teach(:petals) }
-
 view Page() {
   <main class="page" on.keydown.escape={workshop.rub_out()}>
     <header class="masthead dark">

@@ -24,6 +24,7 @@ pub view Stage() {
       on.pointermove={workshop.move_to(event.id, place_of(event))}
       on.pointerup={workshop.release(event.id)}
       on.pointercancel={workshop.release(event.id)}
+      on.lostpointercapture={workshop.release(event.id)}
       on.mount={await animate(element)}
     ></canvas>
     if workshop.grandson.remark() is some(words) { <SpeechBubble words={words} key={words}/> }

@@ -7,6 +7,8 @@ import ./plane { Point }
 import ./printer
 import ./wardrobe
 
+const long_enough_to_finish = 60.0
+
 pub var outing = Outing()
 pub var grandson = Grandson {}
 
@@ -14,6 +16,13 @@ var showings = Map<Lesson, Int>()
 
 // The pointer that's drawing. Any other finger is ignored until this one lifts.
 var holder: Int? = none
+
+task open_with_a_lesson {
+  teach(:petals)
+  if prefers_stillness() { pass(long_enough_to_finish) }
+}
+
+fn prefers_stillness() -> Bool { Window.matches_media("(prefers-reduced-motion: reduce)") }
 
 pub fn press(pointer: Int, place: Point) {
   if is_held_by_another(pointer) { return }
@@ -52,6 +61,10 @@ pub fn pass(seconds: F64) {
   before = @outing.tandem()
   if @outing.pass(seconds) is some(finished) { print(finished) }
   @grandson.endure(before, @outing.tandem(), seconds)
+
+  if @outing.phase() is :flooding(_) and prefers_stillness() {
+    _ = @outing.pass(long_enough_to_finish)
+  }
 
   // The dress waits until there's cloth to cut it from.
   if @outing.phase() is :repeating(_) { printer.sew_dress() }

@@ -1,0 +1,73 @@
+import test_tabs { BrowserTab, css, open_blank_tab, wait }
+import ./colors { indigo }
+import ./helpers { color_on, draw_square, hex, move_to, open_page }
+import ./plane { point }
+
+with test_tabs
+
+fn open_phone() -> BrowserTab {
+  tab = open_blank_tab()
+  tab.add_touch_screen()
+  tab.resize(390, 800, pixel_ratio: 2.0)
+  tab.visit("/")
+  tab.set_frame_rate(10)
+  tab
+}
+
+test "on a phone, she rides under the finger, and a second finger is ignored" {
+  tab = open_phone()
+  expect not tab.overflows_horizontally(css("html"))
+  tab.finger_down(css("#riders"), 50.0, 100.0)
+  tab.finger_down(css("#riders"), 200.0, 400.0, finger: 2)
+  tab.finger_move(css("#riders"), 100.0, 400.0, finger: 2)
+  tab.finger_up(finger: 2)
+  tab.finger_move(css("#riders"), 300.0, 100.0)
+  wait(1s)
+
+  // Her dots are 9 apart on the ground, which is 5.4 pixels here.
+  expect hex(tab.color_at(css("#riders"), 50.0 + 5.0 * 5.4, 100.0)) == indigo
+  expect hex(tab.color_at(css("#riders"), 150.0, 400.0)) == "clear"
+  expect tab.texts(css(".hint p")) == ["Come back to the red ring, or cross her dots and let go."]
+}
+
+test "a touch that's interrupted leaves the line to be finished" {
+  tab = open_phone()
+  tab.finger_down(css("#riders"), 100.0, 200.0)
+  tab.finger_move(css("#riders"), 250.0, 200.0)
+  tab.finger_move(css("#riders"), 250.0, 350.0)
+  tab.cancel_touch()
+  expect tab.is_visible("Rub it out")
+
+  tab.finger_down(css("#riders"), 250.0, 350.0)
+  tab.finger_move(css("#riders"), 100.0, 200.0)
+  tab.finger_up()
+  wait(1s)
+  expect tab.count(css(".shelf button")) == 1
+}
+
+test "she follows a pointer that only hovers, and stays in the middle when the window changes" {
+  tab = open_page()
+  tab.press("escape")
+  move_to(tab, point(0.0, -200.0))
+  move_to(tab, point(0.0, 200.0))
+  wait(5s)
+
+  // She stops about 17 short of the pointer, so this is the back of her white skirt.
+  expect color_on(tab, "#riders", point(0.0, 180.0)) == "#ffffff"
+  tab.resize(1500, 800)
+  wait(300ms)
+  expect hex(tab.color_at(css("#riders"), 600.0, 580.0)) == "#ffffff"
+}
+
+test "for someone who prefers less motion, cloths appear at once" {
+  tab = open_blank_tab()
+  tab.set_reduced_motion(true)
+  tab.visit("/")
+  wait(100ms)
+  first = color_on(tab, "#cloth", point(489.0, 399.0))
+  expect first != "clear"
+
+  draw_square(tab)
+  wait(700ms)
+  expect not ["clear", first].has(color_on(tab, "#cloth", point(489.0, 399.0)))
+}
