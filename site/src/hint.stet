@@ -4,7 +4,7 @@ import ./workshop
 
 pub view Hint() {
   live words = advice(workshop.outing.activity)
-  live is_waiting = workshop.outing.activity is :dyeing(drawing) and drawing.stage == :waiting
+  live is_waiting = workshop.outing.is_waiting()
 
   <div class="hint dark">
     <p role="status">{@words}</p>

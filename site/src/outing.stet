@@ -44,6 +44,10 @@ pub fn Outing.tandem(self) -> Tandem { @ride().tandem() }
 
 pub fn Outing.has_wet_tyres(self) -> Bool { @activity is :dyeing(_) | :teaching(_, _) }
 
+pub fn Outing.is_waiting(self) -> Bool {
+  @activity is :dyeing(drawing) and drawing.stage == :waiting
+}
+
 // How far the latest cloth has got.
 pub fn Outing.phase(self) -> Phase {
   phase_at(if @activity is :celebrating(_, seconds) { seconds } else { printed_at })

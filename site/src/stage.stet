@@ -5,13 +5,30 @@ import ./paint/pens { viewport_of, wiped }
 import ./paint/scene { paint_scene }
 import ./plane { Point }
 import ./printer
+import ./printing { Phase }
+import ./tandem { Tandem }
 import ./viewport { Viewport }
 import ./workshop
 
 // A hidden tab gets no frames, and nobody should have moved much by the time it's shown again.
 const longest_frame_seconds = 0.1
 
+// This is long enough for the grandson to get his cap back and his knees in.
+const settling_seconds = 2.5
+
+// Apart from him, the picture only changes when one of these does.
+data Look {
+  viewport: Viewport,
+  tandem: Tandem,
+  phase: Phase,
+  has_wet_tyres: Bool,
+  is_waiting: Bool,
+  dress_edition: Int,
+}
+
 var viewport = Viewport { width: 0.0, height: 0.0 }
+var last_look: Look? = none
+var unchanged_for = 0.0
 
 pub view Stage() {
   <section class="stage">
@@ -64,15 +81,29 @@ fn animate(canvas: HTMLCanvasElement) {
   var last_frame = await Window.next_frame()
   loop {
     now = await Window.next_frame()
-    workshop.pass(((now - last_frame) / 1000.0).clamp(0.0, longest_frame_seconds))
+    seconds = ((now - last_frame) / 1000.0).clamp(0.0, longest_frame_seconds)
     last_frame = now
+    workshop.pass(seconds)
     @viewport = viewport_of(canvas)
-    paint_scene(
-      wiped(canvas, @viewport),
-      workshop.outing,
-      workshop.grandson,
-      printer.bolt,
-      printer.dress,
-    )
+    if has_settled(seconds) { continue }
+
+    pen = wiped(canvas, @viewport)
+    paint_scene(pen, workshop.outing, workshop.grandson, printer.bolt, printer.dress)
   }
+}
+
+// Once nothing has changed for a while, frames aren't painted, which spares a battery.
+fn has_settled(seconds: F64) -> Bool {
+  look = Look {
+    viewport: @viewport,
+    tandem: workshop.outing.tandem(),
+    phase: workshop.outing.phase(),
+    has_wet_tyres: workshop.outing.has_wet_tyres(),
+    is_waiting: workshop.outing.is_waiting(),
+    dress_edition: printer.dress_edition,
+  }
+
+  @unchanged_for = if @last_look == look { @unchanged_for + seconds } else { 0.0 }
+  @last_look = look
+  @unchanged_for > settling_seconds
 }

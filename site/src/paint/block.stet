@@ -17,7 +17,7 @@ pub fn carve(
 ) -> HTMLCanvasElement {
   pen = blank(pixels, pixels, F64(pixels) / (2.0 * as_ridden(motif).radius))
   pen.translate(-motif.middle.x, -motif.middle.y)
-  paint_flood(pen, motif, dyes)
+  if not dyes.is_empty() { paint_flood(pen, motif, dyes) }
   paint_tracks(pen, motif.hers, motif.his, ribbon_color: ribbon_color)
   pen.canvas
 }

@@ -3,14 +3,12 @@ import browser
 import ../art/bicycle { bicycle }
 import ../art/boy { seated_grandson }
 import ../art/grandmother { seated_grandmother }
-import ../cloth { Stamp }
 import ../colors { green, red, wax }
 import ../drawing { Drawing, home_radius, pickup_radius }
 import ../grandson { Grandson }
 import ../outing { Outing }
 import ../printing { Phase }
 import ../ride { Ride }
-import ./block { as_ridden, press }
 import ./figures { paint_backing, paint_figures }
 import ./pens { Pen, circle, dot, fill, path_through, stroke }
 import ./tyres { paint_dry_tracks, paint_tracks }
@@ -53,21 +51,9 @@ fn paint_chalk_line(pen: Pen, ride: Ride) {
 }
 
 fn paint_new_motif(pen: Pen, bolt: Bolt, phase: Phase) {
-  motif = bolt.cloth.motif
-  ridden = as_ridden(motif)
   match phase {
-    :flooding(share) => {
-      pen.save()
-      pen.clip(path_through(motif.flood_to(share)))
-      press(pen, bolt.main_block, ridden)
-      pen.restore()
-      paint_tracks(pen, motif.hers, motif.his)
-    }
-    :settling(share) => {
-      laid = bolt.cloth.repeat.stamps()[0]
-      radius = ridden.radius + (laid.radius - ridden.radius) * share
-      press(pen, bolt.main_block, Stamp { at: ridden.at.mix(laid.at, share), radius })
-    }
+    :flooding(share) => bolt.flood(pen, share)
+    :settling(share) => bolt.settle(pen, share)
     :repeating(_) => {}
   }
 }

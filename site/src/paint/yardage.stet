@@ -21,7 +21,8 @@ const dress_pixels = 320
 // Everything that it takes to print a cloth.
 pub type Bolt {
   pub readonly cloth: Cloth,
-  pub readonly main_block: HTMLCanvasElement,
+  undyed_block: HTMLCanvasElement,
+  main_block: HTMLCanvasElement,
   accent_block: HTMLCanvasElement,
   ground: CanvasPattern,
   // A motif with an empty middle holds a small copy of itself, which is this share of its size.
@@ -32,11 +33,32 @@ pub fn Bolt.new(cloth: Cloth) -> Bolt {
   room = (cloth.motif.clearing() - 16.0) / as_ridden(cloth.motif).radius
   Bolt {
     cloth,
+    undyed_block: carve(cloth.motif, [], marigold),
     main_block: carve(cloth.motif, cloth.ground.dyes(), marigold),
     accent_block: carve(cloth.motif, cloth.ground.dyes().reversed(), wax),
     ground: dyed_ground(cloth),
     heart: if room > 0.12 { room } else { none },
   }
+}
+
+// Shows the motif where it was ridden, with the dye this share of the way from her track to his.
+pub fn Bolt.flood(self, pen: Pen, share: F64) {
+  ridden = as_ridden(@cloth.motif)
+  pen.save()
+  if share < 1.0 {
+    press(pen, @undyed_block, ridden)
+    pen.clip(path_through(thinned(@cloth.motif.flood_to(share))))
+  }
+
+  press(pen, @main_block, ridden)
+  pen.restore()
+}
+
+// Shows the motif this share of the way from where it was ridden to its place in the repeat.
+pub fn Bolt.settle(self, pen: Pen, share: F64) {
+  ridden = as_ridden(@cloth.motif)
+  radius = ridden.radius * (1.0 - share) + @cloth.repeat.stamps()[0].radius * share
+  @print(pen, Stamp { at: ridden.at * (1.0 - share), radius }, heart_grown: share)
 }
 
 // The cloth spreads in a ring from the origin, and has covered the corner when the share is 1.
@@ -61,10 +83,15 @@ pub fn Bolt.dress_length(self) -> CanvasPattern {
   tiled(pen, tile * dress_scale)
 }
 
-fn Bolt.print(self, pen: Pen, stamp: Stamp) {
+fn Bolt.print(self, pen: Pen, stamp: Stamp, heart_grown: F64 = 1.0) {
   press(pen, if stamp.is_accent { @accent_block } else { @main_block }, stamp)
   share = @heart else return
-  heart = Stamp { ..stamp, radius: stamp.radius * share, is_mirrored: not stamp.is_mirrored }
+  heart = Stamp {
+    ..stamp,
+    radius: stamp.radius * share * heart_grown,
+    is_mirrored: not stamp.is_mirrored,
+  }
+
   press(pen, if stamp.is_accent { @main_block } else { @accent_block }, heart)
 }
 
@@ -99,13 +126,17 @@ fn paint_echoes(pen: Pen, cloth: Cloth) {
   }
 }
 
-// His track at the size of a stamp whose radius is 1, with few enough points to stroke many times.
+// His track at the size of a stamp whose radius is 1.
 fn rough_outline(cloth: Cloth) -> Path2D {
   ridden = as_ridden(cloth.motif)
-  his = cloth.motif.his
+  path_through(thinned(cloth.motif.his).map(place => (place - ridden.at) / ridden.radius))
+}
+
+// The same line with few enough points to paint many times over.
+fn thinned(line: [Point]) -> List<Point> {
   var places = List<Point>()
-  for i in 0..his.size by 3 + his.size / 1000 { places.push((his[i] - ridden.at) / ridden.radius) }
-  path_through(places)
+  for i in 0..line.size by 3 + line.size / 2000 { places.push(line[i]) }
+  places
 }
 
 fn stroke_each(pen: Pen, outline: Path2D, stamps: [Stamp], width: F64, color: Str) {
