@@ -167,7 +167,7 @@ body {
 .bubble {
   position: absolute;
   left: clamp(115px, var(--x), 100% - 115px);
-  top: clamp(10px, var(--y) - 85px, 100% - 110px);
+  top: clamp(10px, var(--y) + var(--drop, -85px), 100% - 110px);
   margin: 0;
   padding: 5px 13px;
   translate: -50% 0;
@@ -178,6 +178,7 @@ body {
   font: italic 700 1.05rem var(--font-heading);
   white-space: nowrap;
   pointer-events: none;
+  transition: left 300ms linear, top 300ms linear;
 }
 
 .bubble::after {
@@ -191,6 +192,15 @@ body {
   border: solid var(--ink);
   border-width: 0 2px 2px 0;
   background: white;
+}
+
+.bubble.below {
+  --drop: 45px;
+}
+
+.bubble.below::after {
+  top: -7px;
+  rotate: 225deg;
 }
 
 .hint {

@@ -94,8 +94,8 @@ test "she sets off again in a dress made from the cloth" {
 
 test "the page opens with a lesson, which ends in a cloth and an invitation" {
   tab = open_page()
-  expect tab.texts(css(".hint p")) == ["For petals, sway a little on the way round."]
-  wait(8s)
+  expect tab.texts(css(".hint p")) == ["For daisies, add little curls on the outside."]
+  wait(9s)
   expect tab.texts(css(".hint p")) == ["Press and draw a loop. A little wiggle goes a long way."]
   expect color_on(tab, "#cloth", point(480.0, 390.0)) != "clear"
 

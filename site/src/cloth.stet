@@ -33,6 +33,9 @@ pub Repeat is Json
 
 pub data Cloth { motif: Motif, ground: Ground, repeat: Repeat }
 
+// A large loop gets a larger repeat on the ground, or its lines would shrink to threads.
+pub fn Cloth.scale(self) -> F64 { (@motif.radius / 260.0).clamp(1.0, 1.4) }
+
 // One print of the motif. It can be moved, turned, mirrored and scaled, but never bent.
 pub data Stamp {
   at: Point,

@@ -17,7 +17,7 @@ pub fn lap_of_honor(tandem: Tandem) -> Ride {
     turned = tau * F64(i) / F64(sightings)
     straight_on = tandem.rear + forward * (radius * turned)
     on_circle = polar(radius, tandem.heading.angle() + way_round * (turned - pi / 2.0))
-    ride.follow(straight_on.mix(on_circle, eased(turned / 2.0)))
+    ride.follow(straight_on.mix(on_circle, eased(turned / 1.4)))
   }
 
   ride

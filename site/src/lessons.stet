@@ -29,7 +29,7 @@ pub fn Lesson.ride(self, tandem: Tandem, showing: Int) -> Ride {
 fn Lesson.pointer_at(self, angle: F64, showing: Int) -> Point {
   variant = showing.floor_mod(3)
   match self {
-    :petals => polar(105.0 + 11.0 * ([6.0, 7.0, 5.0][variant] * angle).sin(), angle)
+    :petals => polar(135.0 + 10.0 * ([6.0, 7.0, 5.0][variant] * angle).sin(), angle)
     :fans => on_polygon([3.0, 4.0, 3.0][variant], [120.0, 120.0, 60.0][variant], angle)
     :stars => on_polygon([5.0, 6.0, 8.0][variant], 105.0, angle)
     :suns => polar(85.0 + 3.2 * ([9.0, 11.0, 8.0][variant] * angle).sin(), angle)

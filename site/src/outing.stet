@@ -14,7 +14,9 @@ pub const dry_steps = 240
 // She hurries more the further behind the pointer she is, so that she's about this late.
 const seconds_behind = 0.09
 const least_steps_a_second = 150.0
+
 const lesson_steps_a_second = 210.0
+const longest_lesson_seconds = 5.0
 
 pub type Activity =
   // She follows a pointer that isn't pressed, on dry tyres.
@@ -118,7 +120,7 @@ pub fn Outing.pass(edit self, seconds: F64) -> Loop? {
       ride.forget_all_but(dry_steps)
     }
     :dyeing(drawing) => drawing.advance(steps)
-    :teaching(_, ride) => ride.advance(seconds * lesson_steps_a_second)
+    :teaching(_, ride) => ride.advance(seconds * lesson_pace(ride))
     :celebrating(ride, so_far) => {
       so_far += seconds
       if so_far > laid_at { ride.advance(seconds * least_steps_a_second) }
@@ -128,6 +130,10 @@ pub fn Outing.pass(edit self, seconds: F64) -> Loop? {
   finished = try @finished_loop()
   @activity = :celebrating(lap_of_honor(@tandem()), 0.0)
   finished
+}
+
+fn lesson_pace(ride: Ride) -> F64 {
+  max(lesson_steps_a_second, F64(ride.plan.steps.size) / longest_lesson_seconds)
 }
 
 fn Outing.finished_loop(self) -> Loop? {

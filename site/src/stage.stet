@@ -60,17 +60,23 @@ view ClothOnGround() {
     await next_draw()
     pen = wiped(document.element("canvas#cloth"), @viewport)
     bolt = printer.bolt else return
-    if @phase is :repeating(share) { bolt.unroll(pen, @viewport.corner(), share: share) }
+    :repeating(share) = @phase else return
+    scale = bolt.cloth.scale()
+    pen.scale(scale, scale)
+    bolt.unroll(pen, @viewport.corner() / scale, share: share)
   }
 
   <canvas id="cloth" aria-hidden="true" class.faded={workshop.outing.has_wet_tyres()}></canvas>
 }
 
-// The bubble stays where he spoke, since nobody could read one that kept up with him.
+// The styles make the bubble trail after him, since nobody could read one that kept up.
 view SpeechBubble(words: Str) {
-  var place = @viewport.screen_at(workshop.outing.tandem().front())
+  live place = @viewport.screen_at(workshop.outing.tandem().front())
 
-  <p class="bubble" style.--x="{@place.x}px" style.--y="{@place.y}px">{words}</p>
+  // He knows better than to talk over his grandmother.
+  live is_below = workshop.outing.tandem().heading.y > 0.4
+
+  <p class="bubble" class.below={@is_below} style.--x="{@place.x}px" style.--y="{@place.y}px">{words}</p>
 }
 
 fn place_of(event: PointerEvent) -> Point {

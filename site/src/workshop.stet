@@ -18,7 +18,7 @@ var showings = Map<Lesson, Int>()
 var holder: Int? = none
 
 task open_with_a_lesson {
-  teach(:petals)
+  teach(:daisies)
   if prefers_stillness() { pass(long_enough_to_finish) }
 }
 

@@ -57,7 +57,8 @@ pub fn Bolt.flood(self, pen: Pen, share: F64) {
 // Shows the motif this share of the way from where it was ridden to its place in the repeat.
 pub fn Bolt.settle(self, pen: Pen, share: F64) {
   ridden = as_ridden(@cloth.motif)
-  radius = ridden.radius * (1.0 - share) + @cloth.repeat.stamps()[0].radius * share
+  laid_radius = @cloth.repeat.stamps()[0].radius * @cloth.scale()
+  radius = ridden.radius * (1.0 - share) + laid_radius * share
   @print(pen, Stamp { at: ridden.at * (1.0 - share), radius }, heart_grown: share)
 }
 
