@@ -83,12 +83,12 @@ test "she sets off again in a dress made from the cloth" {
   expect skirt_colors(tab).any(is_greenish)
   expect color_on(tab, "#riders", point(0.0, -112.0)) == "clear"
 
-  // This parks her in the middle, facing right, where the back of her skirt can be read.
+  // This parks her in the middle, facing right, where the side of her skirt can be read.
   drag_through(tab, [point(-100.0, 0.0), point(0.0, 0.0)])
   tab.pointer_up()
   wait(1s)
   expect List
-    .filled_by(12, i => tab.color_at(css("#riders"), 488.0, 382.0 + 3.0 * F64(i)))
+    .filled_by(12, i => tab.color_at(css("#riders"), 496.0 + F64(i), 425.0))
     .any(is_greenish)
 }
 

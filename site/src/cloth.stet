@@ -1,7 +1,7 @@
 // A cloth is a motif, the dyes that it's printed in and the way that it repeats.
 import json { Json }
 import math { pi, tau }
-import ./colors { green, indigo, marigold, red, wax }
+import ./colors { green, indigo, ink, marigold, red, wax }
 import ./motif { Motif }
 import ./plane { Point, point, polar }
 
@@ -19,6 +19,15 @@ pub Ground is Json
 
 // The dyes from his track inward.
 pub fn Ground.dyes(self) -> List<Text> { [@outer, @middle, @inner] }
+
+// The color inside her loop.
+pub table plate_color(ground: Ground, is_accent: Bool) -> Str {
+  :midnight or :hibiscus | false => green
+  _                      | false => ink
+  :hibiscus              | true  => ink
+  :saffron               | true  => green
+  _                      | true  => red
+}
 
 pub fn Ground.next(self) -> Ground { Ground.all[(Int(self) + 1) % Ground.all.size] }
 

@@ -4,6 +4,7 @@ import ./tandem { Tandem }
 import ./track { Track }
 
 const rib_spacing = 24.0
+const meeting_distance = 12.5
 
 // `middle` and `radius` describe a circle that holds both tracks.
 pub type Motif {
@@ -47,6 +48,20 @@ pub fn Motif.ribs(self) -> List<Tandem> {
   }
 
   ribs
+}
+
+// The longest stretch of her track that ends where it began, which leaves out any loose ends.
+pub fn Motif.her_loop(self) -> [Point] {
+  var start = 0, length = 0
+  for first in 0..@hers.size by 3 {
+    for last in first + length..@hers.size by 3 {
+      if distance(@hers[first], @hers[last]) < meeting_distance {
+        (start, length) = (first, last - first)
+      }
+    }
+  }
+
+  @hers[start..start + length + 1]
 }
 
 // How large a circle fits at the middle without touching either track.

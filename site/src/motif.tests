@@ -29,3 +29,9 @@ test "a square's motif is centered on the square" {
   expect motif.radius.is_near(242.0, 5.0)
   expect motif.clearing().is_near(100.0, 3.0)
 }
+
+test "her loop leaves out the ends that stick out past a crossing" {
+  motif = motif_of([(-200, 0), (100, 0), (100, 100), (0, 100), (0, -200)])
+  expect area(motif.her_loop()).is_near(100.0 * 100.0, 150.0)
+  expect motif.her_loop().all(place => place.x > -13.0 and place.y > -13.0)
+}

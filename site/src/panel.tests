@@ -1,6 +1,6 @@
 import test_tabs { BrowserTab, css, wait }
 import ./colors { indigo, marigold }
-import ./helpers { draw_square, dye_on, is_greenish, open_page, skirt_colors }
+import ./helpers { color_on, draw_square, dye_on, is_greenish, open_page, skirt_colors }
 import ./plane { point }
 
 with test_tabs
@@ -12,6 +12,10 @@ fn page_with_cloth() -> BrowserTab {
   tab
 }
 
+fn colors_between_motifs(tab: BrowserTab) -> List<Text> {
+  List.filled_by(6, i => color_on(tab, "#cloth", point(110.0 + 2.0 * F64(i), 115.0)))
+}
+
 test "there's nothing to dye or save until there's a cloth" {
   tab = open_page()
   expect tab.is_disabled("Shea") and tab.is_disabled("Mirror")
@@ -21,12 +25,13 @@ test "there's nothing to dye or save until there's a cloth" {
 test "choosing a ground dyes both the cloth and the dress" {
   tab = page_with_cloth()
   expect tab.attribute("Lagoon", "aria-pressed") == "true"
-  expect dye_on(tab, "#cloth", point(0.0, 0.0)) == "#0b8472"
+  expect colors_between_motifs(tab).has("#0b8472")
 
   tab.click("Hibiscus")
   wait(200ms)
   expect tab.attribute("Lagoon", "aria-pressed") == "false"
-  expect dye_on(tab, "#cloth", point(0.0, 0.0)) == "#a51650"
+  expect colors_between_motifs(tab).has("#a51650")
+  expect not colors_between_motifs(tab).has("#0b8472")
   expect not skirt_colors(tab).any(is_greenish)
 }
 

@@ -76,7 +76,9 @@ view SpeechBubble(words: Str) {
   // He knows better than to talk over his grandmother.
   live is_below = workshop.outing.tandem().heading.y > 0.4
 
-  <p class="bubble" class.below={@is_below} style.--x="{@place.x}px" style.--y="{@place.y}px">{words}</p>
+  <p class="bubble" class.below={@is_below} style.--x="{@place.x}px" style.--y="{@place.y}px">
+    {words}
+  </p>
 }
 
 fn place_of(event: PointerEvent) -> Point {

@@ -15,11 +15,17 @@ pub fn carve(
   ribbon_color: Str,
   pixels: Int = 1024,
 ) -> HTMLCanvasElement {
-  pen = blank(pixels, pixels, F64(pixels) / (2.0 * as_ridden(motif).radius))
-  pen.translate(-motif.middle.x, -motif.middle.y)
+  pen = blank_block(motif, pixels)
   if not dyes.is_empty() { paint_flood(pen, motif, dyes) }
   paint_tracks(pen, motif.hers, motif.his, ribbon_color: ribbon_color)
   pen.canvas
+}
+
+// A pen whose canvas just holds the motif, where it was ridden.
+pub fn blank_block(motif: Motif, pixels: Int) -> Pen {
+  pen = blank(pixels, pixels, F64(pixels) / (2.0 * as_ridden(motif).radius))
+  pen.translate(-motif.middle.x, -motif.middle.y)
+  pen
 }
 
 // The stamp that lies exactly on the tracks.

@@ -81,3 +81,18 @@ pub fn dot(pen: Pen, path: Path2D, width: F64, apart: F64, color: Str) {
   stroke(pen, path, width, color)
   pen.restore()
 }
+
+// Repeats a pen's square canvas, with one tile centered on the origin.
+pub fn tiled(pen: Pen, side: F64) -> CanvasPattern {
+  scale = side / F64(pen.canvas.width)
+  pattern = pen.create_pattern(pen.canvas, "repeat") else panic("the tile is empty")
+  pattern.set_transform(a: scale, d: scale, e: -side / 2.0, f: -side / 2.0)
+  pattern
+}
+
+// The same line with few enough points to paint many times over.
+pub fn thinned(line: [Point]) -> List<Point> {
+  var places = List<Point>()
+  for i in 0..line.size by 3 + line.size / 2000 { places.push(line[i]) }
+  places
+}

@@ -1,19 +1,13 @@
 // Prints a cloth over as much ground as is asked for.
 import browser
-import ../cloth { Cloth, Stamp }
+import ../cloth { Cloth, Stamp, plate_color }
 import ../colors { marigold, wax }
-import ../crackle { veins }
 import ../plane { Point, point }
 import ../printing { eased }
 import ./block { as_ridden, carve, move_onto, press }
-import ./pens { Pen, blank, circle, path_through, paths_through, stroke }
-
-const echoes = 7
-const echo_spacing = 11.0
-const echo_width = 3.6
-
-// The ground's tile has this many pixels to a unit.
-const sharpness = 2.0
+import ./pens { Pen, blank, circle, path_through, thinned, tiled }
+import ./plate { cast_plate }
+import ./ripples { dyed_ground }
 
 const dress_scale = 0.22
 const dress_pixels = 320
@@ -24,6 +18,8 @@ pub type Bolt {
   undyed_block: HTMLCanvasElement,
   main_block: HTMLCanvasElement,
   accent_block: HTMLCanvasElement,
+  main_plate: HTMLCanvasElement,
+  accent_plate: HTMLCanvasElement,
   ground: CanvasPattern,
   // A motif with an empty middle holds a small copy of itself, which is this share of its size.
   heart: F64?,
@@ -36,6 +32,8 @@ pub fn Bolt.new(cloth: Cloth) -> Bolt {
     undyed_block: carve(cloth.motif, [], marigold),
     main_block: carve(cloth.motif, cloth.ground.dyes(), marigold),
     accent_block: carve(cloth.motif, cloth.ground.dyes().reversed(), wax),
+    main_plate: cast_plate(cloth.motif, plate_color(cloth.ground, false)),
+    accent_plate: cast_plate(cloth.motif, plate_color(cloth.ground, true)),
     ground: dyed_ground(cloth),
     heart: if room > 0.12 { room } else { none },
   }
@@ -59,7 +57,7 @@ pub fn Bolt.settle(self, pen: Pen, share: F64) {
   ridden = as_ridden(@cloth.motif)
   laid_radius = @cloth.repeat.stamps()[0].radius * @cloth.scale()
   radius = ridden.radius * (1.0 - share) + laid_radius * share
-  @print(pen, Stamp { at: ridden.at * (1.0 - share), radius }, heart_grown: share)
+  @print(pen, Stamp { at: ridden.at * (1.0 - share), radius }, filling: share)
 }
 
 // The cloth spreads in a ring from the origin, and has covered the corner when the share is 1.
@@ -84,67 +82,16 @@ pub fn Bolt.dress_length(self) -> CanvasPattern {
   tiled(pen, tile * dress_scale)
 }
 
-fn Bolt.print(self, pen: Pen, stamp: Stamp, heart_grown: F64 = 1.0) {
+// `filling` fades in the plate and the heart, which the motif didn't have where it was ridden.
+fn Bolt.print(self, pen: Pen, stamp: Stamp, filling: F64 = 1.0) {
+  pen.global_alpha = filling
+  press(pen, if stamp.is_accent { @accent_plate } else { @main_plate }, stamp)
+  if @heart is some(share) {
+    heart = Stamp { ..stamp, radius: stamp.radius * share }
+    press(pen, if stamp.is_accent { @main_plate } else { @accent_plate }, heart)
+    press(pen, if stamp.is_accent { @main_block } else { @accent_block }, heart)
+  }
+
+  pen.global_alpha = 1
   press(pen, if stamp.is_accent { @accent_block } else { @main_block }, stamp)
-  share = @heart else return
-  heart = Stamp {
-    ..stamp,
-    radius: stamp.radius * share * heart_grown,
-    is_mirrored: not stamp.is_mirrored,
-  }
-
-  press(pen, if stamp.is_accent { @main_block } else { @accent_block }, heart)
-}
-
-fn dyed_ground(cloth: Cloth) -> CanvasPattern {
-  half = cloth.repeat.tile / 2.0
-  pixels = (cloth.repeat.tile * sharpness).to_int_clamped()
-  pen = blank(pixels, pixels, sharpness)
-  pen.fill_style = cloth.ground.color
-  pen.fill_rect(-half, -half, 2.0 * half, 2.0 * half)
-  paint_echoes(pen, cloth)
-  stroke(pen, paths_through(veins(half, 1100.0)), 0.6, "rgb(18 20 58 / 0.3)")
-  tiled(pen, cloth.repeat.tile)
-}
-
-// Repeats a pen's square canvas, with one tile centered on the origin.
-fn tiled(pen: Pen, side: F64) -> CanvasPattern {
-  scale = side / F64(pen.canvas.width)
-  pattern = pen.create_pattern(pen.canvas, "repeat") else panic("the tile is empty")
-  pattern.set_transform(a: scale, d: scale, e: -side / 2.0, f: -side / 2.0)
-  pattern
-}
-
-// Even the ground comes from his track. Ever narrower strokes along it leave rings like ripples.
-fn paint_echoes(pen: Pen, cloth: Cloth) {
-  outline = rough_outline(cloth)
-  reach = cloth.repeat.tile / 2.0 + F64(echoes + 1) * echo_spacing
-  stamps = cloth.repeat.stamps_out_to(point(reach, reach))
-  for ring in reverse 1..=echoes {
-    width = 2.0 * F64(ring) * echo_spacing
-    stroke_each(pen, outline, stamps, width + 2.0 * echo_width, cloth.ground.echo)
-    stroke_each(pen, outline, stamps, width, cloth.ground.color)
-  }
-}
-
-// His track at the size of a stamp whose radius is 1.
-fn rough_outline(cloth: Cloth) -> Path2D {
-  ridden = as_ridden(cloth.motif)
-  path_through(thinned(cloth.motif.his).map(place => (place - ridden.at) / ridden.radius))
-}
-
-// The same line with few enough points to paint many times over.
-fn thinned(line: [Point]) -> List<Point> {
-  var places = List<Point>()
-  for i in 0..line.size by 3 + line.size / 2000 { places.push(line[i]) }
-  places
-}
-
-fn stroke_each(pen: Pen, outline: Path2D, stamps: [Stamp], width: F64, color: Str) {
-  for stamp in stamps {
-    pen.save()
-    move_onto(pen, stamp)
-    stroke(pen, outline, width / stamp.radius, color)
-    pen.restore()
-  }
 }
