@@ -270,3 +270,7 @@ body {
     font-size: 0.85rem;
   }
 }
+
+.toasts {
+  --toasts-inset: 1rem 1rem auto auto;
+}

@@ -3,7 +3,7 @@ import ./colors { indigo, ink, marigold, red, wax }
 import ./helpers {
   color_on, drag_through, draw_square, dye_on, hex, is_greenish, skirt_colors, move_to, open_page,
 }
-import ./plane { point }
+import ./plane { point, polar }
 
 with test_tabs
 
@@ -129,4 +129,18 @@ test "an open line can be rubbed out" {
   tab.click("Rub it out")
   wait(200ms)
   expect color_on(tab, "#riders", point(0.0, 0.0)) == "clear"
+}
+
+test "the longest scribble is printed when the dye runs out, and can be worn again" {
+  set_time_limit(3m)
+  tab = open_page()
+  drag_through(tab, [point(-480.0, -390.0)] + List.filled_by(40, i => polar(380.0, F64(i) * 2.4)))
+  wait(1s)
+  expect tab.has_text(css(".toast"), "The dye ran out")
+
+  tab.pointer_up()
+  tab.reload()
+  tab.click("Wear cloth 1")
+  wait(200ms)
+  expect color_on(tab, "#cloth", point(0.0, 0.0)) != "clear"
 }

@@ -1,4 +1,6 @@
 // The page's state.
+import widgets/toasts
+import ./drawing { most_steps }
 import ./grandson { Grandson }
 import ./keepsake { Keepsake }
 import ./lessons { Lesson }
@@ -73,4 +75,7 @@ pub fn pass(seconds: F64) {
 fn print(finished: Loop) {
   wardrobe.print(finished)
   @grandson.take_credit()
+  if finished.track.steps.size >= most_steps {
+    toasts.show("The dye ran out, so she printed what she had ridden.")
+  }
 }
