@@ -71,3 +71,14 @@ test "a cloth is printed even if it can't be saved" {
   wait(4s)
   expect not cloth_sample(tab).has("clear")
 }
+
+test "two tabs share one shelf, and neither loses the other's cloth" {
+  (first, second) = (open_page(), open_page())
+  draw_square(first)
+  draw_square(second)
+  wait(1s)
+  first.click("Shea")
+  expect first.count(css(".shelf button")) == 2 and second.count(css(".shelf button")) == 2
+  expect first.attribute("Wear cloth 2", "aria-pressed") == "true"
+  expect second.attribute("Wear cloth 1", "aria-pressed") == "true"
+}

@@ -71,3 +71,12 @@ test "for someone who prefers less motion, cloths appear at once" {
   wait(700ms)
   expect not ["clear", first].has(color_on(tab, "#cloth", point(489.0, 399.0)))
 }
+
+test "nothing goes wrong for someone who presses things at random" {
+  set_time_limit(3m)
+  tab = open_page()
+  draw_square(tab)
+  wait(1s)
+  tab.run_random_steps(30)
+  expect tab.is_visible("Wear cloth 1")
+}
