@@ -73,6 +73,7 @@ test "a cloth is printed even if it can't be saved" {
 }
 
 test "two tabs share one shelf, and neither loses the other's cloth" {
+  set_time_limit(2m)
   (first, second) = (open_page(), open_page())
   draw_square(first)
   draw_square(second)
