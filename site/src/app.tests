@@ -1,7 +1,8 @@
 import test_tabs { css, wait }
 import ./colors { indigo, ink, marigold, red, wax }
 import ./helpers {
-  color_on, drag_through, draw_square, dye_on, hex, is_greenish, skirt_colors, move_to, open_page,
+  color_on, drag_through, draw_square, dye_on, hex, is_greenish, skirt_colors, parked_skirt_colors,
+  move_to, open_page,
 }
 import ./plane { point, polar }
 
@@ -83,13 +84,10 @@ test "she sets off again in a dress made from the cloth" {
   expect skirt_colors(tab).any(is_greenish)
   expect color_on(tab, "#riders", point(0.0, -112.0)) == "clear"
 
-  // This parks her in the middle, facing right, where the side of her skirt can be read.
   drag_through(tab, [point(-100.0, 0.0), point(0.0, 0.0)])
   tab.pointer_up()
   wait(1s)
-  expect List
-    .filled_by(12, i => tab.color_at(css("#riders"), 496.0 + F64(i), 425.0))
-    .any(is_greenish)
+  expect parked_skirt_colors(tab).any(is_greenish)
 }
 
 test "the page opens with a lesson, which ends in a cloth and an invitation" {

@@ -56,3 +56,8 @@ pub fn skirt_colors(tab: BrowserTab) -> List<TestColor> {
 }
 
 pub fn is_greenish(color: TestColor) -> Bool { color.g > color.r + 60 and color.g > color.b }
+
+// The colors along the side of her skirt, when she's parked at the origin and facing right.
+pub fn parked_skirt_colors(tab: BrowserTab) -> List<TestColor> {
+  List.filled_by(12, i => tab.color_at(css("#riders"), middle.x + 6.0 + F64(i), middle.y + 25.0))
+}

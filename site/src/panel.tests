@@ -1,6 +1,9 @@
 import test_tabs { BrowserTab, css, wait }
 import ./colors { indigo, marigold }
-import ./helpers { color_on, draw_square, dye_on, is_greenish, open_page, skirt_colors }
+import ./helpers {
+  color_on, drag_through, draw_square, dye_on, is_greenish, open_page, parked_skirt_colors,
+  skirt_colors,
+}
 import ./plane { point }
 
 with test_tabs
@@ -57,4 +60,35 @@ test "the cloth is saved as a large PNG" {
 
   // A blank picture would compress to far less.
   expect file.body.size > 1_000_000
+}
+
+test "her dress changes on the tandem too, even when she has long been parked" {
+  tab = page_with_cloth()
+  drag_through(tab, [point(-100.0, 0.0), point(0.0, 0.0)])
+  tab.pointer_up()
+  wait(5s)
+  expect parked_skirt_colors(tab).any(is_greenish)
+  tab.click("Shea")
+  wait(200ms)
+  expect not parked_skirt_colors(tab).any(is_greenish)
+}
+
+test "asking for fans again chalks a square in place of a triangle" {
+  tab = open_page()
+  on_square = point(30.0, -90.0)
+  tab.click("Fans")
+  wait(100ms)
+  expect color_on(tab, "#riders", on_square) == "clear"
+  tab.click("Fans")
+  wait(100ms)
+  expect color_on(tab, "#riders", on_square) != "clear"
+}
+
+test "the next cloth has the next ground, and the same repeat" {
+  tab = page_with_cloth()
+  tab.click("Rosette")
+  draw_square(tab)
+  wait(1s)
+  expect tab.attribute("Midnight", "aria-pressed") == "true"
+  expect tab.attribute("Rosette", "aria-pressed") == "true"
 }

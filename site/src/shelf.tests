@@ -83,3 +83,15 @@ test "two tabs share one shelf, and neither loses the other's cloth" {
   expect first.attribute("Wear cloth 2", "aria-pressed") == "true"
   expect second.attribute("Wear cloth 1", "aria-pressed") == "true"
 }
+
+test "a swatch shows its own motif" {
+  tab = open_page()
+  draw_square(tab)
+  wait(1s)
+  swatch = css(".shelf canvas")
+  side = tab.bounding_box(swatch).width
+
+  // The square's bottom fan is right of the middle, and there's nothing opposite it on the left.
+  expect tab.color_at(swatch, 0.62 * side, 0.86 * side).a == 255
+  expect tab.color_at(swatch, 0.38 * side, 0.86 * side).a == 0
+}

@@ -1,6 +1,6 @@
 import test_tabs { BrowserTab, css, open_blank_tab, wait }
-import ./colors { indigo }
-import ./helpers { color_on, draw_square, hex, move_to, open_page }
+import ./colors { indigo, ink, red }
+import ./helpers { color_on, drag_through, draw_square, dye_on, hex, move_to, open_page }
 import ./plane { point }
 
 with test_tabs
@@ -79,4 +79,24 @@ test "nothing goes wrong for someone who presses things at random" {
   wait(1s)
   tab.run_random_steps(30)
   expect tab.is_visible("Wear cloth 1")
+}
+
+test "a large loop gets a larger repeat, with her loop and its heart filled in" {
+  set_time_limit(2m)
+  tab = open_page()
+  corners = [(0, -1), (1, -1), (1, 1), (-1, 1), (-1, -1), (0, -1)]
+  drag_through(tab, corners.map(((x, y)) => point(F64(x), F64(y)) * 250.0))
+  wait(4500ms)
+
+  // At 1.4 times the usual size, the half-drop's motifs are 322 apart each way.
+  for middle in [point(0.0, 0.0), point(322.0, 322.0), point(-322.0, -322.0)] {
+    expect dye_on(tab, "#cloth", middle) == red
+    expect dye_on(tab, "#cloth", middle + point(100.0, 60.0)) == ink
+  }
+}
+
+test "a right click doesn't interrupt a lesson" {
+  tab = open_page()
+  tab.right_click(css("#riders"))
+  expect tab.texts(css(".hint p")) == ["For daisies, add little curls on the outside."]
 }
