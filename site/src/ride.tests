@@ -47,6 +47,18 @@ test "neither wheel jumps, and she never rolls backward" (moves: List<(i8, i8)>,
   }
 }
 
+test "a turn of any size is cut into steps that a track accepts" {
+  // The widest pieces come from a turn that's a whole number of the longest swing.
+  turns = List.filled_by(103, i => F64(i) * longest_swing / wheelbase) + [tau / 2.0]
+  for turn in turns.flat_map(it => [it - 1e-12, it, -it]) {
+    var ride = Ride(Tandem(), Tandem().rear)
+    heading = Direction.east().turned(turn)
+    ride.turn_to(heading, 1.0)
+    expect ride.plan.end().heading == heading
+    expect distance(ride.plan.end().rear, point(-64.0, 0.0) + polar(1.0, turn)) < 1e-6
+  }
+}
+
 test "when she rides a circle, he rides the one that Pythagoras gives" {
   // Her radius and the wheelbase are the short sides of a 5, 12, 13 triangle.
   ride = ride_through(List.filled_by(201, i => polar(312.0, tau * F64(i) / 200.0)))

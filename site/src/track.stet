@@ -1,14 +1,18 @@
 // A record of where the tandem has been. Both tyre marks, and so every cloth, are drawn from one.
 import ./plane { Direction }
-import ./tandem { Tandem, front_rolls, rear_rolls }
+import ./tandem { Tandem, front_rolls, goes_ahead, is_small_step, rear_rolls }
 
-// Only this file can make a track, so every track is one that could be ridden without a skid.
+// Only this file can make a track, so every track is one that could be ridden without a skid or
+// a jump.
 pub type Track { pub readonly steps: List<Tandem> }
   claim @steps.size >= 1
   claim every i in 1..@steps.size { is_ridden(@steps[i - 1], @steps[i]) }
 
 spec fn is_ridden(from: Tandem, to: Tandem) -> Bool {
-  rear_rolls(from, to) and front_rolls(from, to)
+  rear_rolls(from, to)
+    and front_rolls(from, to)
+    and is_small_step(from, to)
+    and goes_ahead(from, to)
 }
 
 pub fn Track.new(start: Tandem) -> Track { Track { steps: [start] } }
@@ -16,11 +20,14 @@ pub fn Track.new(start: Tandem) -> Track { Track { steps: [start] } }
 pub fn Track.end(self) -> Tandem { @steps[@steps.size - 1] }
 
 pub fn Track.roll(edit self, heading: Direction, reach: F64) {
-  require 0.0 <= reach <= 10.0
+  // A ride works these out with trigonometry, so they're checked on every call instead of proved.
+  require 0.0 <= reach <= 1.0
+  require @end().is_slight_turn(heading)
 
   // Riding on never redraws what has been ridden.
   claim @steps.size == old @steps.size + 1
   claim every i in 0..old @steps.size { identical(@steps[i], (old @steps)[i]) }
+  claim identical(@end(), (old @end()).rolled(heading, reach))
 
   @steps.push(@end().rolled(heading, reach))
 }
