@@ -2,6 +2,7 @@
 import ./plane { Point, distance, distance_to_segment }
 import ./ride { Ride }
 import ./tandem { Tandem }
+import ./track { Track }
 
 // Coming this near to the start closes the loop, once the pointer has been twice as far away.
 pub const home_radius = 24.0
@@ -28,8 +29,8 @@ pub type Drawing {
   pub readonly has_left_home: Bool = false,
 }
 
-pub fn Drawing.new(tandem: Tandem, home: Point) -> Drawing {
-  Drawing { strokes: [[home]], ride: Ride(tandem, home), home, last_seen: home }
+pub fn Drawing.new(lead_in: Track, home: Point) -> Drawing {
+  Drawing { strokes: [[home]], ride: Ride(lead_in, home), home, last_seen: home }
 }
 
 pub fn Drawing.move_to(edit self, place: Point) {
@@ -65,7 +66,7 @@ pub fn Drawing.pick_up(edit self, place: Point) -> Bool {
 pub fn Drawing.advance(edit self, steps: F64) { @ride.advance(steps) }
 
 pub fn replay(strokes: [List<Point>]) -> Drawing? {
-  var drawing = Drawing(Tandem(), try (try strokes.first()).first())
+  var drawing = Drawing(Track(Tandem()), try (try strokes.first()).first())
   for stroke in strokes {
     _ = drawing.pick_up(drawing.last_seen)
     for place in stroke { drawing.move_to(place) }

@@ -1,7 +1,7 @@
 import ./plane { point, polar }
 
 fn drawn(places: [(Int, Int)]) -> Drawing {
-  var drawing = Drawing(Tandem(), point(0.0, 0.0))
+  var drawing = Drawing(Track(Tandem()), point(0.0, 0.0))
   for (x, y) in places { drawing.move_to(point(F64(x), F64(y))) }
   drawing
 }
@@ -63,7 +63,7 @@ test "rounding decides neither a near miss nor the way round a hairpin" {
 
 fn expect_same_replay(moves: [(i8, i8, Bool)]) {
   elsewhere = drawn([(-90, 70)]).ride.plan.end()
-  var drawing = Drawing(elsewhere, point(300.0, 0.0))
+  var drawing = Drawing(Track(elsewhere), point(300.0, 0.0))
   drawing.move_to(point(250.0, 0.0))
   for (x, y, lets_go) in moves {
     drawing.move_to(point(F64(x), F64(y)))

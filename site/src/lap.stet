@@ -4,6 +4,7 @@ import ./plane { polar }
 import ./printing { eased }
 import ./ride { Ride }
 import ./tandem { Tandem }
+import ./track { Track }
 
 const radius = 190.0
 const sightings = 200
@@ -12,7 +13,7 @@ const sightings = 200
 pub fn lap_of_honor(tandem: Tandem) -> Ride {
   forward = tandem.heading.unit()
   way_round = if tandem.rear.cross(forward) < 0.0 { -1.0 } else { 1.0 }
-  var ride = Ride(tandem, tandem.rear)
+  var ride = Ride(Track(tandem), tandem.rear)
   for i in 1..=sightings {
     turned = tau * F64(i) / F64(sightings)
     straight_on = tandem.rear + forward * (radius * turned)

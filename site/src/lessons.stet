@@ -2,7 +2,7 @@
 import math { pi, tau }
 import ./plane { Point, polar }
 import ./ride { Ride }
-import ./tandem { Tandem }
+import ./track { Track }
 
 const sightings = 420
 
@@ -15,8 +15,8 @@ pub table Lesson | label: Str | tip: Str {
 }
 
 // A lesson has three variants, which are shown in turn.
-pub fn Lesson.ride(self, tandem: Tandem, showing: Int) -> Ride {
-  var ride = Ride(tandem, @pointer_at(0.0, showing))
+pub fn Lesson.ride(self, lead_in: Track, showing: Int) -> Ride {
+  var ride = Ride(lead_in, @pointer_at(0.0, showing))
   for i in 1..=sightings {
     ride.follow(@pointer_at(tau * F64(i) / F64(sightings), showing))
   }

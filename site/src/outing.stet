@@ -31,9 +31,9 @@ pub data Loop { track: Track, strokes: List<List<Point>> }
 
 pub type Outing { pub readonly activity: Activity }
 
-pub fn Outing.new() -> Outing { Outing { activity: stroll_from(Tandem()) } }
+pub fn Outing.new() -> Outing { Outing { activity: stroll_after(Track(Tandem())) } }
 
-fn stroll_from(tandem: Tandem) -> Activity { :strolling(Ride(tandem, tandem.rear)) }
+fn stroll_after(lead_in: Track) -> Activity { :strolling(Ride(lead_in, lead_in.end().rear)) }
 
 pub fn Outing.ride(self) -> read Ride {
   match @activity {
@@ -55,43 +55,43 @@ pub fn Outing.phase(self) -> Phase {
   phase_at(if @activity is :celebrating(_, seconds) { seconds } else { printed_at })
 }
 
-// This, and each other interruption, returns any loop that it made her finish.
+// This, and each other interruption, returns any loop that had closed. It's printed at once, and
+// she rides the rest of it before she does anything else.
 pub fn Outing.press(edit self, place: Point) -> Loop? {
   if edit @activity is :dyeing(drawing) {
     if drawing.pick_up(place) { return none }
   }
 
-  finished = @hurry_home()
-  @activity = :dyeing(Drawing(@tandem(), place))
+  finished = @closed_loop()
+  @activity = :dyeing(Drawing(@lead_in(), place))
   finished
 }
 
 pub fn Outing.teach(edit self, lesson: Lesson, showing: Int) -> Loop? {
-  finished = @hurry_home()
-  @activity = :teaching(lesson, lesson.ride(@tandem(), showing))
+  finished = @closed_loop()
+  @activity = :teaching(lesson, lesson.ride(@lead_in(), showing))
   finished
 }
 
 // Gives up a lesson, or a line that hasn't closed.
 pub fn Outing.rub_out(edit self) -> Loop? {
-  finished = @hurry_home()
-  if @has_wet_tyres() { @activity = stroll_from(@tandem()) }
+  finished = @closed_loop()
+  if @has_wet_tyres() { @activity = stroll_after(@lead_in()) }
   finished
 }
 
-// A loop that has closed is never lost, even if she was still on her way round it.
-fn Outing.hurry_home(edit self) -> Loop? {
-  if edit @activity is :dyeing(drawing) {
-    if drawing.stage == :closed { drawing.advance(F64.infinity()) }
-  }
+// What she has to ride before she can turn to something else.
+fn Outing.lead_in(self) -> Track {
+  if @has_closed() { @ride().rest_of_plan() } else { @ride().rest_of_lead_in() }
+}
 
-  @finished_loop()
+// Lays the whole cloth at once, and leaves out whatever is left of the lap.
+pub fn Outing.stop_celebrating(edit self) {
+  if @activity is :celebrating(_, _) { @activity = stroll_after(@lead_in()) }
 }
 
 pub fn Outing.move_to(edit self, place: Point) {
-  if @activity is :celebrating(_, seconds) and seconds >= printed_at {
-    @activity = stroll_from(@tandem())
-  }
+  if @activity is :celebrating(_, seconds) and seconds >= printed_at { @stop_celebrating() }
 
   match edit @activity {
     :strolling(ride) => ride.follow(place)
@@ -138,12 +138,18 @@ fn lesson_pace(ride: Ride) -> F64 {
 
 fn Outing.finished_loop(self) -> Loop? {
   if @ride().steps_left() > 0 { return none }
+  if @activity is :teaching(_, ride) { return Loop { track: ride.course(), strokes: [] } }
+  @closed_loop()
+}
+
+fn Outing.closed_loop(self) -> Loop? {
   match @activity {
-    :dyeing(drawing) if drawing.stage == :closed => Loop {
+    :dyeing(drawing) if @has_closed() => Loop {
       track: drawing.ride.course(),
       strokes: drawing.strokes,
     }
-    :teaching(_, ride) => Loop { track: ride.course(), strokes: [] }
     else => none
   }
 }
+
+fn Outing.has_closed(self) -> Bool { @activity is :dyeing(drawing) and drawing.stage == :closed }

@@ -65,3 +65,85 @@ test "neither a lesson nor rubbing out loses a loop that has closed" {
   expect taught.teach(:fans, 0) is not none and rubbed.rub_out() is not none
   expect rubbed.rub_out() is none
 }
+
+table Pause | seconds: F64 {
+  blink     | 0.02
+  breath    | 0.4
+  rest      | 2.5
+}
+
+type Event =
+  | press(i8, i8)
+  | move(i8, i8)
+  | release
+  // Random moves seldom close a loop, so this draws a whole one.
+  | triangle(i8, i8)
+  | lesson(Lesson)
+  // Escape does this, and so does wearing a saved cloth.
+  | rub_out
+  | pause(Pause)
+
+type Events = List<Event> where it.size <= 14
+
+fn place_at(x: i8, y: i8) -> Point { point(F64(x), F64(y)) * 2.0 }
+
+// Time passes in slices that are too short for two steps. Returns where she was after each.
+fn watch(edit outing: Outing, seconds: F64) -> List<Tandem> {
+  var seen = List<Tandem>(), passed = 0.0
+  while passed < seconds {
+    slice = 1.0 / F64(250 + 12 * outing.ride().steps_left() + outing.ride().plan.steps.size / 4)
+    _ = outing.pass(slice)
+    passed += slice
+    if seen.last() != outing.tandem() { seen.push(outing.tandem()) }
+  }
+
+  seen
+}
+
+// Returns everywhere that the tandem was, in order.
+fn film(events: [Event]) -> List<Tandem> {
+  var outing = Outing()
+  var seen: List<Tandem> = [outing.tandem()]
+  for event in events {
+    match event {
+      :press(x, y) => _ = outing.press(place_at(x, y))
+      :move(x, y) => outing.move_to(place_at(x, y))
+      :release => outing.release()
+      :triangle(x, y) => {
+        _ = outing.press(place_at(x, y))
+        for corner in [point(150.0, 20.0), point(40.0, -90.0), point(0.0, 0.0)] {
+          outing.move_to(place_at(x, y) + corner)
+        }
+      }
+      :lesson(lesson) => _ = outing.teach(lesson, 0)
+      :rub_out => _ = outing.rub_out()
+      :pause(pause) => seen.append(watch(edit outing, pause.seconds))
+    }
+
+    seen.push(outing.tandem())
+  }
+
+  seen
+}
+
+fn expect_no_jump(seen: [Tandem]) {
+  for i in 1..seen.size {
+    expect distance(seen[i - 1].rear, seen[i].rear) < 2.001
+    expect distance(seen[i - 1].front(), seen[i].front()) < 4.5
+    expect (seen[i].rear - seen[i - 1].rear).dot(seen[i].heading.unit()) > -1e-9
+  }
+}
+
+test "neither wheel jumps, whatever happens and in whatever order" (events: Events) {
+  expect_no_jump(film(events))
+}
+
+test "she rides all of a closed loop, however soon and however often she's interrupted" {
+  first = each(Event.press(-100, 100), Event.lesson(:suns), Event.rub_out)
+  second = each(Event.release, Event.press(-50, 50), Event.lesson(:fans), Event.rub_out)
+  seen = film([:triangle(100, -100), first, :pause(:blink), second, :pause(:rest), :pause(:rest)])
+  expect_no_jump(seen)
+  for corner in [point(350.0, -180.0), point(240.0, -290.0)] {
+    expect seen.any(tandem => distance(tandem.rear, corner) < 8.0)
+  }
+}

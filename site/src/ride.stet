@@ -15,12 +15,17 @@ pub type Ride {
   pub readonly plan: Track,
   // The step at which she sets off along the route, once it's known which way that goes.
   pub readonly set_off_at: Int? = none,
-  ridden: F64 = 0.0,
+  // The step that she's at, and how far she is toward the next.
+  pub readonly position: Int = 0,
+  part_step: F64 = 0.0,
+  end_of_lead_in: Int,
 }
 
-// The tandem is never picked up, so a ride begins with getting to its start.
-pub fn Ride.new(tandem: Tandem, start: Point) -> Ride {
-  var ride = Ride { route: Route(start), last_pace: start, plan: Track(tandem) }
+// The tandem is never picked up. So a ride begins with a lead-in, which is whatever she still has
+// to ride from the last one, and then with getting to its start.
+pub fn Ride.new(lead_in: Track, start: Point) -> Ride {
+  end_of_lead_in = lead_in.steps.size - 1
+  var ride = Ride { route: Route(start), last_pace: start, plan: lead_in, end_of_lead_in }
   ride.go_straight_to(start)
   ride
 }
@@ -35,14 +40,21 @@ pub fn Ride.face_as_at_start(edit self) {
   if @set_off_at is some(first) { @turn_to(@plan.steps[first].heading, 0.0) }
 }
 
-pub fn Ride.position(self) -> Int { @ridden.to_int_clamped() }
+pub fn Ride.tandem(self) -> Tandem { @plan.steps[@position] }
 
-pub fn Ride.tandem(self) -> Tandem { @plan.steps[@position()] }
-
-pub fn Ride.steps_left(self) -> Int { @plan.steps.size - 1 - @position() }
+pub fn Ride.steps_left(self) -> Int { @plan.steps.size - 1 - @position }
 
 pub fn Ride.advance(edit self, steps: F64) {
-  @ridden = min(@ridden + steps, F64(@plan.steps.size - 1))
+  due = @part_step + steps
+  @position += due.to_int_clamped(0, @steps_left())
+  @part_step = if @steps_left() == 0 { 0.0 } else { due - due.floor() }
+}
+
+// These two begin where she is, and may have no other step.
+pub fn Ride.rest_of_plan(self) -> Track { @plan.since(@position) }
+
+pub fn Ride.rest_of_lead_in(self) -> Track {
+  @rest_of_plan().until(max(0, @end_of_lead_in - @position))
 }
 
 // The plan without the journey to its start.
@@ -52,16 +64,17 @@ pub fn Ride.course_size(self) -> Int { @set_off_at.map(first => @plan.steps.size
 
 // The steps that she has ridden so far on the course.
 pub fn Ride.behind(self) -> [Tandem] {
-  end = @position() + 1
+  end = @position + 1
   @plan.steps[min(@set_off_at else end, end)..end]
 }
 
 // Keeps only the latest steps that she has ridden, so that a ride can go on for ever.
 pub fn Ride.forget_all_but(edit self, kept: Int) {
-  dropped = @position() - kept
+  dropped = @position - kept
   if dropped <= 0 { return }
   @plan = @plan.since(dropped)
-  @ridden -= F64(dropped)
+  @position -= dropped
+  @end_of_lead_in = max(0, @end_of_lead_in - dropped)
   @set_off_at = @set_off_at.map(first => max(0, first - dropped))
 }
 

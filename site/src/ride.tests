@@ -2,7 +2,7 @@ import math { tau }
 import ./plane { distance_to_segment, point, polar }
 
 fn ride_through(sightings: [Point]) -> Ride {
-  var ride = Ride(Tandem(), sightings[0])
+  var ride = Ride(Track(Tandem()), sightings[0])
   for seen in sightings { ride.follow(seen) }
   ride.pull_up()
   ride.advance(1e9)
@@ -51,7 +51,7 @@ test "a turn of any size is cut into steps that a track accepts" {
   // The widest pieces come from a turn that's a whole number of the longest swing.
   turns = List.filled_by(103, i => F64(i) * longest_swing / wheelbase) + [tau / 2.0]
   for turn in turns.flat_map(it => [it - 1e-12, it, -it]) {
-    var ride = Ride(Tandem(), Tandem().rear)
+    var ride = Ride(Track(Tandem()), Tandem().rear)
     heading = Direction.east().turned(turn)
     ride.turn_to(heading, 1.0)
     expect ride.plan.end().heading == heading
@@ -77,7 +77,7 @@ test "she doesn't wobble on a straight line that's drawn in whole pixels" {
 }
 
 test "nothing is behind her until she has reached the start" {
-  var ride = Ride(Tandem(), point(35.0, 0.0))
+  var ride = Ride(Track(Tandem()), point(35.0, 0.0))
   ride.follow(point(200.0, 0.0))
   ride.advance(40.0)
   expect ride.behind().is_empty()

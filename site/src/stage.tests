@@ -72,6 +72,34 @@ test "for someone who prefers less motion, cloths appear at once" {
   expect not ["clear", first].has(color_on(tab, "#cloth", point(489.0, 399.0)))
 }
 
+test "for someone who prefers less motion, she stays where the loop closed" {
+  tab = open_blank_tab()
+  tab.set_reduced_motion(true)
+  tab.visit("/")
+  tab.set_frame_rate(10)
+  draw_square(tab)
+  wait(1s)
+
+  // This is the reflector behind her wheel.
+  expect color_on(tab, "#riders", point(-24.0, -100.0)) == red
+  wait(4s)
+  expect color_on(tab, "#riders", point(-24.0, -100.0)) == red
+}
+
+test "neither Escape nor wearing a saved cloth moves her" {
+  tab = open_page()
+  draw_square(tab)
+  drag_through(tab, [point(-300.0, 200.0), point(-100.0, 200.0)])
+  tab.pointer_up()
+  wait(500ms)
+  expect color_on(tab, "#riders", point(-125.0, 200.0)) == red
+
+  if each(true, false) { tab.press("escape") } else { tab.click("Wear cloth 1") }
+  wait(500ms)
+  expect color_on(tab, "#riders", point(-290.0, 200.0)) == "clear"
+  expect color_on(tab, "#riders", point(-125.0, 200.0)) == red
+}
+
 test "nothing goes wrong for someone who presses things at random" {
   set_time_limit(3m)
   tab = open_page()

@@ -41,3 +41,10 @@ pub fn Track.since(self, first: Int) -> Track {
 
   Track { steps: @steps[first..] }
 }
+
+// The part of the track up to and including one step.
+pub fn Track.until(self, last: Int) -> Track {
+  require 0 <= last < @steps.size
+
+  Track { steps: @steps[..=last] }
+}

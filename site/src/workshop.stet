@@ -64,9 +64,7 @@ pub fn pass(seconds: F64) {
   if @outing.pass(seconds) is some(finished) { print(finished) }
   @grandson.endure(before, @outing.tandem(), seconds)
 
-  if @outing.phase() is :flooding(_) and prefers_stillness() {
-    _ = @outing.pass(long_enough_to_finish)
-  }
+  if @outing.phase() is :flooding(_) and prefers_stillness() { @outing.stop_celebrating() }
 
   // The dress waits until there's cloth to cut it from.
   if @outing.phase() is :repeating(_) { printer.sew_dress() }
