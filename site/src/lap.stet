@@ -11,6 +11,8 @@ const sightings = 200
 
 // She sets off the way that she's facing, and merges into a circle round the middle of the ground.
 pub fn lap_of_honor(tandem: Tandem) -> Ride {
+  claim identical(result.tandem(), tandem)
+
   forward = tandem.heading.unit()
   way_round = if tandem.rear.cross(forward) < 0.0 { -1.0 } else { 1.0 }
   var ride = Ride(Track(tandem), tandem.rear)

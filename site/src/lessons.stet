@@ -16,6 +16,8 @@ pub table Lesson | label: Str | tip: Str {
 
 // A lesson has three variants, which are shown in turn.
 pub fn Lesson.ride(self, lead_in: Track, showing: Int) -> Ride {
+  claim result.position == 0 and result.plan.begins_with(lead_in)
+
   var ride = Ride(lead_in, @pointer_at(0.0, showing))
   for i in 1..=sightings {
     ride.follow(@pointer_at(tau * F64(i) / F64(sightings), showing))

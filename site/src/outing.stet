@@ -55,9 +55,29 @@ pub fn Outing.phase(self) -> Phase {
   phase_at(if @activity is :celebrating(_, seconds) { seconds } else { printed_at })
 }
 
-// This, and each other interruption, returns any loop that had closed. It's printed at once, and
-// she rides the rest of it before she does anything else.
+// An interruption returns any loop that had closed, which is printed at once. Its track is the one
+// that she was on, and the new plan begins with all that she had left of it.
+spec fn Outing.takes_over(self, before: Outing, returned: Loop?) -> Bool {
+  (was, now) = (before.ride(), @ride())
+  closed = returned else return not before.has_closed()
+  before.has_closed()
+    and is_course_of(closed, was)
+    and now.position == 0
+    and now.plan.begins_with(was.plan.since(was.position))
+}
+
+// A loop's track is all of a plan from where she set off, step for step.
+spec fn is_course_of(closed: Loop, ride: Ride) -> Bool {
+  ride.plan.ends_with(closed.track)
+    and if ride.set_off_at is some(first) {
+      first + closed.track.steps.size == ride.plan.steps.size
+    }
+}
+
 pub fn Outing.press(edit self, place: Point) -> Loop? {
+  claim identical(@tandem(), old @tandem())
+  claim @takes_over(old self, result)
+
   if edit @activity is :dyeing(drawing) {
     if drawing.pick_up(place) { return none }
   }
@@ -68,6 +88,9 @@ pub fn Outing.press(edit self, place: Point) -> Loop? {
 }
 
 pub fn Outing.teach(edit self, lesson: Lesson, showing: Int) -> Loop? {
+  claim identical(@tandem(), old @tandem())
+  claim @takes_over(old self, result)
+
   finished = @closed_loop()
   @activity = :teaching(lesson, lesson.ride(@lead_in(), showing))
   finished
@@ -75,6 +98,9 @@ pub fn Outing.teach(edit self, lesson: Lesson, showing: Int) -> Loop? {
 
 // Gives up a lesson, or a line that hasn't closed.
 pub fn Outing.rub_out(edit self) -> Loop? {
+  claim identical(@tandem(), old @tandem())
+  claim @takes_over(old self, result)
+
   finished = @closed_loop()
   if @has_wet_tyres() { @activity = stroll_after(@lead_in()) }
   finished
@@ -87,10 +113,14 @@ fn Outing.lead_in(self) -> Track {
 
 // Lays the whole cloth at once, and leaves out whatever is left of the lap.
 pub fn Outing.stop_celebrating(edit self) {
+  claim identical(@tandem(), old @tandem())
+
   if @activity is :celebrating(_, _) { @activity = stroll_after(@lead_in()) }
 }
 
 pub fn Outing.move_to(edit self, place: Point) {
+  claim identical(@tandem(), old @tandem())
+
   if @activity is :celebrating(_, seconds) and seconds >= printed_at { @stop_celebrating() }
 
   match edit @activity {
@@ -101,6 +131,8 @@ pub fn Outing.move_to(edit self, place: Point) {
 }
 
 pub fn Outing.release(edit self) {
+  claim identical(@tandem(), old @tandem())
+
   if edit @activity is :dyeing(drawing) {
     drawing.release()
 
@@ -113,6 +145,13 @@ pub fn Outing.release(edit self) {
 
 // Returns the loop that she finishes in that time, if there is one.
 pub fn Outing.pass(edit self, seconds: F64) -> Loop? {
+  // Only time moves her, and only onward along her plan.
+  spec was = old @ride()
+  claim any i in was.position..was.plan.steps.size { identical(@tandem(), was.plan.steps[i]) }
+  claim if result is some(closed) {
+    is_course_of(closed, was) and identical(@tandem(), closed.track.end())
+  }
+
   steps = seconds * max(least_steps_a_second, F64(@ride().steps_left()) / seconds_behind)
   match edit @activity {
     :strolling(ride) => {

@@ -20,10 +20,18 @@ pub type Ride {
   part_step: F64 = 0.0,
   end_of_lead_in: Int,
 }
+  claim 0 <= @position < @plan.steps.size
+
+// Steering adds to the plan. It never moves her, or changes what was planned.
+pub spec fn Ride.only_extends(self, before: Ride) -> Bool {
+  @position == before.position and @plan.begins_with(before.plan)
+}
 
 // The tandem is never picked up. So a ride begins with a lead-in, which is whatever she still has
 // to ride from the last one, and then with getting to its start.
 pub fn Ride.new(lead_in: Track, start: Point) -> Ride {
+  claim result.position == 0 and result.plan.begins_with(lead_in)
+
   end_of_lead_in = lead_in.steps.size - 1
   var ride = Ride { route: Route(start), last_pace: start, plan: lead_in, end_of_lead_in }
   ride.go_straight_to(start)
@@ -69,7 +77,7 @@ pub fn Ride.behind(self) -> [Tandem] {
 }
 
 // Keeps only the latest steps that she has ridden, so that a ride can go on for ever.
-pub fn Ride.forget_all_but(edit self, kept: Int) {
+pub fn Ride.forget_all_but(edit self, kept: Size) {
   dropped = @position - kept
   if dropped <= 0 { return }
   @plan = @plan.since(dropped)
@@ -82,6 +90,8 @@ pub fn Ride.forget_all_but(edit self, kept: Int) {
 // to the middle of the next. The headings depend on nothing but the route, so rounding can't send a
 // replay the other way round a hairpin.
 fn Ride.steer_along(edit self, line: [Point]) {
+  claim @only_extends(old self)
+
   for place in line {
     for pace in paces(@last_pace, place, stride) {
       heading = Direction.along(pace - @last_pace) else panic("a pace has no length")
@@ -99,6 +109,8 @@ fn Ride.set_off(edit self, heading: Direction) {
 
 // Cuts the corner that's `reach` ahead, in as many pieces of one arc as keep his track smooth.
 fn Ride.turn_to(edit self, heading: Direction, reach: F64) {
+  claim @only_extends(old self)
+
   before = @plan.end().heading
   turn = angle_between(before.unit(), heading.unit())
   pieces = (turn.abs() * wheelbase / longest_swing).ceil().to_int_clamped(low: 1)
@@ -116,6 +128,8 @@ fn Ride.go_straight_to(edit self, place: Point) {
 }
 
 fn Ride.go_straight(edit self, length: F64) {
+  claim @only_extends(old self)
+
   pieces = (length / stride).ceil().to_int_clamped(low: 1)
   for _ in 0..pieces { @plan.roll(@plan.end().heading, length / F64(pieces) / 2.0) }
 }

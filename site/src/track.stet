@@ -15,6 +15,16 @@ spec fn is_ridden(from: Tandem, to: Tandem) -> Bool {
     and goes_ahead(from, to)
 }
 
+pub spec fn Track.begins_with(self, start: Track) -> Bool {
+  start.steps.size <= @steps.size
+    and every i in 0..start.steps.size { identical(@steps[i], start.steps[i]) }
+}
+
+pub spec fn Track.ends_with(self, end: Track) -> Bool {
+  first = @steps.size - end.steps.size
+  first >= 0 and every i in 0..end.steps.size { identical(@steps[first + i], end.steps[i]) }
+}
+
 pub fn Track.new(start: Tandem) -> Track { Track { steps: [start] } }
 
 pub fn Track.end(self) -> Tandem { @steps[@steps.size - 1] }
