@@ -1,6 +1,7 @@
 // One loop in the making, from the first press until it closes.
 import ./plane { Point, distance, distance_to_segment }
 import ./ride { Ride }
+import ./route { paces }
 import ./tandem { Tandem }
 import ./track { Track }
 
@@ -25,17 +26,44 @@ pub type Drawing {
   pub readonly ride: Ride,
   pub readonly stage: Stage = :held,
   pub readonly home: Point,
+  // The latest place in the strokes, and where the pointer is, which may not have counted as a
+  // move.
   pub readonly last_seen: Point,
+  pointer: Point,
   pub readonly has_left_home: Bool = false,
 }
 
 pub fn Drawing.new(lead_in: Track, home: Point) -> Drawing {
-  Drawing { strokes: [[home]], ride: Ride(lead_in, home), home, last_seen: home }
+  Drawing { strokes: [[home]], ride: Ride(lead_in, home), home, last_seen: home, pointer: home }
 }
 
 pub fn Drawing.move_to(edit self, place: Point) {
   if @stage is :waiting | :closed { return }
-  is_home = @has_left_home and distance_to_segment(@home, @last_seen, place) <= home_radius
+
+  // She only takes a shortcut inside a ring. A quick pointer isn't seen where it crosses one, so
+  // those places are filled in.
+  on_the_way = paces(@pointer, place, 1.0)
+  @pointer = place
+  if @stage == :picked_up
+      and on_the_way.first_where(it => distance(@last_seen, it) >= pickup_radius) is some(edge) {
+    @see(edge)
+  }
+
+  if @leads_home(place) and on_the_way.last_where(it => not @leads_home(it)) is some(edge) {
+    @see(edge)
+  }
+
+  @see(place)
+}
+
+fn Drawing.leads_home(self, place: Point) -> Bool {
+  @has_left_home and distance_to_segment(@home, @last_seen, place) <= home_radius
+}
+
+// Saved cloths are ridden from here on, so a change to what this does with a place changes them.
+fn Drawing.see(edit self, place: Point) {
+  if @stage is :waiting | :closed { return }
+  is_home = @leads_home(place)
 
   // Nobody picks her up exactly by the wheel, and riding to the press would spoil the line.
   least_move = if @stage == :picked_up { pickup_radius } else { tremor }
@@ -59,6 +87,7 @@ pub fn Drawing.release(edit self) {
 pub fn Drawing.pick_up(edit self, place: Point) -> Bool {
   if @stage != :waiting or distance(place, @last_seen) > pickup_radius { return false }
   @strokes.push([])
+  @pointer = place
   @stage = :picked_up
   true
 }
@@ -69,7 +98,7 @@ pub fn replay(strokes: [List<Point>]) -> Drawing? {
   var drawing = Drawing(Track(Tandem()), try (try strokes.first()).first())
   for stroke in strokes {
     _ = drawing.pick_up(drawing.last_seen)
-    for place in stroke { drawing.move_to(place) }
+    for place in stroke { drawing.see(place) }
     drawing.release()
   }
 
@@ -85,7 +114,7 @@ fn Drawing.come_home(edit self) {
 
 fn Drawing.ride_on(edit self, place: Point) {
   @ride.follow(place)
-  if @ride.course_size() >= most_steps { @stage = :closed }
+  @stage = if @ride.course_size() >= most_steps { :closed } else { :held }
 }
 
 // Whether her wheel comes back to a place that it had left well behind.

@@ -61,6 +61,21 @@ test "rounding decides neither a near miss nor the way round a hairpin" {
   expect_same_replay([(0, 0, false), (100, 0, false), (-100, 0, false)])
 }
 
+test "a cloth that the first release saved is still ridden as it was then" {
+  strokes: List<List<Point>> = [
+    [point(0.0, 0.0), point(60.0, 1.0), point(120.0, 1.0), point(200.0, 30.0), point(230.0, 110.0)],
+    [point(180.0, 190.0), point(40.0, 220.0), point(20.0, -60.0)],
+  ]
+
+  steps = (replay(strokes) else panic("it has a stroke")).ride.course().steps
+  expect steps.size == 503
+  his = [
+    (129.98, 2.17), (296.27, 68.99), (186.07, 233.04), (11.22, 231.91), (-5.33, 90.68),
+    (18.35, -83.11),
+  ]
+  for i, (x, y) in his { expect distance(steps[90 * i].front(), point(x, y)) < 0.01 }
+}
+
 fn expect_same_replay(moves: [(i8, i8, Bool)]) {
   elsewhere = drawn([(-90, 70)]).ride.plan.end()
   var drawing = Drawing(Track(elsewhere), point(300.0, 0.0))

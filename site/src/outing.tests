@@ -1,4 +1,4 @@
-import ./plane { distance, point }
+import ./plane { distance, distance_to_segment, point, polar }
 
 fn with_square_drawn() -> Outing {
   var outing = Outing()
@@ -146,4 +146,126 @@ test "she rides all of a closed loop, however soon and however often she's inter
   for corner in [point(350.0, -180.0), point(240.0, -290.0)] {
     expect seen.any(tandem => distance(tandem.rear, corner) < 8.0)
   }
+}
+
+table Speed | scale: F64 {
+  trembling | 0.025
+  slow      | 0.1
+  steady    | 0.4
+  quick     | 1.5
+}
+
+type Gesture =
+  | move(speed: Speed, x: i8, y: i8)
+  // Heads for a place that's near the start, and goes as far again beyond it.
+  | dash_past_home(x: i8, y: i8)
+  // Lets go, and presses again somewhere in the green ring.
+  | pick_up(x: i8, y: i8)
+
+type Gestures = List<Gesture> where it.size <= 30
+
+fn gap_to_path(place: Point, path: [(Point, Point)]) -> F64 {
+  path.map(((from, to)) => distance_to_segment(place, from, to)).min() else panic("it has a start")
+}
+
+// Draws from the origin, and compares her track with everywhere that the pressed pointer went.
+fn expect_to_follow(gestures: [Gesture]) {
+  home = point(0.0, 0.0)
+  var outing = Outing(), pointer = home, furthest = 0.0, green_rings = List<Point>()
+  var path: List<(Point, Point)> = [(home, home)]
+  _ = outing.press(home)
+  for gesture in gestures {
+    from = pointer
+    match gesture {
+      :move(speed, x, y) => pointer += point(F64(x), F64(y)) * speed.scale
+      :dash_past_home(x, y) => pointer = pointer.mix(point(F64(x), F64(y)) / 5.0, 2.0)
+      :pick_up(x, y) => {
+        outing.release()
+        :dyeing(drawing) = outing.activity else break
+        if drawing.stage == :closed { break }
+        expect distance(drawing.last_seen, pointer) < 5.0 or green_rings.last() == drawing.last_seen
+        green_rings.push(drawing.last_seen)
+        pointer = drawing.last_seen + point(F64(x), F64(y)) * 0.27
+        _ = outing.press(pointer)
+        continue
+      }
+    }
+
+    outing.move_to(pointer)
+    miss = distance_to_segment(home, from, pointer)
+    is_led = green_rings.all(ring => distance(ring, from) > 55.0)
+    if outing.has_closed() {
+      expect furthest > 43.0 and (miss < 29.0 or not is_led)
+
+      // Where the pointer went after it had passed the start doesn't count.
+      path.push((from, from.mix(pointer, min(1.0, from.length() / distance(from, pointer)))))
+      break
+    }
+
+    expect furthest < 53.0 or miss > 19.0 or not is_led
+    path.push((from, pointer))
+    if green_rings.all(ring => distance(ring, pointer) > 45.0) {
+      furthest = max(furthest, pointer.length())
+    }
+  }
+
+  outing.release()
+  hers = outing.ride().course().steps.map(step => step.rear)
+  for place in hers {
+    if place.length() > 24.0 and green_rings.all(ring => distance(ring, place) > 50.0) {
+      expect gap_to_path(place, path) < 5.0
+    }
+  }
+
+  // Nor does she leave any of it out. A ride may turn 12 short of a hairpin's tip, and the last 3
+  // of that tip may have been taken for a tremor.
+  for (seen, _) in path {
+    if green_rings.all(ring => distance(ring, seen) > 50.0) {
+      expect hers.any(place => distance(place, seen) < 12.0 + 3.0)
+    }
+  }
+}
+
+test "outside the rings, she keeps within 5 of a pressed pointer's path" (gestures: Gestures) {
+  expect_to_follow(gestures)
+}
+
+test "she follows a quick last move as far as the red ring, and only then turns for home" {
+  expect_to_follow([:move(:quick, 127, 0), :move(:quick, -127, 127), :dash_past_home(110, 0)])
+}
+
+test "after she's picked up, she joins a quick pointer's path at the green ring" {
+  expect_to_follow([:move(:quick, 127, 0), :pick_up(0, 127), :move(:quick, 127, 0)])
+}
+
+test "once she has left the green ring, small moves steer her again" {
+  expect_to_follow([
+    :move(:quick, 127, 0), :pick_up(0, 0), :move(:quick, 60, 0), :move(:steady, 0, 100),
+    :move(:steady, 100, -100),
+  ])
+}
+
+test "a hand that trembles doesn't steer her, but one that creeps does" {
+  var outing = Outing()
+  _ = outing.press(point(0.0, 0.0))
+  outing.move_to(point(200.0, 0.0))
+  before = outing.ride().plan
+  for i in 0..300 { outing.move_to(point(200.0, 0.0) + polar(2.9, F64(i) * 2.4)) }
+  expect outing.ride().plan == before
+
+  for i in 0..=200 { outing.move_to(point(200.0 + F64(i) / 2.0, 0.0)) }
+  expect distance(outing.ride().plan.end().rear, point(300.0 - 17.0, 0.0)) < 5.0
+}
+
+test "she keeps within 5 of a hovering pointer's path too" (moves: List<(Speed, i8, i8)>) {
+  var outing = Outing(), pointer = Tandem().rear
+  var path: List<(Point, Point)> = [(pointer, pointer)]
+  for (speed, x, y) in moves {
+    from = pointer
+    pointer += point(F64(x), F64(y)) * speed.scale
+    path.push((from, pointer))
+    outing.move_to(pointer)
+  }
+
+  for step in outing.ride().plan.steps { expect gap_to_path(step.rear, path) < 5.0 }
 }
