@@ -1,5 +1,5 @@
 // One loop in the making, from the first press until it closes.
-import ./plane { Point, distance, distance_to_segment }
+import ./plane { Point, distance, distance_to_segment, rounded }
 import ./ride { Ride }
 import ./route { paces }
 import ./tandem { Tandem }
@@ -40,20 +40,22 @@ pub fn Drawing.new(lead_in: Track, home: Point) -> Drawing {
 pub fn Drawing.move_to(edit self, place: Point) {
   if @stage is :waiting | :closed { return }
 
-  // She only takes a shortcut inside a ring. A quick pointer isn't seen where it crosses one, so
-  // those places are filled in.
-  on_the_way = paces(@pointer, place, 1.0)
+  // She only takes a shortcut inside a ring, or across a tremor. A quick pointer isn't seen where
+  // it leaves or enters one, so those places are filled in.
+  on_the_way = paces(@pointer, place, 1.0).map(rounded)
+  was_ignored = @pointer != @last_seen
   @pointer = place
-  if @stage == :picked_up
-      and on_the_way.first_where(it => distance(@last_seen, it) >= pickup_radius) is some(edge) {
-    @see(edge)
-  }
-
+  if was_ignored and on_the_way.first_where(it => @is_a_move(it)) is some(edge) { @see(edge) }
   if @leads_home(place) and on_the_way.last_where(it => not @leads_home(it)) is some(edge) {
     @see(edge)
   }
 
   @see(place)
+}
+
+// Nobody picks her up exactly by the wheel, and riding to the press would spoil the line.
+fn Drawing.is_a_move(self, place: Point) -> Bool {
+  distance(@last_seen, place) >= if @stage == :picked_up { pickup_radius } else { tremor }
 }
 
 fn Drawing.leads_home(self, place: Point) -> Bool {
@@ -64,10 +66,7 @@ fn Drawing.leads_home(self, place: Point) -> Bool {
 fn Drawing.see(edit self, place: Point) {
   if @stage is :waiting | :closed { return }
   is_home = @leads_home(place)
-
-  // Nobody picks her up exactly by the wheel, and riding to the press would spoil the line.
-  least_move = if @stage == :picked_up { pickup_radius } else { tremor }
-  if not is_home and distance(@last_seen, place) < least_move { return }
+  if not is_home and not @is_a_move(place) { return }
 
   @strokes[@strokes.size - 1].push(place)
   @last_seen = place

@@ -1,5 +1,6 @@
 // What the two of them are up to, and how the pointer and the passing of time change that.
 import ./drawing { Drawing }
+import ./hand { Hand }
 import ./lap { lap_of_honor }
 import ./lessons { Lesson }
 import ./plane { Point }
@@ -29,7 +30,7 @@ pub type Activity =
 // A loop that has been ridden to its end, and the strokes of the pointer that made it, if any did.
 pub data Loop { track: Track, strokes: List<List<Point>> }
 
-pub type Outing { pub readonly activity: Activity }
+pub type Outing { pub readonly activity: Activity, hand: Hand = Hand(Tandem().rear) }
 
 pub fn Outing.new() -> Outing { Outing { activity: stroll_after(Track(Tandem())) } }
 
@@ -78,6 +79,7 @@ pub fn Outing.press(edit self, place: Point) -> Loop? {
   claim identical(@tandem(), old @tandem())
   claim @takes_over(old self, result)
 
+  @hand = Hand(place)
   if edit @activity is :dyeing(drawing) {
     if drawing.pick_up(place) { return none }
   }
@@ -118,11 +120,13 @@ pub fn Outing.stop_celebrating(edit self) {
   if @activity is :celebrating(_, _) { @activity = stroll_after(@lead_in()) }
 }
 
-pub fn Outing.move_to(edit self, place: Point) {
+// `pixel` is the size on the ground of one of the pointer's pixels.
+pub fn Outing.move_to(edit self, seen: Point, pixel: F64 = 1.0) {
   claim identical(@tandem(), old @tandem())
 
   if @activity is :celebrating(_, seconds) and seconds >= printed_at { @stop_celebrating() }
 
+  place = @hand.steady(seen, pixel)
   match edit @activity {
     :strolling(ride) => ride.follow(place)
     :dyeing(drawing) => drawing.move_to(place)

@@ -148,6 +148,9 @@ test "she rides all of a closed loop, however soon and however often she's inter
   }
 }
 
+// This is the largest that a pixel gets.
+const phone_pixel = 1.0 / 0.6
+
 table Speed | scale: F64 {
   trembling | 0.025
   slow      | 0.1
@@ -169,7 +172,7 @@ fn gap_to_path(place: Point, path: [(Point, Point)]) -> F64 {
 }
 
 // Draws from the origin, and compares her track with everywhere that the pressed pointer went.
-fn expect_to_follow(gestures: [Gesture]) {
+fn expect_to_follow(gestures: [Gesture], pixel: F64 = 1.0) {
   home = point(0.0, 0.0)
   var outing = Outing(), pointer = home, furthest = 0.0, green_rings = List<Point>()
   var path: List<(Point, Point)> = [(home, home)]
@@ -191,7 +194,7 @@ fn expect_to_follow(gestures: [Gesture]) {
       }
     }
 
-    outing.move_to(pointer)
+    outing.move_to(pointer, pixel: pixel)
     miss = distance_to_segment(home, from, pointer)
     is_led = green_rings.all(ring => distance(ring, from) > 55.0)
     if outing.has_closed() {
@@ -212,7 +215,8 @@ fn expect_to_follow(gestures: [Gesture]) {
   outing.release()
   hers = outing.ride().course().steps.map(step => step.rear)
   for place in hers {
-    if place.length() > 24.0 and green_rings.all(ring => distance(ring, place) > 50.0) {
+    // A ring's edge is found to the nearest unit, so two that nearly touch make one shortcut.
+    if place.length() > 25.0 and green_rings.all(ring => distance(ring, place) > 51.0) {
       expect gap_to_path(place, path) < 5.0
     }
   }
@@ -220,14 +224,15 @@ fn expect_to_follow(gestures: [Gesture]) {
   // Nor does she leave any of it out. A ride may turn 12 short of a hairpin's tip, and the last 3
   // of that tip may have been taken for a tremor.
   for (seen, _) in path {
-    if green_rings.all(ring => distance(ring, seen) > 50.0) {
+    // Steadying can shift a place that's at the very edge of a ring to just inside it.
+    if green_rings.all(ring => distance(ring, seen) > 50.0 + 1.3 * pixel) {
       expect hers.any(place => distance(place, seen) < 12.0 + 3.0)
     }
   }
 }
 
 test "outside the rings, she keeps within 5 of a pressed pointer's path" (gestures: Gestures) {
-  expect_to_follow(gestures)
+  for pixel in [1.0, phone_pixel] { expect_to_follow(gestures, pixel: pixel) }
 }
 
 test "she follows a quick last move as far as the red ring, and only then turns for home" {
@@ -243,6 +248,12 @@ test "once she has left the green ring, small moves steer her again" {
     :move(:quick, 127, 0), :pick_up(0, 0), :move(:quick, 60, 0), :move(:steady, 0, 100),
     :move(:steady, 100, -100),
   ])
+}
+
+test "a tremor at a corner doesn't take her off the quick move that follows" {
+  before: List<Gesture> = [:move(:steady, 18, 12), :move(:quick, 17, 21), :move(:quick, 0, 7)]
+  tremor: List<Gesture> = [:move(:slow, 0, 6), :move(:trembling, 0, 16), :move(:trembling, 0, 11)]
+  expect_to_follow(before + tremor + [:move(:quick, 22, 0)], pixel: phone_pixel)
 }
 
 test "a hand that trembles doesn't steer her, but one that creeps does" {
@@ -264,7 +275,7 @@ test "she keeps within 5 of a hovering pointer's path too" (moves: List<(Speed, 
     from = pointer
     pointer += point(F64(x), F64(y)) * speed.scale
     path.push((from, pointer))
-    outing.move_to(pointer)
+    outing.move_to(pointer, pixel: phone_pixel)
   }
 
   for step in outing.ride().plan.steps { expect gap_to_path(step.rear, path) < 5.0 }

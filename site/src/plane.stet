@@ -7,6 +7,9 @@ pub fn point(x: F64, y: F64) -> Point { Vec2 { x, y } }
 
 pub fn polar(radius: F64, angle: F64) -> Point { point(radius * angle.cos(), radius * angle.sin()) }
 
+// A pointer's places are rounded, so that a drawing takes little room to save.
+pub fn rounded(place: Point) -> Point { place.map(part => part.round_to(1)) }
+
 pub fn distance(a: Point, b: Point) -> F64 { (b - a).length() }
 
 pub fn distance_to_segment(place: Point, from: Point, to: Point) -> F64 {

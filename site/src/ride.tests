@@ -33,7 +33,12 @@ test "she keeps to any scribble, and visits all of it" (moves: List<(i8, i8)>, i
     }
   }
 
-  expect distance(ride.tandem().rear, sightings[sightings.size - 1]) <= 3.0
+  expect distance(ride.tandem().rear, sightings[sightings.size - 1]) <= 3.0 + 1e-9
+}
+
+test "she stops furthest short on a line where rounding loses the last whole stride" {
+  end = point(16.0, 12.0)
+  expect distance(ride_through([point(0.0, 0.0), end]).tandem().rear, end) <= 3.0 + 1e-9
 }
 
 test "neither wheel jumps, and she never rolls backward" (moves: List<(i8, i8)>, is_tiny: Bool) {

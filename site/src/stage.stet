@@ -38,7 +38,7 @@ pub view Stage() {
       role="img"
       aria-label="Grandmother and her grandson on a tandem, seen from above"
       on.pointerdown={if event.button == 0 { workshop.press(event.id, place_of(event)) }}
-      on.pointermove={workshop.move_to(event.id, place_of(event))}
+      on.pointermove={workshop.move_to(event.id, place_of(event), @viewport.pixel())}
       on.pointerup={workshop.release(event.id)}
       on.pointercancel={workshop.release(event.id)}
       on.lostpointercapture={workshop.release(event.id)}

@@ -30,6 +30,23 @@ test "on a phone, she rides under the finger, and a second finger is ignored" {
   expect tab.texts(css(".hint p")) == ["Come back to the red ring, or cross her dots and let go."]
 }
 
+test "on a phone, a step of one pixel in a straight line doesn't put a kink in his ribbon" {
+  tab = open_phone()
+  tab.point_at(css("#riders"), 20.0, 100.0)
+  tab.pointer_down()
+  for x in 30..=290 by 10 {
+    tab.point_at(css("#riders"), F64(x), if x < 100 { 100.0 } else { 101.0 })
+  }
+
+  wait(1s)
+
+  // The ribbon reaches 6 pixels to each side, and a swing of 0.04 would move it by 3.
+  for x in 150..200 by 4 {
+    expect hex(tab.color_at(css("#riders"), F64(x), 101.0)) != "clear"
+    expect hex(tab.color_at(css("#riders"), F64(x), 110.0)) == "clear"
+  }
+}
+
 test "a touch that's interrupted leaves the line to be finished" {
   tab = open_phone()
   tab.finger_down(css("#riders"), 100.0, 200.0)

@@ -1,5 +1,5 @@
 // How the ground is fitted to a canvas. The ground's origin is always at the canvas's middle.
-import ./plane { Point, point }
+import ./plane { Point, point, rounded }
 
 // The width and height are in CSS pixels, and the density is the screen's pixels to each of those.
 pub data Viewport { width: F64, height: F64, density: F64 = 1.0 }
@@ -10,9 +10,11 @@ pub fn Viewport.zoom(self) -> F64 { (min(@width, @height) / 800.0).clamp(0.6, 1.
 // The place on the ground that's at the bottom right corner.
 pub fn Viewport.corner(self) -> Point { point(@width, @height) / (2.0 * @zoom()) }
 
-// Places are rounded so that a drawing takes little room to save.
+// How wide a CSS pixel is on the ground.
+pub fn Viewport.pixel(self) -> F64 { 1.0 / @zoom() }
+
 pub fn Viewport.ground_at(self, x: F64, y: F64) -> Point {
-  (point(x, y) / @zoom() - @corner()).map(part => part.round_to(1))
+  rounded(point(x, y) / @zoom() - @corner())
 }
 
 pub fn Viewport.screen_at(self, place: Point) -> Point { (place + @corner()) * @zoom() }

@@ -32,8 +32,8 @@ pub fn press(pointer: Int, place: Point) {
   if @outing.press(place) is some(finished) { print(finished) }
 }
 
-pub fn move_to(pointer: Int, place: Point) {
-  if not is_held_by_another(pointer) { @outing.move_to(place) }
+pub fn move_to(pointer: Int, place: Point, pixel: F64) {
+  if not is_held_by_another(pointer) { @outing.move_to(place, pixel: pixel) }
 }
 
 pub fn release(pointer: Int) {
