@@ -1,6 +1,8 @@
 // Steps that the page tests share. Places are on the ground, whose origin is the stage's middle.
 import test_tabs { BrowserTab, TestColor, css, open_tab, wait }
+import ./colors { indigo, marigold, red }
 import ./plane { Point, point, polar }
+import ./sweeps { Band }
 
 // In a test's window the stage is 980 by 800, so a unit of the ground is one pixel.
 const middle = point(490.0, 400.0)
@@ -22,14 +24,43 @@ pub fn drag_through(tab: BrowserTab, places: [Point]) {
   for place in places[1..] { move_to(tab, place) }
 }
 
+pub fn pixel_on(tab: BrowserTab, canvas: Str, place: Point) -> TestColor {
+  tab.color_at(css(canvas), middle.x + place.x, middle.y + place.y)
+}
+
 pub fn color_on(tab: BrowserTab, canvas: Str, place: Point) -> Text {
-  hex(tab.color_at(css(canvas), middle.x + place.x, middle.y + place.y))
+  hex(pixel_on(tab, canvas, place))
 }
 
 // The commonest color round a place, which sees past a vein of crackle or a line of wax.
 pub fn dye_on(tab: BrowserTab, canvas: Str, place: Point) -> Text {
   colors = List.filled_by(5, i => color_on(tab, canvas, place + polar(F64(i) * 0.8, F64(i) * 2.4)))
   colors.max_by(color => colors.count(other => other == color)) else panic("there are five")
+}
+
+// Which of the three dyes show round a place, between the veins of crackle and the lines of wax.
+pub fn dyes_near(place: Point, color_at: fn(Point) -> TestColor) -> List<Text> {
+  colors = List.filled_by(4, i => color_at(place + polar(4.5, F64(i) * 1.6)))
+  dyes: List<Text> = [indigo, marigold, red]
+  dyes.filter(dye => colors.any(color => difference(color, from_hex(dye)) <= 30))
+}
+
+// The dyes of the first cloth that's printed.
+pub table lagoon_dye(band: Band, is_accent: Bool) -> Text {
+  :undyed | _     => "none"
+  :middle | _     => red
+  :inner  | false => marigold
+  :outer  | true  => marigold
+  _       | _     => indigo
+}
+
+pub fn difference(a: TestColor, b: TestColor) -> Int {
+  max(max((a.r - b.r).abs(), (a.g - b.g).abs()), max((a.b - b.b).abs(), (a.a - b.a).abs()))
+}
+
+fn from_hex(color: Str) -> TestColor {
+  bits = color[1..].parse_digits(16) else panic("that isn't a color")
+  TestColor { r: bits >> 16, g: (bits >> 8) & 255, b: bits & 255, a: 255 }
 }
 
 pub fn hex(color: TestColor) -> Text {

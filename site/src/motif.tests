@@ -1,6 +1,7 @@
 import math { pi }
 import ./drawing { replay }
-import ./plane { point }
+import ./plane { angle_between, point, polar }
+import ./sweeps { Shape, net_sweeps, track_of }
 
 fn motif_of(corners: [(Int, Int)]) -> Motif {
   stroke = corners.map(((x, y)) => point(F64(x), F64(y)))
@@ -19,6 +20,62 @@ test "whatever the loop, the flood is as large as a circle whose radius is the w
     expect (area(motif.flood_to(1.0)) / (pi * 130.0 * 130.0)).is_near(1.0, 0.001)
     expect (area(motif.flood_to(0.5)) / (pi * 65.0 * 65.0)).is_near(1.0, 0.001)
   }
+}
+
+test "the flood has one such circle for each time that the frame goes round" (shape: Shape) {
+  motif = Motif(track_of(shape.stroke()))
+  expect (area(motif.flood_to(1.0)) / (pi * 130.0 * 130.0)).is_near(shape.turns, 0.001)
+}
+
+type Scribble = List<(i8, i8)> where 1 <= it.size <= 10
+
+fn scribbled(scribble: Scribble, comes_home: Bool) -> Motif {
+  stroke = scribble.map(((x, y)) => point(F64(x), F64(y)) * 2.0)
+  Motif(track_of(if comes_home { stroke + [stroke[0]] } else { stroke }))
+}
+
+test "any scribble's flood is as large as its turning makes it" (
+  scribble: Scribble,
+  comes_home: Bool,
+) {
+  motif = scribbled(scribble, comes_home)
+  headings = motif.track.steps.map(step => step.heading.unit())
+  turns = List.filled_by(headings.size - 1, i => angle_between(headings[i], headings[i + 1]))
+
+  // His track is made of chords, each of which cuts a sliver off its arc.
+  slivers = 1e-6 + 0.0002 * turns.map(turn => turn.abs()).sum()
+  expect (area(motif.flood_to(1.0)) / (130.0 * 130.0 / 2.0)).is_near(turns.sum(), slivers)
+}
+
+// A canvas fills the places where this isn't 0.
+fn winding_number(edge: [Point], place: Point) -> Int {
+  turns = List.filled_by(
+    edge.size,
+    i => angle_between(edge[i] - place, edge[(i + 1) % edge.size] - place),
+  )
+  (turns.sum() / (2.0 * pi)).round().to_int_clamped()
+}
+
+test "any scribble's flood covers just what the frame swept over" (
+  scribble: Scribble,
+  comes_home: Bool,
+) {
+  motif = scribbled(scribble, comes_home)
+  for share in [0.5, 1.0] {
+    edge = motif.flood_to(share)
+    for i in 0..motif.hers.size by 1 + motif.hers.size / 20 {
+      place = motif.hers[i].mix(motif.his[i], 0.5) + polar(50.0, F64(i) + 0.3)
+      if edge.any(it => distance(it, place) < 3.0) { continue }
+      expect winding_number(edge, place) == net_sweeps(motif.track, place, 130.0 * share)
+    }
+  }
+}
+
+test "no scribble is cut off by its block, or lost in it" (scribble: Scribble, comes_home: Bool) {
+  motif = scribbled(scribble, comes_home)
+  reaches = (motif.hers + motif.his).map(place => distance(motif.middle, place))
+  expect reaches.all(reach => reach <= motif.radius + 1e-9)
+  expect reaches.any(reach => reach > motif.radius - 1e-9)
 }
 
 test "a square's motif is centered on the square" {
