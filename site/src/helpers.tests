@@ -42,7 +42,9 @@ pub fn dye_on(tab: BrowserTab, canvas: Str, place: Point) -> Text {
 pub fn dyes_near(place: Point, color_at: fn(Point) -> TestColor) -> List<Text> {
   colors = List.filled_by(4, i => color_at(place + polar(4.5, F64(i) * 1.6)))
   dyes: List<Text> = [indigo, marigold, red]
-  dyes.filter(dye => colors.any(color => difference(color, from_hex(dye)) <= 30))
+
+  // In a small print, the crackle blurs into the red.
+  dyes.filter(dye => colors.any(it => difference(it, from_hex(dye)) <= if dye == red { 30 } else { 20 }))
 }
 
 // The dyes of the first cloth that's printed.
