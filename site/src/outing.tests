@@ -1,3 +1,4 @@
+import ./drawing { replay }
 import ./plane { distance, distance_to_segment, point, polar }
 
 fn with_square_drawn() -> Outing {
@@ -221,7 +222,14 @@ fn expect_to_follow(gestures: [Gesture], pixel: F64 = 1.0) {
     }
   }
 
-  // Nor does she leave any of it out. A ride may turn 12 short of a hairpin's tip, and the last 3
+  // What would be saved rides the same track, though the pointer was steadied and filled in.
+  if outing.activity is :dyeing(drawing) {
+    again = (replay(drawing.strokes) else panic("it has a stroke")).ride.course().steps
+    expect again.size == hers.size
+    for i, step in again { expect distance(step.rear, hers[i]) < 1e-3 }
+  }
+
+  // She leaves none of the path out. A ride may turn 12 short of a hairpin's tip, and the last 3
   // of that tip may have been taken for a tremor.
   for (seen, _) in path {
     // Steadying can shift a place that's at the very edge of a ring to just inside it.
