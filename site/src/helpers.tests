@@ -44,7 +44,9 @@ pub fn dyes_near(place: Point, color_at: fn(Point) -> TestColor) -> List<Text> {
   dyes: List<Text> = [indigo, marigold, red]
 
   // In a small print, the crackle blurs into the red.
-  dyes.filter(dye => colors.any(it => difference(it, from_hex(dye)) <= if dye == red { 30 } else { 20 }))
+  dyes.filter(
+    dye => colors.any(it => difference(it, from_hex(dye)) <= if dye == red { 30 } else { 20 })
+  )
 }
 
 // The dyes of the first cloth that's printed.

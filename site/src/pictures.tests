@@ -1,7 +1,7 @@
 // Reads a PNG as a canvas writes it, with 8 bits each of red, green, blue and alpha. A test can't
 // call the browser's decoder.
-import cursor/low_bits { Reader }
 import test_tabs { TestColor }
+import cursor/low_bits { Reader }
 
 // Each row of `bytes` begins with one that named its filter.
 pub type Picture { pub readonly width: Int, pub readonly height: Int, bytes: List<u8> }
@@ -41,7 +41,8 @@ fn unfilter(edit bytes: [u8], row_size: Int) {
         1 => left
         2 => up
         3 => (left + up) / 2
-        else => [left, up, corner].min_by(it => (left + up - corner - it).abs()) else panic("there are three")
+        else => [left, up, corner].min_by(it => (left + up - corner - it).abs())
+          else panic("there are three")
       }
 
       bytes[at] = u8.wrap(guess + bytes[at])

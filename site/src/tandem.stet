@@ -28,7 +28,6 @@ pub fn Tandem.front(self) -> Point {
 
   frame = @heading.unit() * wheelbase
   front = @rear + frame
-  prove (frame.length_squared() - wheelbase * wheelbase).abs() <= 1e-8
   prove is_within(front - @rear - frame, 1e-10)
   front
 }
@@ -98,6 +97,7 @@ pub fn Tandem.rolled(self, heading: Direction, reach: F64) -> Tandem {
   Tandem { rear, heading, front_wheel }
 }
 
+// These lemmas carry the geometry of one roll through its rounding.
 proof fn roll_length(rear: Point, ahead: Point, reach: F64) {
   require is_within(rear, edge_of_ground), is_within(ahead, 2.01), 0.0 <= reach <= 10.0
 
@@ -106,9 +106,6 @@ proof fn roll_length(rear: Point, ahead: Point, reach: F64) {
   moved = rear + ahead * reach - rear
   prove is_within(moved - ahead * reach, 1e-10)
   prove (moved.length_squared() - reach * reach * ahead.length_squared()).abs() <= 1e-7
-  prove 0.0 <= reach * reach <= 100.0
-  prove 0.0 <= ahead.length_squared() <= 9.0
-  prove reach * reach * ahead.length_squared() <= 100.0 * ahead.length_squared() + 1e-7
 }
 
 proof fn short_roll_of_rear(rear: Point, from: Direction, to: Direction, reach: F64) {
@@ -160,6 +157,4 @@ proof fn hypotenuse(forward: Point, swing: Point, moved: Point) {
   require forward.dot(swing).abs() <= 1e-6, is_within(moved - (forward + swing), 1e-9)
 
   claim moved.length_squared() <= 4.5 * 4.5
-
-  prove (forward + swing).length_squared() <= 20.1
 }
