@@ -13,6 +13,7 @@ pub table Shape    | turns: F64 {
   figure_eight     | 0.0
   pentagram        | 2.0
   let_go           | 0.75
+  twice_round | 2.0
 }
 
 pub fn Shape.stroke(self) -> List<Point> {
@@ -22,6 +23,7 @@ pub fn Shape.stroke(self) -> List<Point> {
     :figure_eight => [(-140, 0), (-140, -90), (110, 60), (120, -50), (-140, 100), (-140, 0)]
     :pentagram => [(80, -40), (130, -40), (-70, 110), (10, -140), (70, 90), (-120, -40), (80, -40)]
     :let_go => [(-220, -30), (110, -30), (110, 90), (-50, 90), (-50, -130)]
+    :twice_round => [(-200, 0), (80, 0), (0, 70), (-20, 0), (80, 0), (0, 70), (-20, 0), (50, 0)]
   }
 
   corners.map(((x, y)) => point(F64(x), F64(y)))
