@@ -13,7 +13,7 @@ pub table Shape    | turns: F64 {
   figure_eight     | 0.0
   pentagram        | 2.0
   let_go           | 0.75
-  twice_round | 2.0
+  twice_round      | 2.0
 }
 
 pub fn Shape.stroke(self) -> List<Point> {
