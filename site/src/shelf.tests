@@ -95,3 +95,10 @@ test "a swatch shows its own motif" {
   expect tab.color_at(swatch, 0.62 * side, 0.86 * side).a == 255
   expect tab.color_at(swatch, 0.38 * side, 0.86 * side).a == 0
 }
+
+test "a loop is kept if the page is reloaded before she has caught up" {
+  tab = open_page()
+  draw_square(tab)
+  tab.reload()
+  expect tab.count(css(".shelf button")) == 1
+}
