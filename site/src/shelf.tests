@@ -102,3 +102,36 @@ test "a loop is kept if the page is reloaded before she has caught up" {
   tab.reload()
   expect tab.count(css(".shelf button")) == 1
 }
+
+type Sequel = patience | escape | lesson | press | reload | close | hide | hide_and_return
+
+test "whatever comes straight after a loop closes, it's saved once" {
+  set_time_limit(3m)
+  tab = open_page()
+  draw_square(tab)
+  match each(Sequel.all) {
+    :patience => {}
+    :escape => tab.press("escape")
+    :lesson => tab.click("Fans")
+    :press => drag_through(tab, [point(-300.0, 0.0)])
+    :reload => tab.reload()
+    :close => tab.close()
+    :hide => tab.hide()
+    :hide_and_return => {
+      tab.hide()
+      tab.show()
+    }
+  }
+
+  wait(500ms)
+  expect open_page().count(css(".shelf button")) == 1
+}
+
+test "an open line is still waiting after a look at another tab" {
+  tab = open_page()
+  drag_through(tab, [point(-300.0, 0.0), point(0.0, 0.0)])
+  tab.pointer_up()
+  tab.hide()
+  tab.show()
+  expect tab.is_visible("Rub it out")
+}
