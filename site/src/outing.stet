@@ -195,4 +195,4 @@ fn Outing.closed_loop(self) -> Loop? {
   }
 }
 
-fn Outing.has_closed(self) -> Bool { @activity is :dyeing(drawing) and drawing.stage == :closed }
+pub fn Outing.has_closed(self) -> Bool { @activity is :dyeing(drawing) and drawing.stage == :closed }

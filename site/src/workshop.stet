@@ -24,6 +24,14 @@ task open_with_a_lesson {
   if prefers_stillness() { pass(long_enough_to_finish) }
 }
 
+// A page that's hidden or left gets no more frames, so she might never reach the end of a loop.
+task print_before_leaving {
+  loop {
+    await Window.wait_for(["visibilitychange", "pagehide"])
+    if @outing.has_closed() { rub_out() }
+  }
+}
+
 fn prefers_stillness() -> Bool { Window.matches_media("(prefers-reduced-motion: reduce)") }
 
 pub fn press(pointer: Int, place: Point) {
