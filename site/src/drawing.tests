@@ -45,6 +45,12 @@ test "an open line waits, and can be picked up only where it ends" {
   expect drawing.stage == :closed
 }
 
+test "she can be picked up by her handbag" {
+  var drawing = drawn([(200, 0)])
+  drawing.release()
+  expect drawing.pick_up(point(266.0, 0.0))
+}
+
 test "an endless scribble closes when the dye runs out" {
   var drawing = drawn([])
   for i in 0..2000 { drawing.move_to(polar(300.0, F64(i) * 0.1)) }
