@@ -1,7 +1,7 @@
 import test_tabs { BrowserTab, css, open_blank_tab, wait }
 import ./colors { indigo, ink, red }
-import ./helpers { color_on, drag_through, draw_square, dye_on, hex, move_to, open_page }
-import ./plane { point }
+import ./helpers { color_on, drag_through, draw_square, dye_on, hex, move_to, open_page, pixel_on }
+import ./plane { point, polar }
 
 with test_tabs
 
@@ -60,6 +60,28 @@ test "a touch that's interrupted leaves the line to be finished" {
   tab.finger_up()
   wait(1s)
   expect tab.count(css(".shelf button")) == 1
+}
+
+test "a press on any part of the waiting riders keeps the open line" {
+  set_time_limit(2m)
+  way = polar(1.0, each(0.0, 2.2))
+  tab = open_page()
+  drag_through(tab, [way * -300.0, point(0.0, 0.0)])
+  tab.pointer_up()
+  wait(2s)
+
+  grid = List.filled_by(98, i => point(F64(i / 7 * 14 - 20), F64(i % 7 * 12 - 36)).rotate(way))
+  painted = grid.filter(place => pixel_on(tab, "#riders", place).a == 255)
+  expect painted.size > 50
+  for place in painted {
+    drag_through(tab, [place])
+    tab.pointer_up()
+    expect tab.is_visible("Rub it out")
+  }
+
+  drag_through(tab, [way.perpendicular() * 80.0])
+  tab.pointer_up()
+  expect not tab.is_visible("Rub it out")
 }
 
 test "she follows a pointer that only hovers, and stays in the middle when the window changes" {
