@@ -8,7 +8,7 @@ import ./track { Track }
 // Coming this near to the start closes the loop, once the pointer has been twice as far away.
 pub const home_radius = 24.0
 
-// A press this near to where she's waiting carries on with the same loop.
+// A press this near to the waiting tandem carries on with the same loop.
 pub const pickup_radius = 50.0
 
 // A hand that's trying to keep still moves this much.
@@ -84,7 +84,8 @@ pub fn Drawing.release(edit self) {
 
 // Returns false, and changes nothing, unless she's waiting by that place.
 pub fn Drawing.pick_up(edit self, place: Point) -> Bool {
-  if @stage != :waiting or distance(place, @last_seen) > pickup_radius { return false }
+  gap = distance_to_segment(place, @last_seen, @ride.plan.end().front())
+  if @stage != :waiting or gap > pickup_radius { return false }
   @strokes.push([])
   @pointer = place
   @stage = :picked_up

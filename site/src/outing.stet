@@ -195,4 +195,6 @@ fn Outing.closed_loop(self) -> Loop? {
   }
 }
 
-pub fn Outing.has_closed(self) -> Bool { @activity is :dyeing(drawing) and drawing.stage == :closed }
+pub fn Outing.has_closed(self) -> Bool {
+  @activity is :dyeing(drawing) and drawing.stage == :closed
+}
