@@ -11,6 +11,14 @@ fn with_square_drawn() -> Outing {
   outing
 }
 
+fn waiting_at_origin() -> Outing {
+  var outing = Outing()
+  _ = outing.press(point(-400.0, 0.0))
+  outing.move_to(point(0.0, 0.0))
+  outing.release()
+  outing
+}
+
 fn loops_within(edit outing: Outing, frames: Int, seconds_each: F64 = 0.1) -> List<Loop> {
   var loops = List<Loop>()
   for _ in 0..frames {
@@ -249,6 +257,14 @@ test "she follows a quick last move as far as the red ring, and only then turns 
 
 test "after she's picked up, she joins a quick pointer's path at the green ring" {
   expect_to_follow([:move(:quick, 127, 0), :pick_up(0, 127), :move(:quick, 127, 0)])
+}
+
+test "picked up by her wheel, she follows a short drag" {
+  var outing = waiting_at_origin()
+  _ = outing.press(point(0.0, 0.0))
+  outing.move_to(point(30.0, 30.0))
+  outing.release()
+  expect distance(outing.ride().plan.end().rear, point(30.0, 30.0)) < 5.0
 }
 
 test "once she has left the green ring, small moves steer her again" {
