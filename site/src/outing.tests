@@ -180,10 +180,18 @@ fn gap_to_path(place: Point, path: [(Point, Point)]) -> F64 {
   path.map(((from, to)) => distance_to_segment(place, from, to)).min() else panic("it has a start")
 }
 
+// A press that misses her wheel leaves a gap in the path. She may cut across this circle to join
+// it.
+data Join { wheel: Point, radius: F64 }
+
+fn outside_by(place: Point, joins: [Join]) -> F64 {
+  joins.map(join => distance(join.wheel, place) - join.radius).min() else F64.infinity()
+}
+
 // Draws from the origin, and compares her track with everywhere that the pressed pointer went.
 fn expect_to_follow(gestures: [Gesture], pixel: F64 = 1.0) {
   home = point(0.0, 0.0)
-  var outing = Outing(), pointer = home, furthest = 0.0, green_rings = List<Point>()
+  var outing = Outing(), pointer = home, furthest = 0.0, joins = List<Join>()
   var path: List<(Point, Point)> = [(home, home)]
   _ = outing.press(home)
   for gesture in gestures {
@@ -195,9 +203,11 @@ fn expect_to_follow(gestures: [Gesture], pixel: F64 = 1.0) {
         outing.release()
         :dyeing(drawing) = outing.activity else break
         if drawing.stage == :closed { break }
-        expect distance(drawing.last_seen, pointer) < 5.0 or green_rings.last() == drawing.last_seen
-        green_rings.push(drawing.last_seen)
-        pointer = drawing.last_seen + point(F64(x), F64(y)) * 0.27
+        expect distance(drawing.last_seen, pointer) < 5.0
+          or joins.last()?.wheel == drawing.last_seen
+        gap = point(F64(x), F64(y)) * 0.27
+        joins.push(Join { wheel: drawing.last_seen, radius: min(50.0, 2.0 * gap.length()) })
+        pointer = drawing.last_seen + gap
         _ = outing.press(pointer)
         continue
       }
@@ -205,7 +215,7 @@ fn expect_to_follow(gestures: [Gesture], pixel: F64 = 1.0) {
 
     outing.move_to(pointer, pixel: pixel)
     miss = distance_to_segment(home, from, pointer)
-    is_led = green_rings.all(ring => distance(ring, from) > 55.0)
+    is_led = outside_by(from, joins) > 5.0
     if outing.has_closed() {
       expect furthest > 43.0 and (miss < 29.0 or not is_led)
 
@@ -216,16 +226,14 @@ fn expect_to_follow(gestures: [Gesture], pixel: F64 = 1.0) {
 
     expect furthest < 53.0 or miss > 19.0 or not is_led
     path.push((from, pointer))
-    if green_rings.all(ring => distance(ring, pointer) > 45.0) {
-      furthest = max(furthest, pointer.length())
-    }
+    if outside_by(pointer, joins) > -5.0 { furthest = max(furthest, pointer.length()) }
   }
 
   outing.release()
   hers = outing.ride().course().steps.map(step => step.rear)
   for place in hers {
     // A ring's edge is found to the nearest unit, so two that nearly touch make one shortcut.
-    if place.length() > 25.0 and green_rings.all(ring => distance(ring, place) > 51.0) {
+    if place.length() > 25.0 and outside_by(place, joins) > 1.0 {
       expect gap_to_path(place, path) < 5.0
     }
   }
@@ -241,7 +249,7 @@ fn expect_to_follow(gestures: [Gesture], pixel: F64 = 1.0) {
   // of that tip may have been taken for a tremor.
   for (seen, _) in path {
     // Steadying can shift a place that's at the very edge of a ring to just inside it.
-    if green_rings.all(ring => distance(ring, seen) > 50.0 + 1.3 * pixel) {
+    if outside_by(seen, joins) > 1.3 * pixel {
       expect hers.any(place => distance(place, seen) < 12.0 + 3.0)
     }
   }
