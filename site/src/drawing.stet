@@ -17,8 +17,7 @@ const tremor = 3.0
 // The dye runs out after this many steps, which is some twenty laps of a large circle.
 pub const most_steps = 16_000
 
-// A drawing is picked up from the press that resumes it until the pointer has left her side.
-pub type Stage = held | waiting | picked_up | closed
+pub type Stage = held | waiting | closed
 
 pub type Drawing {
   // Where the pointer went during each press. Replaying these rides the same tracks again.
@@ -30,6 +29,8 @@ pub type Drawing {
   // move.
   pub readonly last_seen: Point,
   pointer: Point,
+  // How far the pointer has to be from `last_seen` to count.
+  slack: F64 = tremor,
   pub readonly has_left_home: Bool = false,
 }
 
@@ -53,10 +54,7 @@ pub fn Drawing.move_to(edit self, place: Point) {
   @see(place)
 }
 
-// Nobody picks her up exactly by the wheel, and riding to the press would spoil the line.
-fn Drawing.is_a_move(self, place: Point) -> Bool {
-  distance(@last_seen, place) >= if @stage == :picked_up { pickup_radius } else { tremor }
-}
+fn Drawing.is_a_move(self, place: Point) -> Bool { distance(@last_seen, place) >= @slack }
 
 fn Drawing.leads_home(self, place: Point) -> Bool {
   @has_left_home and distance_to_segment(@home, @last_seen, place) <= home_radius
@@ -70,6 +68,7 @@ fn Drawing.see(edit self, place: Point) {
 
   @strokes[@strokes.size - 1].push(place)
   @last_seen = place
+  @slack = tremor
   if distance(@home, place) > 2.0 * home_radius { @has_left_home = true }
   if is_home { @come_home() } else { @ride_on(place) }
 }
@@ -88,7 +87,10 @@ pub fn Drawing.pick_up(edit self, place: Point) -> Bool {
   if @stage != :waiting or gap > pickup_radius { return false }
   @strokes.push([])
   @pointer = place
-  @stage = :picked_up
+  @stage = :held
+
+  // Riding to a press that missed her wheel would spoil the line, so she joins its path further on.
+  @slack = (2.0 * distance(@last_seen, place)).clamp(tremor, pickup_radius)
   true
 }
 
