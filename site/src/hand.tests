@@ -79,6 +79,19 @@ test "a wiggle of three pixels still flings him, even after a straight line" (sc
   expect headings.any(angle => angle > 0.15) and headings.any(angle => angle < -0.15)
 }
 
+test "a finger that rests on a phone doesn't turn her round" {
+  trembling = List.filled_by(300, i => point(599.0, 1.0) + polar(1.4, F64(i) * 2.4))
+  expect widest_swing(ridden(:phone, line(point(0.0, 0.0), 0.0, 1) + trembling), 0.0) < 0.04
+}
+
+test "a hovering hand that trembles doesn't steer her" {
+  var outing = Outing()
+  outing.move_to(point(200.0, 0.0))
+  before = outing.ride().plan.end()
+  for i in 0..300 { outing.move_to(point(200.0, 0.0) + polar(2.9, F64(i) * 2.4)) }
+  expect outing.ride().plan.end() == before
+}
+
 test "no place is shifted by much more than a pixel" (screen: Screen, moves: List<(u8, i8)>) {
   pixel = screen.viewport().pixel()
   var seen = point(0.0, 0.0), hand = Hand(seen)
