@@ -1,5 +1,6 @@
 // These go from whole pixels to the frame's heading in the way that the page does.
 import math { tau }
+import random
 import ./outing { Outing }
 import ./plane { angle_between, polar }
 import ./tandem { Tandem }
@@ -90,6 +91,33 @@ test "a hovering hand that trembles doesn't steer her" {
   before = outing.ride().plan.end()
   for i in 0..300 { outing.move_to(point(200.0, 0.0) + polar(2.9, F64(i) * 2.4)) }
   expect outing.ride().plan.end() == before
+}
+
+test "on any screen, pressed or not, she stays still while the hand trembles by two pixels" (
+  screen: Screen,
+  is_pressed: Bool,
+  angle: u8,
+  speed: PixelsAMove,
+  seed: u8,
+) {
+  viewport = screen.viewport()
+  var outing = Outing(), rng = random.new(seed)
+  if is_pressed { _ = outing.press(viewport.ground_at(0.0, 0.0)) }
+  path = line(point(0.0, 0.0), F64(angle), speed).map(it => it.map(part => part.round()))
+  for seen in path {
+    outing.move_to(viewport.ground_at(seen.x, seen.y), pixel: viewport.pixel())
+  }
+
+  before = outing.ride().plan.end()
+  for _ in 0..300 {
+    seen = path[path.size - 1] + point(F64(rng.below(3) - 1), F64(rng.below(3) - 1))
+    outing.move_to(viewport.ground_at(seen.x, seen.y), pixel: viewport.pixel())
+  }
+
+  // She may make up the last 3 pixels of the line, and she rides in whole strides.
+  after = outing.ride().plan.end()
+  expect distance(before.rear, after.rear) < 9.0
+  expect widest_swing([after], before.heading.angle()) < 0.04
 }
 
 test "no place is shifted by much more than a pixel" (screen: Screen, moves: List<(u8, i8)>) {
