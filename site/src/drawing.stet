@@ -11,9 +11,6 @@ pub const home_radius = 24.0
 // A press this near to the waiting tandem carries on with the same loop.
 pub const pickup_radius = 50.0
 
-// A hand that's trying to keep still moves this much.
-const tremor = 3.0
-
 // The dye runs out after this many steps, which is some twenty laps of a large circle.
 pub const most_steps = 16_000
 
@@ -30,7 +27,7 @@ pub type Drawing {
   pub readonly last_seen: Point,
   pointer: Point,
   // How far the pointer has to be from `last_seen` to count.
-  slack: F64 = tremor,
+  slack: F64 = 0.0,
   pub readonly has_left_home: Bool = false,
 }
 
@@ -41,8 +38,8 @@ pub fn Drawing.new(lead_in: Track, home: Point) -> Drawing {
 pub fn Drawing.move_to(edit self, place: Point) {
   if @stage is :waiting | :closed { return }
 
-  // She only takes a shortcut inside a ring, or across a tremor. A quick pointer isn't seen where
-  // it leaves or enters one, so those places are filled in.
+  // She only takes a shortcut inside a ring. A quick pointer isn't seen where it leaves or enters
+  // one, so those places are filled in.
   on_the_way = paces(@pointer, place, 1.0).map(rounded)
   was_ignored = @pointer != @last_seen
   @pointer = place
@@ -54,7 +51,7 @@ pub fn Drawing.move_to(edit self, place: Point) {
   @see(place)
 }
 
-fn Drawing.is_a_move(self, place: Point) -> Bool { distance(@last_seen, place) >= @slack }
+fn Drawing.is_a_move(self, place: Point) -> Bool { distance(@last_seen, place) > @slack }
 
 fn Drawing.leads_home(self, place: Point) -> Bool {
   @has_left_home and distance_to_segment(@home, @last_seen, place) <= home_radius
@@ -68,7 +65,7 @@ fn Drawing.see(edit self, place: Point) {
 
   @strokes[@strokes.size - 1].push(place)
   @last_seen = place
-  @slack = tremor
+  @slack = 0.0
   if distance(@home, place) > 2.0 * home_radius { @has_left_home = true }
   if is_home { @come_home() } else { @ride_on(place) }
 }
@@ -90,7 +87,7 @@ pub fn Drawing.pick_up(edit self, place: Point) -> Bool {
   @stage = :held
 
   // Riding to a press that missed her wheel would spoil the line, so she joins its path further on.
-  @slack = (2.0 * distance(@last_seen, place)).clamp(tremor, pickup_radius)
+  @slack = min(2.0 * distance(@last_seen, place), pickup_radius)
   true
 }
 

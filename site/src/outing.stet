@@ -126,11 +126,12 @@ pub fn Outing.move_to(edit self, seen: Point, pixel: F64 = 1.0) {
 
   if @activity is :celebrating(_, seconds) and seconds >= printed_at { @stop_celebrating() }
 
-  place = @hand.steady(seen, pixel)
-  match edit @activity {
-    :strolling(ride) => ride.follow(place)
-    :dyeing(drawing) => drawing.move_to(place)
-    :teaching(_, _) | :celebrating(_, _) => {}
+  for place in @hand.move_to(seen, pixel) {
+    match edit @activity {
+      :strolling(ride) => ride.follow(place)
+      :dyeing(drawing) => drawing.move_to(place)
+      :teaching(_, _) | :celebrating(_, _) => {}
+    }
   }
 }
 

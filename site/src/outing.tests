@@ -191,6 +191,7 @@ fn outside_by(place: Point, joins: [Join]) -> F64 {
 // Draws from the origin, and compares her track with everywhere that the pressed pointer went.
 fn expect_to_follow(gestures: [Gesture], pixel: F64 = 1.0) {
   home = point(0.0, 0.0)
+  tremor = 3.0 * pixel
   var outing = Outing(), pointer = home, furthest = 0.0, joins = List<Join>()
   var path: List<(Point, Point)> = [(home, home)]
   _ = outing.press(home)
@@ -203,7 +204,7 @@ fn expect_to_follow(gestures: [Gesture], pixel: F64 = 1.0) {
         outing.release()
         :dyeing(drawing) = outing.activity else break
         if drawing.stage == :closed { break }
-        expect distance(drawing.last_seen, pointer) < 5.0
+        expect distance(drawing.last_seen, pointer) < tremor + 1.3 * pixel
           or joins.last()?.wheel == drawing.last_seen
         gap = point(F64(x), F64(y)) * 0.27
         joins.push(Join { wheel: drawing.last_seen, radius: min(50.0, 2.0 * gap.length()) })
@@ -248,8 +249,8 @@ fn expect_to_follow(gestures: [Gesture], pixel: F64 = 1.0) {
   // She leaves none of the path out. A ride may turn 12 short of a hairpin's tip, and the last 3
   // of that tip may have been taken for a tremor.
   for (seen, _) in path {
-    // Steadying can shift a place that's at the very edge of a ring to just inside it.
-    if outside_by(seen, joins) > 1.3 * pixel {
+    // A place just outside a join may be steadied into it, or be a tremor away from one inside it.
+    if outside_by(seen, joins) > tremor + 1.3 * pixel {
       expect hers.any(place => distance(place, seen) < 12.0 + 3.0)
     }
   }
