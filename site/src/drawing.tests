@@ -25,6 +25,12 @@ test "dithering at the start isn't a loop" {
   expect drawing.stage == :waiting
 }
 
+test "a small loop that's let go back in the red ring closes" {
+  var drawing = drawn([(40, 0), (30, 30), (0, 15)])
+  drawing.release()
+  expect drawing.stage == :closed
+}
+
 test "a line that crosses itself closes when it's let go, and not before" {
   var drawing = drawn([(300, 0), (300, 100), (200, 100), (200, -100)])
   expect drawing.stage == :held
