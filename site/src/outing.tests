@@ -60,6 +60,25 @@ test "a click calls her over, and she then follows the pointer again" {
   expect distance(outing.tandem().rear, point(100.0, 100.0)) < 1e-9
 }
 
+test "a line of any size that leaves the red ring, and is let go back in it, becomes a cloth" (
+  corners: List<(i8, i8)>,
+  last_angle: u8,
+) {
+  path = corners.map(((x, y)) => point(F64(x), F64(y)) / 2.0)
+  var outing = Outing()
+  _ = outing.press(point(0.0, 0.0))
+  for place in path + [polar(15.0, F64(last_angle))] { outing.move_to(place) }
+  outing.release()
+
+  // The ring's radius is 24, and a tremor may cross its edge unseen.
+  loops = loops_within(edit outing, 20)
+  if path.any(place => place.length() > 29.0) { expect loops.size == 1 }
+  for finished in loops {
+    again = replay(finished.strokes) else panic("it has a stroke")
+    expect again.ride.course_size() == finished.track.steps.size
+  }
+}
+
 test "each lesson ends in a loop whose two tracks both close" (lesson: Lesson) {
   var outing = Outing()
   _ = outing.teach(lesson, each(0..3))
