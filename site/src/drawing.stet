@@ -76,6 +76,14 @@ pub fn Drawing.release(edit self) {
   if @stage is :waiting | :closed { return }
   @ride.pull_up()
   @stage = if meets_itself(@ride.course().steps) { :closed } else { :waiting }
+
+  // Until now, a small loop couldn't be told from a curl at the start of a large one.
+  if @stage == :waiting and @is_back_in_ring() { @come_home() }
+}
+
+fn Drawing.is_back_in_ring(self) -> Bool {
+  distance(@home, @last_seen) <= home_radius
+    and @strokes.any(stroke => stroke.any(place => distance(@home, place) > home_radius))
 }
 
 // Returns false, and changes nothing, unless she's waiting by that place.
