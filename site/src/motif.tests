@@ -92,3 +92,8 @@ test "her loop leaves out the ends that stick out past a crossing" {
   expect area(motif.her_loop()).is_near(100.0 * 100.0, 150.0)
   expect motif.her_loop().all(place => place.x > -13.0 and place.y > -13.0)
 }
+
+test "her loop is found when it was closed by letting go just short of her dots" {
+  motif = motif_of([(-200, 0), (150, 0), (150, 105), (7, 100), (7, 7)])
+  expect area(motif.her_loop()).is_near(143.0 * 102.5, 300.0)
+}
