@@ -97,3 +97,19 @@ test "her loop is found when it was closed by letting go just short of her dots"
   motif = motif_of([(-200, 0), (150, 0), (150, 105), (7, 100), (7, 7)])
   expect area(motif.her_loop()).is_near(143.0 * 102.5, 300.0)
 }
+
+test "whenever letting go closes a line, her loop is the ground that it goes round" (
+  x: u8,
+  depth: u8,
+  slant: i8,
+) {
+  (left, bottom) = (F64(x) / 7.0, 100.0 + F64(depth) / 7.0)
+  corners: List<Point> = [point(150.0, 0.0), point(150.0, bottom), point(left, bottom)]
+  for short_by in -3..=9 {
+    end = point(left + F64(slant) / 2.0, F64(short_by))
+    drawing = replay([[point(-200.0, 0.0)] + corners + [end]]) else panic("it has a stroke")
+    if short_by < 0 { expect drawing.stage == :closed }
+    filled = area(Motif(drawing.ride.course()).her_loop())
+    if drawing.stage == :closed { expect (filled / area(corners + [end])).is_near(1.0, 0.1) }
+  }
+}
