@@ -11,6 +11,9 @@ pub const home_radius = 24.0
 // A press this near to the waiting tandem carries on with the same loop.
 pub const pickup_radius = 50.0
 
+// Her line meets itself where it comes back this near.
+pub const meeting_distance = 9.5
+
 // The dye runs out after this many steps, which is some twenty laps of a large circle.
 pub const most_steps = 16_000
 
@@ -132,7 +135,7 @@ fn meets_itself(steps: [Tandem]) -> Bool {
   for step in steps {
     if marks.last() is some(last) and distance(last, step.rear) < 7.0 { continue }
     left_behind = marks[..max(0, marks.size - 7)]
-    if left_behind.any(mark => distance(mark, step.rear) <= 9.5) { return true }
+    if left_behind.any(mark => distance(mark, step.rear) <= meeting_distance) { return true }
     marks.push(step.rear)
   }
 

@@ -1,10 +1,10 @@
 // The shape that one closed loop gives to a cloth. Every line in it comes from the track.
+import ./drawing { meeting_distance }
 import ./plane { Point, distance }
 import ./tandem { Tandem }
 import ./track { Track }
 
 const rib_spacing = 24.0
-const meeting_distance = 12.5
 
 // `middle` and `radius` describe a circle that holds both tracks.
 pub type Motif {
@@ -54,8 +54,9 @@ pub fn Motif.ribs(self) -> List<Tandem> {
 pub fn Motif.her_loop(self) -> [Point] {
   var start = 0, length = 0
   for first in 0..@hers.size by 3 {
-    for last in first + length..@hers.size by 3 {
-      if distance(@hers[first], @hers[last]) < meeting_distance {
+    for last in first + length..@hers.size {
+      // The line may have met itself at the step before or after `first`, which is 2 units away.
+      if distance(@hers[first], @hers[last]) < meeting_distance + 3.0 {
         (start, length) = (first, last - first)
       }
     }
