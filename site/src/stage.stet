@@ -38,7 +38,9 @@ pub view Stage() {
       role="img"
       aria-label="Grandmother and her grandson on a tandem, seen from above"
       on.pointerdown={if event.button == 0 { workshop.press(event.id, place_of(event)) }}
-      on.pointermove={workshop.move_to(event.id, place_of(event), @viewport.pixel())}
+      on.pointermove={
+        for place in path_of(event) { workshop.move_to(event.id, place, @viewport.pixel()) }
+      }
       on.pointerup={workshop.release(event.id)}
       on.pointercancel={workshop.release(event.id)}
       on.lostpointercapture={workshop.release(event.id)}
@@ -83,6 +85,16 @@ view SpeechBubble(words: Str) {
 
 fn place_of(event: PointerEvent) -> Point {
   Viewport { width: event.width, height: event.height }.ground_at(event.x, event.y)
+}
+
+// A browser sends one event for all the moves since the last frame. Not every one can list them.
+fn path_of(event: PointerEvent) -> List<Point> {
+  whole = browser.event_of(event.handle)?.as<browser.PointerEvent>() else return [place_of(event)]
+  moves = if whole.supports("getCoalescedEvents") { whole.get_coalesced_events() } else { [] }
+  if moves.is_empty() { return [place_of(event)] }
+
+  (left, top) = (event.client_x - event.x, event.client_y - event.y)
+  moves.map(it => place_of(PointerEvent { ..event, x: it.client_x - left, y: it.client_y - top }))
 }
 
 fn animate(canvas: HTMLCanvasElement) {
