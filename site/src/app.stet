@@ -1,7 +1,12 @@
 import widgets/toasts
 import ./panel { Panel }
+import ./printer
 import ./stage { Stage }
+import ./wardrobe
 import ./workshop
+
+// Painting a cloth can take seconds, and a tab that's closing doesn't wait for it.
+claim before printer.print(_) { wardrobe.keep(_) returned _ }
 
 view Page() {
   <main class="page" on.keydown.escape={workshop.rub_out()}>

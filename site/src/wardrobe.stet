@@ -14,9 +14,13 @@ pub live keepsakes = @saved.value
 // The id of the one that's on the ground.
 pub var worn: Text? = none
 
-// A lesson's cloth is printed but isn't kept, so that it can't push out one of yours.
 pub fn print(finished: Loop) {
   printer.print(finished.track)
+  keep(finished)
+}
+
+// A lesson's cloth isn't kept, so that it can't push out one of yours.
+pub fn keep(finished: Loop) {
   @worn = none
   if finished.strokes.is_empty() { return }
 
