@@ -24,9 +24,10 @@ pub live ground = @bolt?.cloth.ground else Ground.lagoon
 pub live repeat = @bolt?.cloth.repeat else Repeat.half_drop
 
 // Each new cloth is dyed on the next ground.
+pub live next_ground = if @bolt is none { @ground } else { @ground.next() }
+
 pub fn print(track: Track) {
-  next_ground = if @bolt is none { @ground } else { @ground.next() }
-  lay(Cloth { motif: Motif(track), ground: next_ground, repeat: @repeat })
+  lay(Cloth { motif: Motif(track), ground: @next_ground, repeat: @repeat })
 }
 
 pub fn restyle(new_ground: Ground, new_repeat: Repeat) {

@@ -101,6 +101,18 @@ test "a loop is kept if the page is reloaded before she has caught up" {
   draw_square(tab)
   tab.reload()
   expect tab.count(css(".shelf button")) == 1
+  tab.click("Wear cloth 1")
+  expect tab.attribute("Lagoon", "aria-pressed") == "true"
+}
+
+test "a new cloth is saved with the ground that it's printed on" {
+  tab = open_page()
+  draw_square(tab)
+  draw_square(tab)
+  tab.press("escape")
+  expect tab.attribute("Midnight", "aria-pressed") == "true"
+  tab.click("Wear cloth 1")
+  expect tab.attribute("Midnight", "aria-pressed") == "true"
 }
 
 type Sequel = patience | escape | lesson | press | reload | close | hide | hide_and_return

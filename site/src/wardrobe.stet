@@ -15,8 +15,8 @@ pub live keepsakes = @saved.value
 pub var worn: Text? = none
 
 pub fn print(finished: Loop) {
-  printer.print(finished.track)
   keep(finished)
+  printer.print(finished.track)
 }
 
 // A lesson's cloth isn't kept, so that it can't push out one of yours.
@@ -27,7 +27,7 @@ pub fn keep(finished: Loop) {
   newest = Keepsake {
     id: page.uuid(),
     strokes: finished.strokes,
-    ground: printer.ground,
+    ground: printer.next_ground,
     repeat: printer.repeat,
   }
 
