@@ -62,6 +62,7 @@ spec fn Outing.takes_over(self, before: Outing, returned: Loop?) -> Bool {
   (was, now) = (before.ride(), @ride())
   closed = returned else return not before.has_closed()
   before.has_closed()
+    and not @has_closed()
     and is_course_of(closed, was)
     and now.position == 0
     and now.plan.begins_with(was.plan.since(was.position))
@@ -116,6 +117,7 @@ fn Outing.lead_in(self) -> Track {
 // Lays the whole cloth at once, and leaves out whatever is left of the lap.
 pub fn Outing.stop_celebrating(edit self) {
   claim identical(@tandem(), old @tandem())
+  claim if old @has_closed() { identical(@activity, old @activity) }
 
   if @activity is :celebrating(_, _) { @activity = stroll_after(@lead_in()) }
 }
@@ -123,6 +125,7 @@ pub fn Outing.stop_celebrating(edit self) {
 // `pixel` is the size on the ground of one of the pointer's pixels.
 pub fn Outing.move_to(edit self, seen: Point, pixel: F64 = 1.0) {
   claim identical(@tandem(), old @tandem())
+  claim if old @has_closed() { identical(@activity, old @activity) }
 
   if @activity is :celebrating(_, seconds) and seconds >= printed_at { @stop_celebrating() }
 
@@ -137,6 +140,7 @@ pub fn Outing.move_to(edit self, seen: Point, pixel: F64 = 1.0) {
 
 pub fn Outing.release(edit self) {
   claim identical(@tandem(), old @tandem())
+  claim if old @has_closed() { identical(@activity, old @activity) }
 
   if edit @activity is :dyeing(drawing) {
     drawing.release()
@@ -155,6 +159,15 @@ pub fn Outing.pass(edit self, seconds: F64) -> Loop? {
   claim any i in was.position..was.plan.steps.size { identical(@tandem(), was.plan.steps[i]) }
   claim if result is some(closed) {
     is_course_of(closed, was) and identical(@tandem(), closed.track.end())
+  }
+
+  // A closed loop waits unchanged until it's returned, which happens only once.
+  claim if old @has_closed() {
+    if result is none {
+      @has_closed() and identical(@ride().plan, was.plan)
+    } else {
+      not @has_closed()
+    }
   }
 
   steps = seconds * max(least_steps_a_second, F64(@ride().steps_left()) / seconds_behind)

@@ -35,6 +35,7 @@ pub fn Direction.east() -> Direction { Direction { x: 1.0, y: 0.0 } }
 // Returns none for an offset that's too short to have a direction, or is absurdly long.
 pub fn Direction.along(offset: Point) -> Direction? {
   claim if result is some(way) { offset.cross(way.unit()).abs() <= 1e-8 }
+  claim if result is some(way) { offset.dot(way.unit()) >= 0.0 }
   claim if result is none { is_within(offset, 2e-7) or not is_within(offset, 1e6) }
 
   if not is_within(offset, 1e6) { return none }

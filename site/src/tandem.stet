@@ -43,7 +43,8 @@ pub spec fn rear_rolls(from: Tandem, to: Tandem) -> Bool {
 }
 
 pub spec fn front_rolls(from: Tandem, to: Tandem) -> Bool {
-  (to.front() - from.front()).cross(to.front_wheel.unit()).abs() <= 1e-6
+  moved = to.front() - from.front()
+  moved.cross(to.front_wheel.unit()).abs() <= 1e-6 and moved.dot(to.front_wheel.unit()) >= -1e-6
 }
 
 // The frame turns by under 2 degrees. Her wheel moves at most 2 units, and his at most 4.5.
