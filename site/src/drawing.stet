@@ -80,7 +80,7 @@ pub fn Drawing.release(edit self) {
   @ride.pull_up()
   @stage = if meets_itself(@ride.course().steps) { :closed } else { :waiting }
 
-  // Until now, a small loop couldn't be told from a curl at the start of a large one.
+  // Until it's let go, a small loop can't be told from a curl at the start of a large one.
   if @stage == :waiting and @is_back_in_ring() { @come_home() }
 }
 

@@ -87,7 +87,7 @@ fn place_of(event: PointerEvent) -> Point {
   Viewport { width: event.width, height: event.height }.ground_at(event.x, event.y)
 }
 
-// A browser sends one event for all the moves since the last frame. Not every one can list them.
+// A browser sends one event for all the moves since the last frame. Some can't list them.
 fn path_of(event: PointerEvent) -> List<Point> {
   whole = browser.event_of(event.handle)?.as<browser.PointerEvent>() else return [place_of(event)]
   moves = if whole.supports("getCoalescedEvents") { whole.get_coalesced_events() } else { [] }
