@@ -1,6 +1,8 @@
-// Steps that the page tests share. Places are on the ground, whose origin is the stage's middle.
+// Steps that the tests share. Places are on the ground, whose origin is the stage's middle.
+import math { tau }
 import test_tabs { BrowserTab, TestColor, css, open_tab, wait }
 import ./colors { indigo, marigold, red }
+import ./outing { Loop, Outing }
 import ./plane { Point, point, polar }
 import ./sweeps { Band }
 
@@ -95,4 +97,28 @@ pub fn is_greenish(color: TestColor) -> Bool { color.g > color.r + 60 and color.
 // The colors along the side of her skirt, when she's parked at the origin and facing right.
 pub fn parked_skirt_colors(tab: BrowserTab) -> List<TestColor> {
   List.filled_by(12, i => tab.color_at(css("#riders"), middle.x + 6.0 + F64(i), middle.y + 25.0))
+}
+
+// A circle from the origin, in whole pixels at 24 moves to a turn. `way` is 1 for clockwise, or -1.
+pub fn pixel_circle(radius: F64, moves: Int = 24, way: F64 = 1.0) -> List<Point> {
+  List.filled_by(moves + 1, i => {
+    (polar(radius, way * tau * F64(i) / 24.0) - point(radius, 0.0)).map(part => part.round())
+  })
+}
+
+pub fn through(corners: [(Int, Int)]) -> List<Point> {
+  corners.map(((x, y)) => point(F64(x), F64(y)))
+}
+
+// Presses, moves and lets go. Returns the loop that she then finishes, if there is one.
+pub fn draw(edit outing: Outing, path: [Point]) -> Loop? {
+  _ = outing.press(path[0])
+  for place in path { outing.move_to(place) }
+  outing.release()
+  outing.pass(60.0)
+}
+
+pub fn loop_from(path: [Point]) -> Loop? {
+  var outing = Outing()
+  draw(edit outing, path)
 }
