@@ -31,3 +31,69 @@ test "a circle that goes three moves past its start has no wedge, and she doesn'
   expect not has_wedge(track, point(-20.0, 0.0))
   expect turns_in_all(track) < 1.25
 }
+
+type Radius = Int where 12 <= it <= 19
+type Moves = Int where 22 <= it <= 50
+
+// Its radius changes by `drift` in each turn, and its middle is the origin.
+fn spiral(radius: F64, drift: F64, moves: Int, from: F64, way: F64) -> List<Point> {
+  List.filled_by(moves + 1, i => {
+    turns = F64(i) / 24.0
+    polar(radius + drift * turns, from + way * tau * turns).map(part => part.round())
+  })
+}
+
+test "wherever in the ring a rough circle is let go, it has no wedge, and she doesn't turn back" (
+  radius: Radius,
+  moves: Moves,
+  drift: i8,
+  from: u8,
+) {
+  for way in [1.0, -1.0] {
+    path = spiral(F64(radius), F64(drift) / 32.0, moves, F64(from), way)
+    if distance(path[0], path[moves]) > 24.0 { continue }
+    track = loop_from(path)?.track else continue
+    expect not has_wedge(track, point(0.0, 0.0))
+    if moves >= 26 { expect turns_in_all(track) < F64(moves) / 24.0 + 0.2 }
+  }
+}
+
+// Whether his two ends meet, or he has come back over ribbon that he had left well behind.
+fn is_joined(track: Track) -> Bool {
+  his = track.steps.map(step => step.front())
+  for i, place in his {
+    away = his[i..].find_where(it => distance(it, place) > 100.0) else continue
+    if his[i + away..].any(it => distance(it, place) <= 5.0) { return true }
+  }
+
+  gap_in_ribbon(track) <= 5.0
+}
+
+type Corners = List<(i8, i8)> where it.size <= 8
+
+test "any scribble that's closed by letting go in the ring has its ribbon joined" (
+  corners: Corners,
+  end: (u8, u8),
+) {
+  scribble = corners.map(((x, y)) => point(F64(x / 4), F64(y / 4)))
+  path = [point(0.0, 0.0)] + scribble + [polar(F64(end.0 % 24), F64(end.1))]
+  if loop_from(path) is some(finished) { expect is_joined(finished.track) }
+}
+
+test "a spiral that has overlapped his ribbon, but not her dots, doesn't turn back" {
+  track = track_from(spiral(12.0, 12.0, 28, 0.0, each(1.0, -1.0)))
+  expect not has_wedge(track, point(0.0, 0.0))
+  expect turns_in_all(track) < 1.25
+}
+
+test "a line that crosses itself in the ring is joined by going on round, and not by unwinding" {
+  track = track_from(through([(0, 0), (34, 0), (34, 28), (14, 28), (14, -12)]))
+  expect is_joined(track) and not has_wedge(track, point(24.0, 14.0))
+}
+
+test "a line that crosses itself and is let go elsewhere keeps its loose ends" {
+  track = track_from(through([(0, 0), (200, 0), (200, 100), (100, 100), (100, -60)]))
+  expect track.steps.size == 406
+  expect distance(track.steps[0].front(), point(130.0, 0.0)) < 0.01
+  expect distance(track.end().front(), point(100.0, -187.92)) < 0.01
+}
