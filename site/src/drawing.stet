@@ -2,6 +2,7 @@
 import ./plane { Point, distance, distance_to_segment, rounded }
 import ./ride { Ride }
 import ./route { paces }
+import ./seam { seam_of }
 import ./tandem { Tandem }
 import ./track { Track }
 
@@ -32,6 +33,8 @@ pub type Drawing {
   // How far the pointer has to be from `last_seen` to count.
   slack: F64 = 0.0,
   pub readonly has_left_home: Bool = false,
+  // Whether it was closed by letting go inside the red ring.
+  pub readonly has_seam: Bool = false,
 }
 
 pub fn Drawing.new(lead_in: Track, home: Point) -> Drawing {
@@ -73,15 +76,21 @@ fn Drawing.see(edit self, place: Point) {
   if is_home { @come_home() } else { @ride_on(place) }
 }
 
+pub fn Drawing.release(edit self) {
+  if @stage is :waiting | :closed { return }
+  @stop()
+
+  // Until it's let go, a small loop can't be told from a curl at the start of a large one.
+  is_in_ring = distance(@home, @last_seen) <= home_radius
+  if @is_back_in_ring() or (is_in_ring and @stage == :closed) { @join_ribbon() }
+}
+
 // A line that has met itself anywhere is a loop too. That's only decided when the pointer is let
 // go, so that curls and five-pointed stars can cross themselves on the way round.
-pub fn Drawing.release(edit self) {
+fn Drawing.stop(edit self) {
   if @stage is :waiting | :closed { return }
   @ride.pull_up()
   @stage = if meets_itself(@ride.course().steps) { :closed } else { :waiting }
-
-  // Until it's let go, a small loop can't be told from a curl at the start of a large one.
-  if @stage == :waiting and @is_back_in_ring() { @come_home() }
 }
 
 fn Drawing.is_back_in_ring(self) -> Bool {
@@ -104,15 +113,25 @@ pub fn Drawing.pick_up(edit self, place: Point) -> Bool {
 
 pub fn Drawing.advance(edit self, steps: F64) { @ride.advance(steps) }
 
-pub fn replay(strokes: [List<Point>]) -> Drawing? {
+pub fn replay(strokes: [List<Point>], has_seam: Bool = false) -> Drawing? {
   var drawing = Drawing(Track(Tandem()), try (try strokes.first()).first())
   for stroke in strokes {
     _ = drawing.pick_up(drawing.last_seen)
     for place in stroke { drawing.see(place) }
-    drawing.release()
+    drawing.stop()
   }
 
+  if has_seam { drawing.join_ribbon() }
+
+  // Only a cloth that was saved before there were seams can end like this.
+  if drawing.stage == :waiting and drawing.is_back_in_ring() { drawing.come_home() }
   drawing
+}
+
+fn Drawing.join_ribbon(edit self) {
+  if seam_of(@ride.course().steps) is some(seam) { @ride.cut_across(seam.offset, seam.heading) }
+  @has_seam = true
+  @stage = :closed
 }
 
 fn Drawing.come_home(edit self) {
@@ -128,7 +147,7 @@ fn Drawing.ride_on(edit self, place: Point) {
 }
 
 // Whether her wheel comes back to a place that it had left well behind.
-fn meets_itself(steps: [Tandem]) -> Bool {
+pub fn meets_itself(steps: [Tandem]) -> Bool {
   // With marks 7 to 9 apart, two lines that cross have a pair of marks within 9.5 of each other.
   // Neither limit is a whole number of strides, where rounding would decide the answer.
   var marks = List<Point>()

@@ -7,12 +7,17 @@ import ./motif { Motif }
 import ./plane { Point, is_within }
 
 // Saved text can be edited, and a stroke that's far beyond any screen would take too long to ride.
-pub data Keepsake { key id: Text, strokes: List<List<Point>>, ground: Ground, repeat: Repeat }
-  where strokes.all(stroke => stroke.all(place => is_within(place, 50_000.0)))
+pub data Keepsake {
+  key id: Text,
+  strokes: List<List<Point>>,
+  ground: Ground,
+  repeat: Repeat,
+  has_seam: Bool = false,
+} where strokes.all(stroke => stroke.all(place => is_within(place, 50_000.0)))
 
 pub Keepsake is Json
 
 pub fn Keepsake.cloth(self) -> Cloth? {
-  ridden = try replay(@strokes)
+  ridden = try replay(@strokes, has_seam: @has_seam)
   Cloth { motif: Motif(ridden.ride.course()), ground: @ground, repeat: @repeat }
 }

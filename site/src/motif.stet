@@ -1,5 +1,5 @@
 // The shape that one closed loop gives to a cloth. Every line in it comes from the track.
-import ./drawing { meeting_distance }
+import ./drawing { home_radius, meeting_distance, meets_itself }
 import ./plane { Point, distance }
 import ./tandem { Tandem }
 import ./track { Track }
@@ -52,6 +52,10 @@ pub fn Motif.ribs(self) -> List<Tandem> {
 
 // The longest stretch of her track that ends where it began, which leaves out any loose ends.
 pub fn Motif.her_loop(self) -> [Point] {
+  // She can stop beside her dots once his ribbon overlaps, and then has no loose ends.
+  ends_near_start = distance(@hers[0], @track.end().rear) <= 2.0 * home_radius
+  if ends_near_start and not meets_itself(@track.steps) { return @hers }
+
   var start = 0, length = 0
   for first in 0..@hers.size by 3 {
     for last in first + length..@hers.size {

@@ -28,7 +28,7 @@ pub type Activity =
   | celebrating(ride: Ride, seconds: F64)
 
 // A loop that has been ridden to its end, and the strokes of the pointer that made it, if any did.
-pub data Loop { track: Track, strokes: List<List<Point>> }
+pub data Loop { track: Track, strokes: List<List<Point>>, has_seam: Bool = false }
 
 pub type Outing { pub readonly activity: Activity, hand: Hand = Hand(Tandem().rear) }
 
@@ -204,6 +204,7 @@ fn Outing.closed_loop(self) -> Loop? {
     :dyeing(drawing) if @has_closed() => Loop {
       track: drawing.ride.course(),
       strokes: drawing.strokes,
+      has_seam: drawing.has_seam,
     }
     else => none
   }

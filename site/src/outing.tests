@@ -74,7 +74,7 @@ test "a line of any size that leaves the red ring, and is let go back in it, bec
   loops = loops_within(edit outing, 20)
   if path.any(place => place.length() > 29.0) { expect loops.size == 1 }
   for finished in loops {
-    again = replay(finished.strokes) else panic("it has a stroke")
+    again = replay(finished.strokes, has_seam: finished.has_seam) else panic("it has a stroke")
     expect again.ride.course_size() == finished.track.steps.size
   }
 }
@@ -260,7 +260,8 @@ fn expect_to_follow(gestures: [Gesture], pixel: F64 = 1.0) {
 
   // What would be saved rides the same track, though the pointer was steadied and filled in.
   if outing.activity is :dyeing(drawing) {
-    again = (replay(drawing.strokes) else panic("it has a stroke")).ride.course().steps
+    replayed = replay(drawing.strokes, has_seam: drawing.has_seam) else panic("it has a stroke")
+    again = replayed.ride.course().steps
     expect again.size == hers.size
     for i, step in again { expect distance(step.rear, hers[i]) < 1e-3 }
   }

@@ -34,7 +34,7 @@ pub fn Ride.new(lead_in: Track, start: Point) -> Ride {
 
   end_of_lead_in = lead_in.steps.size - 1
   var ride = Ride { route: Route(start), last_pace: start, plan: lead_in, end_of_lead_in }
-  ride.go_straight_to(start)
+  ride.go_by(start - ride.plan.end().rear)
   ride
 }
 
@@ -46,6 +46,12 @@ pub fn Ride.pull_up(edit self) { @steer_along(@route.catch_up()) }
 // Faces the way that she set off. If her track has come back to its start, this closes his too.
 pub fn Ride.face_as_at_start(edit self) {
   if @set_off_at is some(first) { @turn_to(@plan.steps[first].heading, 0.0) }
+}
+
+// Leaves the route for good, to end that far from where she stopped and facing that way.
+pub fn Ride.cut_across(edit self, offset: Point, heading: Direction) {
+  @go_by(offset)
+  @turn_to(heading, 0.0)
 }
 
 pub fn Ride.tandem(self) -> Tandem { @plan.steps[@position] }
@@ -120,11 +126,10 @@ fn Ride.turn_to(edit self, heading: Direction, reach: F64) {
   @plan.roll(heading, reach * share)
 }
 
-fn Ride.go_straight_to(edit self, place: Point) {
-  rear = @plan.end().rear
-  heading = Direction.along(place - rear) else return
+fn Ride.go_by(edit self, offset: Point) {
+  heading = Direction.along(offset) else return
   @turn_to(heading, 0.0)
-  @go_straight(distance(rear, place))
+  @go_straight(offset.length())
 }
 
 fn Ride.go_straight(edit self, length: F64) {

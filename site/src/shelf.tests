@@ -1,6 +1,7 @@
 import json
 import test_tabs { BrowserTab, css, wait }
-import ./helpers { color_on, drag_through, draw_square, dye_on, hex, open_page }
+import ./colors { marigold }
+import ./helpers { color_on, drag_through, draw_square, dye_on, hex, open_page, pixel_circle }
 import ./plane { Point, point, polar }
 
 with test_tabs
@@ -33,6 +34,25 @@ test "a cloth comes back after a reload just as it was left" {
   expect cloth_sample(tab) == before and not before.has("clear")
   expect tab.count(css("#cloth.faded")) == 0
   expect tab.attribute("Saffron", "aria-pressed") == "true"
+}
+
+test "a small loop comes back after a reload with his ribbon still joined" {
+  tab = open_page()
+  drag_through(tab, pixel_circle(16.0))
+  tab.pointer_up()
+  wait(5s)
+  before = cloth_sample(tab)
+
+  // She sets off down the page, so a wedge would be below the middle.
+  for i in 0..12 {
+    expect dye_on(tab, "#cloth", polar(50.0, 0.8 + 0.1 * F64(i))) == marigold
+  }
+
+  tab.reload()
+  tab.click("Wear cloth 1")
+  wait(200ms)
+  expect cloth_sample(tab) == before
+  expect dye_on(tab, "#cloth", polar(50.0, 1.2)) == marigold
 }
 
 test "the oldest cloth makes room for a new one" {

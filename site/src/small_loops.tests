@@ -1,6 +1,9 @@
 // Loops that are closed by letting go in the red ring.
 import math { tau }
-import ./helpers { loop_from, pixel_circle, through }
+import ./drawing { replay }
+import ./helpers { draw, loop_from, pixel_circle, through }
+import ./motif { Motif }
+import ./outing { Outing }
 import ./plane { Point, angle_between, distance, point, polar }
 import ./sweeps { net_sweeps }
 import ./track { Track }
@@ -9,11 +12,13 @@ fn track_from(path: [Point]) -> Track { loop_from(path)?.track else panic("it sh
 
 fn gap_in_ribbon(track: Track) -> F64 { distance(track.steps[0].front(), track.end().front()) }
 
-// How many times the frame has gone round, counting both ways.
-fn turns_in_all(track: Track) -> F64 {
+// The share of a clockwise turn that the frame makes in each step.
+fn turns_of(track: Track) -> List<F64> {
   ways = track.steps.map(step => step.heading.unit())
-  List.filled_by(ways.size - 1, i => angle_between(ways[i], ways[i + 1]).abs()).sum() / tau
+  List.filled_by(ways.size - 1, i => angle_between(ways[i], ways[i + 1]) / tau)
 }
+
+fn turns_in_all(track: Track) -> F64 { turns_of(track).map(turn => turn.abs()).sum() }
 
 // Whether any of the ground that's 90 from the middle of her loop is left bare.
 fn has_wedge(track: Track, middle: Point) -> Bool {
@@ -58,12 +63,19 @@ test "wherever in the ring a rough circle is let go, it has no wedge, and she do
   }
 }
 
-// Whether his two ends meet, or he has come back over ribbon that he had left well behind.
+// Whether his two ends meet, or he has come back over ribbon that he had left well behind. That has
+// to be near its beginning, or a whole turn later.
 fn is_joined(track: Track) -> Bool {
-  his = track.steps.map(step => step.front())
+  (his, turns) = (track.steps.map(step => step.front()), turns_of(track))
   for i, place in his {
-    away = his[i..].find_where(it => distance(it, place) > 100.0) else continue
-    if his[i + away..].any(it => distance(it, place) <= 5.0) { return true }
+    var turned = 0.0, has_left = false
+    for later in i + 1..his.size {
+      turned += turns[later - 1]
+      gap = distance(place, his[later])
+      if gap > 100.0 { has_left = true }
+      counts = turned.abs() > 0.5 or distance(place, his[0]) <= 130.0
+      if has_left and gap <= 5.0 and counts { return true }
+    }
   }
 
   gap_in_ribbon(track) <= 5.0
@@ -96,4 +108,27 @@ test "a line that crosses itself and is let go elsewhere keeps its loose ends" {
   expect track.steps.size == 406
   expect distance(track.steps[0].front(), point(130.0, 0.0)) < 0.01
   expect distance(track.end().front(), point(100.0, -187.92)) < 0.01
+}
+
+test "her loop is filled in, though she stopped well clear of her dots" {
+  motif = Motif(track_from(spiral(9.0, 17.0, 27, 0.0, 1.0)))
+  expect motif.hers[..30].all(place => distance(place, motif.track.end().rear) > 13.0)
+  expect motif.her_loop() == motif.hers
+}
+
+// On so coarse a grid there are many exact hairpins and ties, which rounding could decide.
+test "a replay makes the same seam, wherever the tandem came from" (
+  corners: Corners,
+  parked: (i8, i8),
+) {
+  home = point(33.3, -70.1)
+  path = [home] + corners.map(((x, y)) => home + point(F64(x % 3), F64(y % 2)) * 14.0)
+  var outing = Outing()
+  _ = draw(edit outing, [point(F64(parked.0), F64(parked.1))])
+  finished = draw(edit outing, path) else return
+  again = replay(finished.strokes, has_seam: finished.has_seam) else panic("it has a stroke")
+  expect again.ride.course_size() == finished.track.steps.size
+  for i, step in again.ride.course().steps {
+    expect distance(step.front(), finished.track.steps[i].front()) < 1e-3
+  }
 }

@@ -29,6 +29,7 @@ pub fn keep(finished: Loop) {
     strokes: finished.strokes,
     ground: printer.next_ground,
     repeat: printer.repeat,
+    has_seam: finished.has_seam,
   }
 
   @worn = newest.id
