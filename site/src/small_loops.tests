@@ -27,7 +27,7 @@ fn has_wedge(track: Track, middle: Point) -> Bool {
 }
 
 test "a full circle that's let go at its start joins the ends of his ribbon" {
-  circle = pixel_circle(each(12.0, 16.0, 20.0, 23.0), way: each(1.0, -1.0))
+  circle = pixel_circle(each(8.0, 10.0, 12.0, 16.0, 20.0, 23.0), way: each(1.0, -1.0))
   expect gap_in_ribbon(track_from(circle)) <= 5.0
 }
 
@@ -131,4 +131,22 @@ test "a replay makes the same seam, wherever the tandem came from" (
   for i, step in again.ride.course().steps {
     expect distance(step.front(), finished.track.steps[i].front()) < 1e-3
   }
+}
+
+test "a short straight drag only calls her over" {
+  var outing = Outing()
+  expect draw(edit outing, through([(0, 0), (20, 0)])) is none
+  expect outing.activity is :strolling(_)
+  expect distance(outing.tandem().rear, point(20.0, 0.0)) < 3.1
+}
+
+test "a circle of radius 4 is a click, even five times round" {
+  var outing = Outing()
+  expect draw(edit outing, pixel_circle(4.0, moves: 5 * 24)) is none
+  expect outing.activity is :strolling(_)
+}
+
+test "a click makes no cloth, though it meets itself or goes on until the dye runs out" {
+  scribble = [point(0.0, 0.0)] + spiral(11.0, 0.0, 24 * each(3, 100), 0.0, 1.0)
+  expect loop_from(scribble) is none
 }
