@@ -111,9 +111,9 @@ pub fn through(corners: [(Int, Int)]) -> List<Point> {
 }
 
 // Presses, moves and lets go. Returns the loop that she then finishes, if there is one.
-pub fn draw(edit outing: Outing, path: [Point]) -> Loop? {
+pub fn draw(edit outing: Outing, path: [Point], pixel: F64 = 1.0) -> Loop? {
   _ = outing.press(path[0])
-  for place in path { outing.move_to(place) }
+  for place in path { outing.move_to(place, pixel: pixel) }
   outing.release()
   outing.pass(60.0)
 }

@@ -150,3 +150,32 @@ test "a click makes no cloth, though it meets itself or goes on until the dye ru
   scribble = [point(0.0, 0.0)] + spiral(11.0, 0.0, 24 * each(3, 100), 0.0, 1.0)
   expect loop_from(scribble) is none
 }
+
+// These are measured on the pointer itself, even where its last moves are taken for a tremor.
+test "on any screen, a line that's let go near enough to its start closes, unless it's a click" (
+  corners: Corners,
+  end: (i8, i8),
+) {
+  for (pixel, size) in [(1.0, 10), (1.0, 16), (1.0, 30), (1.0 / 0.6, 12), (1.0 / 0.6, 24)] {
+    path = (corners + [end]).map(((x, y)) => point(F64(Int(x) % size), F64(Int(y) % size)))
+    furthest = path.map(place => place.length()).max() else panic("it has an end")
+    let_go_at = path[path.size - 1].length()
+    var outing = Outing()
+    finished = draw(edit outing, [point(0.0, 0.0)] + path, pixel: pixel)
+    if furthest <= 12.0 {
+      expect finished is none
+    } else if let_go_at <= furthest / 2.0 or let_go_at <= 24.0 < furthest {
+      expect finished is some(closed) and is_joined(closed.track)
+    } else if corners.size <= 1 and furthest <= 16.0 {
+      // It's too short to have met itself.
+      expect finished is none
+    }
+  }
+}
+
+test "a line that stays in the ring has to go past 12 units, and then come half way back" {
+  expect loop_from(through([(0, 0), (12, 0), (0, 0)])) is none
+  expect loop_from(through([(0, 0), (11, 0), (13, 0), (0, 0)])) is not none
+  expect loop_from(through([(0, 0), (20, 0), (12, 0), (10, 0)])) is not none
+  expect loop_from(through([(0, 0), (20, 0), (9, 0), (11, 0)])) is none
+}
