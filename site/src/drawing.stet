@@ -76,13 +76,14 @@ fn Drawing.see(edit self, place: Point) {
   if is_home { @come_home() } else { @ride_on(place) }
 }
 
-pub fn Drawing.release(edit self) {
+// `has_come_back` says that the pointer is near enough to the start to close even the least loop.
+pub fn Drawing.release(edit self, has_come_back: Bool = false) {
   if @stage is :waiting | :closed { return }
   @stop()
 
   // Until it's let go, a small loop can't be told from a curl at the start of a large one.
   is_in_ring = distance(@home, @last_seen) <= home_radius
-  if @is_back_in_ring() or (is_in_ring and @stage == :closed) { @join_ribbon() }
+  if has_come_back or @is_back_in_ring() or (is_in_ring and @stage == :closed) { @join_ribbon() }
 }
 
 // A line that has met itself anywhere is a loop too. That's only decided when the pointer is let

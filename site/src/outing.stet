@@ -4,6 +4,7 @@ import ./hand { Hand }
 import ./lap { lap_of_honor }
 import ./lessons { Lesson }
 import ./plane { Point }
+import ./press { Press }
 import ./printing { Phase, laid_at, phase_at, printed_at }
 import ./ride { Ride }
 import ./tandem { Tandem }
@@ -30,7 +31,12 @@ pub type Activity =
 // A loop that has been ridden to its end, and the strokes of the pointer that made it, if any did.
 pub data Loop { track: Track, strokes: List<List<Point>>, has_seam: Bool = false }
 
-pub type Outing { pub readonly activity: Activity, hand: Hand = Hand(Tandem().rear) }
+pub type Outing {
+  pub readonly activity: Activity,
+  hand: Hand = Hand(Tandem().rear),
+  // The press that's still down, unless it picked her up or its line has been given up.
+  pressed: Press? = none,
+}
 
 pub fn Outing.new() -> Outing { Outing { activity: stroll_after(Track(Tandem())) } }
 
@@ -50,6 +56,9 @@ pub fn Outing.has_wet_tyres(self) -> Bool { @activity is :dyeing(_) | :teaching(
 pub fn Outing.is_waiting(self) -> Bool {
   @activity is :dyeing(drawing) and drawing.stage == :waiting
 }
+
+// Whether the pointer is down, and letting go now would be a click.
+fn Outing.is_clicking(self) -> Bool { @pressed is some(press) and press.is_click() }
 
 // How far the latest cloth has got.
 pub fn Outing.phase(self) -> Phase {
@@ -87,6 +96,7 @@ pub fn Outing.press(edit self, place: Point) -> Loop? {
 
   finished = @closed_loop()
   @activity = :dyeing(Drawing(@lead_in(), place))
+  @pressed = Press(place)
   finished
 }
 
@@ -96,6 +106,7 @@ pub fn Outing.teach(edit self, lesson: Lesson, showing: Int) -> Loop? {
 
   finished = @closed_loop()
   @activity = :teaching(lesson, lesson.ride(@lead_in(), showing))
+  @pressed = none
   finished
 }
 
@@ -106,6 +117,7 @@ pub fn Outing.rub_out(edit self) -> Loop? {
 
   finished = @closed_loop()
   if @has_wet_tyres() { @activity = stroll_after(@lead_in()) }
+  @pressed = none
   finished
 }
 
@@ -129,6 +141,7 @@ pub fn Outing.move_to(edit self, seen: Point, pixel: F64 = 1.0) {
 
   if @activity is :celebrating(_, seconds) and seconds >= printed_at { @stop_celebrating() }
 
+  if edit @pressed is some(press) { press.move_to(seen) }
   for place in @hand.move_to(seen, pixel) {
     match edit @activity {
       :strolling(ride) => ride.follow(place)
@@ -142,12 +155,17 @@ pub fn Outing.release(edit self) {
   claim identical(@tandem(), old @tandem())
   claim if old @has_closed() { identical(@activity, old @activity) }
 
+  is_click = @is_clicking()
+  has_come_back = @pressed is some(press) and press.has_come_back()
+  @pressed = none
   if edit @activity is :dyeing(drawing) {
-    drawing.release()
+    if not is_click { drawing.release(has_come_back: has_come_back) }
 
-    // A click only calls her over, and leaves nothing to finish.
-    if drawing.stage == :waiting and not drawing.has_left_home {
-      @activity = :strolling(drawing.ride)
+    // A click or a short drag only calls her over, and leaves nothing to finish.
+    if is_click or (drawing.stage == :waiting and not drawing.has_left_home) {
+      var ride = drawing.ride
+      ride.pull_up()
+      @activity = :strolling(ride)
     }
   }
 }
@@ -210,6 +228,7 @@ fn Outing.closed_loop(self) -> Loop? {
   }
 }
 
+// A click is never a loop, even if it fidgets until the dye runs out.
 pub fn Outing.has_closed(self) -> Bool {
-  @activity is :dyeing(drawing) and drawing.stage == :closed
+  @activity is :dyeing(drawing) and drawing.stage == :closed and not @is_clicking()
 }

@@ -69,8 +69,8 @@ fn Pose.is_far_from(self, other: Pose) -> Bool { distance(@front(), other.front(
 
 fn Pose.nears_start(self) -> Bool { @rear.dot(@heading.unit()) < 0.0 }
 
-// Whether the start is within 60 degrees of straight ahead.
-fn Pose.faces_start(self) -> Bool { @rear.dot(@heading.unit()) < -0.5 * @rear.length() }
+// Whether the start is within about 45 degrees of straight ahead.
+fn Pose.faces_start(self) -> Bool { @rear.dot(@heading.unit()) < -0.7 * @rear.length() }
 
 // On her way to the start he may only be crossing his ribbon, unless she's by her own dots too.
 fn Pose.overlaps(self, ribbon: [Pose]) -> Bool {

@@ -37,7 +37,7 @@ test "a circle that goes three moves past its start has no wedge, and she doesn'
   expect turns_in_all(track) < 1.25
 }
 
-type Radius = Int where 12 <= it <= 19
+type Radius = Int where 8 <= it <= 19
 type Moves = Int where 22 <= it <= 50
 
 // Its radius changes by `drift` in each turn, and its middle is the origin.
