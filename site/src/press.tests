@@ -1,0 +1,38 @@
+// Presses away from her while she waits on an open line.
+import ./helpers { draw, loop_from, pixel_circle }
+import ./outing { Loop, Outing }
+import ./plane { point, polar }
+
+// This is 300 from the end of the half circle.
+const far_off = point(-240.0, 300.0)
+
+fn with_half_circle_open() -> Outing {
+  var outing = Outing()
+  expect draw(edit outing, pixel_circle(120.0)[..=12]) is none
+  expect outing.is_waiting()
+  outing
+}
+
+fn expect_same_loop(one: Loop?, other: Loop?) {
+  (some(first), some(second)) = (one, other) else panic("both should close")
+  expect first.strokes == second.strokes and first.track.steps.size == second.track.steps.size
+  for i, step in first.track.steps {
+    expect distance(step.rear, second.track.steps[i].rear) < 1e-6
+    expect distance(step.front(), second.track.steps[i].front()) < 1e-6
+  }
+}
+
+test "a stray click leaves an open line to be finished, and the cloth is the same" {
+  var clicked = with_half_circle_open(), untouched = with_half_circle_open()
+  expect draw(edit clicked, [far_off, far_off + point(5.0, 0.0)]) is none
+  expect clicked.is_waiting() and clicked.activity == untouched.activity
+
+  rest = pixel_circle(120.0)[12..]
+  expect_same_loop(draw(edit clicked, rest), draw(edit untouched, rest))
+}
+
+test "a circle that's drawn away from an open line replaces it" {
+  var outing = with_half_circle_open()
+  circle = pixel_circle(60.0).map(place => far_off + place)
+  expect_same_loop(draw(edit outing, circle), loop_from(circle))
+}
