@@ -3,7 +3,7 @@ import ./drawing { Drawing }
 import ./hand { Hand }
 import ./lap { lap_of_honor }
 import ./lessons { Lesson }
-import ./plane { Point }
+import ./plane { Point, distance }
 import ./press { Press }
 import ./printing { Phase, laid_at, phase_at, printed_at }
 import ./ride { Ride }
@@ -37,6 +37,7 @@ pub type Outing {
   // The press that's still down, unless it picked her up or its line has been given up.
   pressed: Press? = none,
 }
+  claim @pressed is none or @activity is not :teaching(_, _)
 
 pub fn Outing.new() -> Outing { Outing { activity: stroll_after(Track(Tandem())) } }
 
@@ -89,6 +90,14 @@ pub fn Outing.press(edit self, place: Point) -> Loop? {
   claim identical(@tandem(), old @tandem())
   claim @takes_over(old self, result)
 
+  // It either picks her up, or begins as a click. Neither costs an open line.
+  claim if @is_clicking() {
+    identical(@pressed, some(Press(place)))
+  } else {
+    old @is_waiting() and @pressed is none and identical(@ride(), old @ride())
+  }
+  claim if old @is_waiting() and @is_clicking() { identical(@activity, old @activity) }
+
   @hand = Hand(place)
   if edit @activity is :dyeing(drawing) {
     if drawing.pick_up(place) { return none }
@@ -139,6 +148,14 @@ pub fn Outing.move_to(edit self, seen: Point, pixel: F64 = 1.0) {
   claim identical(@tandem(), old @tandem())
   claim if old @has_closed() { identical(@activity, old @activity) }
 
+  // A click stays one within 12 units of its start, and only more than a click ends an open line.
+  claim if old @pressed is some(press) and press.is_click() and distance(press.start, seen) <= 12.0 {
+    @pressed is some(now) and now.is_click() and identical(now.start, press.start)
+  }
+  claim if old @is_waiting() and (old @pressed is none or @is_clicking()) {
+    identical(@activity, old @activity)
+  }
+
   if @activity is :celebrating(_, seconds) and seconds >= printed_at { @stop_celebrating() }
 
   if edit @pressed is some(press) { press.move_to(seen) }
@@ -154,6 +171,10 @@ pub fn Outing.move_to(edit self, seen: Point, pixel: F64 = 1.0) {
 pub fn Outing.release(edit self) {
   claim identical(@tandem(), old @tandem())
   claim if old @has_closed() { identical(@activity, old @activity) }
+
+  // A click never costs an open line, and never makes a cloth.
+  claim if old @is_waiting() { identical(@activity, old @activity) }
+  claim if old @is_clicking() { not @has_closed() }
 
   is_click = @is_clicking()
   has_come_back = @pressed is some(press) and press.has_come_back()
@@ -187,6 +208,10 @@ pub fn Outing.pass(edit self, seconds: F64) -> Loop? {
       not @has_closed()
     }
   }
+
+  // Time neither takes an open line away, nor makes a cloth of a click that's held down.
+  claim if old @is_waiting() { @is_waiting() and identical(@ride().plan, was.plan) }
+  claim if old @is_clicking() { result is none and identical(@pressed, old @pressed) }
 
   steps = seconds * max(least_steps_a_second, F64(@ride().steps_left()) / seconds_behind)
   match edit @activity {

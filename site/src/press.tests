@@ -36,3 +36,30 @@ test "a circle that's drawn away from an open line replaces it" {
   circle = pixel_circle(60.0).map(place => far_off + place)
   expect_same_loop(draw(edit outing, circle), loop_from(circle))
 }
+
+type Moves = List<(i8, i8)> where it.size <= 12
+
+test "a press away from her changes nothing if it's a click, and otherwise draws as it always does" (
+  moves: Moves,
+) {
+  for size in [8, 13, 40, 128] {
+    path =
+      [far_off] + moves.map(((x, y)) => far_off + point(F64(Int(x) % size), F64(Int(y) % size)))
+    var outing = with_half_circle_open(), fresh = Outing()
+    (finished, expected) = (draw(edit outing, path + [far_off]), draw(edit fresh, path + [far_off]))
+    if path.all(place => distance(far_off, place) <= 12.0) {
+      expect finished is none and outing.activity == with_half_circle_open().activity
+    } else {
+      expect_same_loop(finished, expected)
+    }
+  }
+}
+
+test "a line that's given up during a click doesn't come back, and no other begins" {
+  var outing = with_half_circle_open()
+  _ = outing.press(far_off)
+  _ = if each(true, false) { outing.rub_out() } else { outing.teach(:fans, 0) }
+  outing.move_to(far_off + polar(100.0, 1.0))
+  outing.release()
+  expect outing.activity is not :dyeing(_)
+}
