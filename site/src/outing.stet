@@ -96,11 +96,14 @@ pub fn Outing.press(edit self, place: Point) -> Loop? {
   } else {
     old @is_waiting() and @pressed is none and identical(@ride(), old @ride())
   }
+
   claim if old @is_waiting() and @is_clicking() { identical(@activity, old @activity) }
 
   @hand = Hand(place)
-  if edit @activity is :dyeing(drawing) {
-    if drawing.pick_up(place) { return none }
+  if @is_waiting() {
+    is_picked_up = edit @activity is :dyeing(drawing) and drawing.pick_up(place)
+    @pressed = if is_picked_up { none } else { Press(place) }
+    return none
   }
 
   finished = @closed_loop()
@@ -149,17 +152,31 @@ pub fn Outing.move_to(edit self, seen: Point, pixel: F64 = 1.0) {
   claim if old @has_closed() { identical(@activity, old @activity) }
 
   // A click stays one within 12 units of its start, and only more than a click ends an open line.
-  claim if old @pressed is some(press) and press.is_click() and distance(press.start, seen) <= 12.0 {
+  claim if old @pressed is some(press)
+      and press.is_click()
+      and distance(press.start, seen) <= 12.0 {
     @pressed is some(now) and now.is_click() and identical(now.start, press.start)
   }
+
   claim if old @is_waiting() and (old @pressed is none or @is_clicking()) {
     identical(@activity, old @activity)
   }
 
   if @activity is :celebrating(_, seconds) and seconds >= printed_at { @stop_celebrating() }
 
-  if edit @pressed is some(press) { press.move_to(seen) }
-  for place in @hand.move_to(seen, pixel) {
+  var places = @hand.move_to(seen, pixel)
+  was_waiting = @is_waiting()
+  if edit @pressed is some(press) {
+    press.move_to(seen)
+    if was_waiting { press.unridden.extend(places) }
+  }
+
+  if was_waiting and @pressed is some(press) and not press.is_click() {
+    places = press.unridden
+    @activity = :dyeing(Drawing(@lead_in(), press.start))
+  }
+
+  for place in places {
     match edit @activity {
       :strolling(ride) => ride.follow(place)
       :dyeing(drawing) => drawing.move_to(place)
@@ -179,6 +196,8 @@ pub fn Outing.release(edit self) {
   is_click = @is_clicking()
   has_come_back = @pressed is some(press) and press.has_come_back()
   @pressed = none
+  if @is_waiting() { return }
+
   if edit @activity is :dyeing(drawing) {
     if not is_click { drawing.release(has_come_back: has_come_back) }
 

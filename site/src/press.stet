@@ -10,6 +10,8 @@ pub type Press {
   // How far the pointer is from the start, and the furthest that it has been.
   away: F64 = 0.0,
   furthest: F64 = 0.0,
+  // Where the hand has been while she waits on an open line, which a click has to leave alone.
+  pub unridden: List<Point> = [],
 }
 
 pub fn Press.new(start: Point) -> Press { Press { start } }

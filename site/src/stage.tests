@@ -1,6 +1,8 @@
 import test_tabs { BrowserTab, css, open_blank_tab, wait }
-import ./colors { indigo, ink, red }
-import ./helpers { color_on, drag_through, draw_square, dye_on, hex, move_to, open_page, pixel_on }
+import ./colors { green, indigo, ink, red }
+import ./helpers {
+  color_on, drag_through, draw_square, dye_on, hex, move_to, open_page, pixel_circle, pixel_on,
+}
 import ./plane { point, polar }
 
 with test_tabs
@@ -75,13 +77,39 @@ test "a press on any part of the waiting riders keeps the open line" {
   expect painted.size > 50
   for place in painted {
     drag_through(tab, [place])
+    expect tab.has_text(css(".hint p"), "Come back to the red ring")
     tab.pointer_up()
     expect tab.is_visible("Rub it out")
   }
 
-  drag_through(tab, [way.perpendicular() * 80.0])
+  drag_through(tab, [way.perpendicular() * 80.0, way.perpendicular() * 100.0])
   tab.pointer_up()
   expect not tab.is_visible("Rub it out")
+}
+
+test "after a stray click she hasn't moved, and the open line and both rings still show" {
+  tab = open_page()
+  circle = pixel_circle(120.0)
+  drag_through(tab, circle[..=12])
+  tab.pointer_up()
+  wait(4s)
+
+  // These are on the red ring, her dots and her reflector, and then along the green ring.
+  places = [point(24.0, 0.0), circle[6], point(-239.0, 24.0)]
+    + List.filled_by(9, i => circle[12] + polar(50.0, 2.4 + 0.02 * F64(i)))
+  before = places.map(place => color_on(tab, "#riders", place))
+  expect before[0] == red and before[1] != "clear" and before[2] == red and before.has(green)
+
+  drag_through(tab, [point(-240.0, 300.0), point(-235.0, 300.0)])
+  wait(500ms)
+  tab.pointer_up()
+  wait(500ms)
+  expect places.map(place => color_on(tab, "#riders", place)) == before
+  expect tab.is_visible("Rub it out") and tab.count(css(".shelf button")) == 0
+
+  drag_through(tab, circle[12..])
+  wait(1s)
+  expect tab.count(css(".shelf button")) == 1
 }
 
 test "she follows a pointer that only hovers, and stays in the middle when the window changes" {
