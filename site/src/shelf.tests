@@ -66,6 +66,17 @@ test "the oldest cloth makes room for a new one" {
   expect tab.attribute("Wear cloth 1", "aria-pressed") == "true"
 }
 
+test "a favourite that has just been worn isn't the one to go" {
+  tab = open_page()
+  tab.store(:local, "cloths", saved_triangles(12, 90.0))
+  tab.click("Wear cloth 12")
+  tab.reload()
+  draw_square(tab)
+  wait(1s)
+  saved = tab.stored(:local, "cloths") else ""
+  expect saved.contains("old-11") and not saved.contains("old-10")
+}
+
 test "a lesson isn't kept, and dyeing its cloth doesn't change one that is" {
   tab = open_page()
   tab.store(:local, "cloths", saved_triangles(1, 90.0))
