@@ -13,6 +13,9 @@ pub data Keepsake {
   ground: Ground,
   repeat: Repeat,
   has_seam: Bool = false,
+  // This is higher for a cloth that was drawn or worn later. It's a count, as clocks can be set
+  // back.
+  last_used: Int = 0,
 } where strokes.all(stroke => stroke.all(place => is_within(place, 50_000.0)))
 
 pub Keepsake is Json

@@ -4,6 +4,7 @@ import ./colors { marigold }
 import ./keepsake { Keepsake }
 import ./paint/block { carve }
 import ./paint/pens { pen_for }
+import ./shelving { capacity }
 import ./wardrobe
 import ./workshop
 
@@ -13,7 +14,7 @@ pub view Shelf() {
   <div class="choices shelf" role="group" aria-label="Your cloths">
     <h2>"Your cloths"</h2>
     if wardrobe.keepsakes.is_empty() {
-      <p>"The last {wardrobe.capacity} that you draw are kept here."</p>
+      <p>"The last {capacity} that you draw are kept here."</p>
     }
     <div>
       for i, kept in wardrobe.keepsakes {

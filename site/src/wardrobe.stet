@@ -5,8 +5,7 @@ import ./cloth { Ground, Repeat }
 import ./keepsake { Keepsake }
 import ./outing { Loop }
 import ./printer
-
-pub const capacity = 12
+import ./shelving { shelve }
 
 live saved = storage.slot("cloths", List<Keepsake>())
 pub live keepsakes = @saved.value
@@ -33,10 +32,7 @@ pub fn keep(finished: Loop) {
   }
 
   @worn = newest.id
-  @saved.change(all => {
-    all.insert(0, newest)
-    all.truncate(capacity)
-  })
+  @saved.change(all => shelve(edit all, newest))
 }
 
 pub fn wear(kept: Keepsake) {
