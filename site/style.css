@@ -117,6 +117,7 @@ body {
 }
 
 .shelf button {
+  position: relative;
   height: auto;
   padding: 2px;
 }
@@ -129,6 +130,36 @@ body {
   margin: 0;
   font-size: 0.85rem;
   opacity: 0.7;
+}
+
+.mark {
+  display: grid;
+  place-items: center;
+  width: 18px;
+  height: 18px;
+  border-radius: 50%;
+  background: var(--red);
+  box-shadow: 0 0 0 2px var(--ink);
+  color: white;
+}
+
+.mark svg {
+  width: 12px;
+  height: 12px;
+}
+
+.swatch .mark {
+  position: absolute;
+  inset: auto -3px -3px auto;
+}
+
+#goes-next {
+  position: relative;
+  display: flex;
+  gap: 6px;
+  align-items: center;
+  margin-top: 6px;
+  opacity: 1;
 }
 
 /* Until it's dyed, the ground is woven calico. */

@@ -13,8 +13,7 @@ pub data Keepsake {
   ground: Ground,
   repeat: Repeat,
   has_seam: Bool = false,
-  // This is higher for a cloth that was drawn or worn later. It's a count, as clocks can be set
-  // back.
+  // This is higher for a cloth that was drawn or worn later. A clock could be set back.
   last_used: Int = 0,
 } where strokes.all(stroke => stroke.all(place => is_within(place, 50_000.0)))
 

@@ -1,5 +1,6 @@
 // A swatch for each cloth in the wardrobe.
 import browser
+import icons { Icon }
 import ./colors { marigold }
 import ./keepsake { Keepsake }
 import ./paint/block { carve }
@@ -14,7 +15,7 @@ pub view Shelf() {
   <div class="choices shelf" role="group" aria-label="Your cloths">
     <h2>"Your cloths"</h2>
     if wardrobe.keepsakes.is_empty() {
-      <p>"The last {capacity} that you draw are kept here."</p>
+      <p>"Up to {capacity} that you draw are kept here."</p>
     }
     <div>
       for i, kept in wardrobe.keepsakes {
@@ -22,6 +23,7 @@ pub view Shelf() {
           class="swatch"
           aria-label="Wear cloth {i + 1}"
           aria-pressed={wardrobe.worn == kept.id}
+          aria-describedby={if wardrobe.marked == kept.id { "goes-next" } else { none }}
           style.--color={kept.ground.color}
           style.--echo={kept.ground.color}
           on.click={workshop.wear(kept)}
@@ -33,10 +35,21 @@ pub view Shelf() {
             height={swatch_pixels}
             on.mount={paint_swatch(element, kept)}
           ></canvas>
+          if wardrobe.marked == kept.id { <Mark/> }
         </button>
       }
     </div>
+    if wardrobe.keepsakes.find_where(kept => wardrobe.marked == kept.id) is some(at) {
+      <p id="goes-next">
+        <Mark/>
+        "Cloth {at + 1} goes next, unless worn."
+      </p>
+    }
   </div>
+}
+
+view Mark() {
+  <span class="mark"><Icon name={icons.hourglass}/></span>
 }
 
 fn paint_swatch(canvas: HTMLCanvasElement, kept: Keepsake) {

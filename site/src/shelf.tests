@@ -77,6 +77,84 @@ test "a favourite that has just been worn isn't the one to go" {
   expect saved.contains("old-11") and not saved.contains("old-10")
 }
 
+fn saved_ids(tab: BrowserTab) -> List<Text> {
+  saved = json.try_decode<List<Keepsake>>(tab.stored(:local, "cloths") else "")
+  (saved else panic("it should be readable")).map(kept => copy kept.id)
+}
+
+// Cloth 1 is the newest.
+fn expect_mark_on(tab: BrowserTab, number: Int) {
+  expect tab.count(css(".shelf button .mark")) == 1
+  expect tab.count(css(".shelf button:nth-child({number}) .mark")) == 1
+  expect tab.count(css(".shelf [aria-describedby]")) == 1
+  expect tab.attribute("Wear cloth {number}", "aria-describedby") == "goes-next"
+  expect tab.has_text(css("#goes-next"), "Cloth {number} goes next, unless worn.")
+}
+
+test "the twelfth cloth marks the first, wearing moves the mark, and only the marked one goes" {
+  set_time_limit(3m)
+  tab = open_page()
+  for _ in 0..12 {
+    expect tab.count(css(".mark")) == 0 and tab.count(css("#goes-next")) == 0
+    draw_square(tab)
+    tab.press("escape")
+  }
+
+  drawn = saved_ids(tab)
+  expect_mark_on(tab, 12)
+  box = tab.bounding_box("Wear cloth 12")
+  tab.click("Wear cloth 12")
+  expect_mark_on(tab, 11)
+  expect saved_ids(tab) == drawn and tab.bounding_box("Wear cloth 12") == box
+
+  tab.reload()
+  expect_mark_on(tab, 11)
+  draw_square(tab)
+  wait(1s)
+  expect saved_ids(tab)[1..] == drawn[..10] + drawn[11..]
+  expect_mark_on(tab, 11)
+}
+
+test "a full shelf from before there were marks has its oldest marked, and a lesson leaves it so" {
+  saved = saved_triangles(12, 90.0).replace(`,"has_seam":false,"last_used":0`, "")
+  expect not saved.contains("has_seam") and not saved.contains("last_used")
+  tab = open_page()
+  tab.store(:local, "cloths", saved)
+  tab.reload()
+  expect tab.count(css(".shelf button")) == 12
+  expect_mark_on(tab, 12)
+
+  tab.click("Petals")
+  wait(6s)
+  expect not tab.is_disabled("Save as a picture")
+  expect tab.stored(:local, "cloths") == saved
+  expect_mark_on(tab, 12)
+}
+
+test "the marked cloth is spared if it's worn while she's still finishing a loop" {
+  tab = open_page()
+  tab.store(:local, "cloths", saved_triangles(12, 90.0))
+  before = saved_ids(tab)
+  draw_square(tab)
+  tab.click("Wear cloth 12")
+  expect saved_ids(tab) == before
+  expect_mark_on(tab, 11)
+  wait(1s)
+  expect saved_ids(tab)[1..] == before[..10] + before[11..]
+}
+
+test "a cloth that's worn in one tab is spared by another" {
+  set_time_limit(2m)
+  (first, second) = (open_page(), open_page())
+  first.store(:local, "cloths", saved_triangles(12, 90.0))
+  before = saved_ids(first)
+  draw_square(second)
+  first.click("Wear cloth 12")
+  expect_mark_on(second, 11)
+  wait(1s)
+  expect saved_ids(first)[1..] == before[..10] + before[11..]
+}
+
 test "a lesson isn't kept, and dyeing its cloth doesn't change one that is" {
   tab = open_page()
   tab.store(:local, "cloths", saved_triangles(1, 90.0))
@@ -85,14 +163,15 @@ test "a lesson isn't kept, and dyeing its cloth doesn't change one that is" {
   wait(4s)
   tab.click("Hibiscus")
   expect tab.attribute("Wear cloth 1", "aria-pressed") == "false"
-  expect tab.stored(:local, "cloths") == saved_triangles(1, 90.0)
+  expect tab.stored(:local, "cloths")
+    == saved_triangles(1, 90.0).replace(`"last_used":0`, `"last_used":1`)
 }
 
 test "a saved stroke that no screen could hold is refused" {
   tab = open_page()
   tab.store(:local, "cloths", saved_triangles(1, 777.0).replace("777", "777000000"))
   tab.reload()
-  expect tab.is_visible("The last 12 that you draw are kept here.")
+  expect tab.is_visible("Up to 12 that you draw are kept here.")
 }
 
 test "a cloth is printed even if it can't be saved" {

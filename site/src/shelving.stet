@@ -13,7 +13,8 @@ pub fn next_to_go(shelf: [Keepsake]) -> Int? {
   }
 
   if shelf.size < capacity { return none }
-  shelf.find_last_where(kept => shelf.all(other => kept.last_used <= other.last_used))
+  stalest = try shelf.min_by(kept => kept.last_used)
+  shelf.find_last_where(kept => kept.last_used == stalest.last_used)
 }
 
 pub fn shelve(edit shelf: List<Keepsake>, newest: Keepsake) {
@@ -28,6 +29,27 @@ pub fn shelve(edit shelf: List<Keepsake>, newest: Keepsake) {
   claim identical(shelf[0], Keepsake { ..newest, last_used: shelf[0].last_used })
   claim every kept in shelf[1..] { kept.last_used < shelf[0].last_used }
 
-  shelf.insert(0, newest)
-  shelf.truncate(capacity)
+  if next_to_go(shelf) is some(at) { _ = shelf.remove(at) }
+  shelf.insert(0, Keepsake { ..newest, last_used: next_use(shelf) })
 }
+
+pub fn note_wearing(edit shelf: List<Keepsake>, id: Str) {
+  // That cloth becomes the latest to be used, and nothing else moves or changes.
+  spec was = old shelf
+  claim shelf.size == was.size
+  claim every i in 0..was.size {
+    if was[i].id == id {
+      identical(shelf[i], Keepsake { ..was[i], last_used: shelf[i].last_used })
+        and every other in was { other.last_used < shelf[i].last_used }
+    } else {
+      identical(shelf[i], was[i])
+    }
+  }
+
+  now = next_use(shelf)
+  for edit kept in shelf {
+    if kept.id == id { kept.last_used = now }
+  }
+}
+
+fn next_use(shelf: [Keepsake]) -> Int { (shelf.map(kept => kept.last_used).max() else 0) + 1 }

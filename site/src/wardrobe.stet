@@ -5,10 +5,13 @@ import ./cloth { Ground, Repeat }
 import ./keepsake { Keepsake }
 import ./outing { Loop }
 import ./printer
-import ./shelving { shelve }
+import ./shelving { next_to_go, note_wearing, shelve }
 
 live saved = storage.slot("cloths", List<Keepsake>())
 pub live keepsakes = @saved.value
+
+// The id of the one that the next new cloth will push out.
+pub live marked = next_to_go(@keepsakes).map(at => copy @keepsakes[at].id)
 
 // The id of the one that's on the ground.
 pub var worn: Text? = none
@@ -38,6 +41,7 @@ pub fn keep(finished: Loop) {
 pub fn wear(kept: Keepsake) {
   printer.lay(kept.cloth() else return)
   @worn = kept.id
+  @saved.change(all => note_wearing(edit all, kept.id))
 }
 
 pub fn restyle(ground: Ground, repeat: Repeat) {

@@ -63,7 +63,8 @@ pub fn rub_out() {
 }
 
 pub fn wear(kept: Keepsake) {
-  rub_out()
+  // Printing a closed loop now would push out the marked cloth, so she's left to finish it.
+  if not (@outing.has_closed() and wardrobe.marked == kept.id) { rub_out() }
   wardrobe.wear(kept)
 }
 
