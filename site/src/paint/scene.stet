@@ -7,15 +7,12 @@ import ../colors { green, red, wax }
 import ../drawing { Drawing, home_radius, pickup_radius }
 import ../grandson { Grandson }
 import ../outing { Outing }
-import ../printing { Phase, eased }
+import ../printing { Phase }
 import ../ride { Ride }
-import ../tandem { Tandem }
-import ./figures { paint_backing, paint_figures }
+import ./figures { paint_backing, paint_figures, paint_shadow }
 import ./pens { Pen, circle, dot, fill, path_through, stroke }
 import ./tyres { paint_dry_tracks, paint_tracks }
 import ./yardage { Bolt }
-
-const shade_radius = 165.0
 
 pub fn paint_scene(
   pen: Pen,
@@ -38,27 +35,14 @@ pub fn paint_scene(
   }
 
   tandem = outing.tandem()
+  figures = bicycle(tandem) + [seated_grandmother(tandem)] + seated_grandson(tandem, grandson)
   if bolt is not none and not outing.has_wet_tyres() and outing.phase() is :repeating(share) {
-    paint_shade(pen, tandem, share)
+    paint_shadow(pen, figures, share)
   }
 
-  figures = bicycle(tandem) + [seated_grandmother(tandem)] + seated_grandson(tandem, grandson)
   paint_backing(pen, figures)
   paint_figures(pen, figures, dress)
   if outing.activity is :dyeing(drawing) { paint_rings(pen, drawing) }
-}
-
-// A pool of shade makes the riders easy to find on a busy cloth.
-fn paint_shade(pen: Pen, tandem: Tandem, depth: F64) {
-  middle = tandem.rear.mix(tandem.front(), 0.5)
-  shade = pen.create_radial_gradient(middle.x, middle.y, 0, middle.x, middle.y, shade_radius)
-  for stop in 0..=8 {
-    out = F64(stop) / 8.0
-    shade.add_color_stop(out, "rgb(18 20 58 / {0.95 * depth * eased(1.0 - out)})")
-  }
-
-  pen.fill_style = shade
-  pen.fill(circle(middle, shade_radius))
 }
 
 fn paint_wet_tracks(pen: Pen, ride: Ride) {
