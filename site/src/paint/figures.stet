@@ -43,7 +43,9 @@ pub fn paint_figures(pen: Pen, figures: [Figure], print: CanvasPattern?) {
 
 fn paint_silhouettes(pen: Pen, figures: [Figure], color: Str, edge: F64 = pale_edge) {
   for_each_part(pen, figures, part => {
-    if not part.is_detail { stroke(pen, Path2D(part.path), part.width + 2.0 * edge, color) }
+    if not part.is_detail {
+      stroke(pen, Path2D(part.path), part.width + 2.0 * edge, color)
+    }
   })
 }
 
