@@ -284,6 +284,10 @@ test "she follows a quick last move as far as the red ring, and only then turns 
   expect_to_follow([:move(:quick, 127, 0), :move(:quick, -127, 127), :dash_past_home(110, 0)])
 }
 
+test "she doesn't leave the red ring to join his ribbon" {
+  expect_to_follow([:dash_past_home(0, -3), :dash_past_home(-64, 67), :dash_past_home(-14, 37)])
+}
+
 test "after she's picked up, she joins a quick pointer's path at the green ring" {
   expect_to_follow([:move(:quick, 127, 0), :pick_up(0, 127), :move(:quick, 127, 0)])
 }

@@ -1,5 +1,6 @@
 // How she joins his ribbon when a loop is let go inside the red ring.
 import math { pi }
+import ./drawing { home_radius }
 import ./plane { Direction, Point, angle_between, distance }
 import ./tandem { Tandem, wheelbase }
 
@@ -31,8 +32,11 @@ fn joining_pose(poses: [Pose]) -> Pose? {
   }
 
   if end.faces_start() and not end.unwinds_to(start) { return start }
+
+  // Outside the ring she only goes where the pointer went.
+  furthest = max(home_radius, end.rear.length())
   aims = ribbon_to_join(poses).filter_map(laid => end.aimed_at(laid))
-  goals = [start] + aims.filter(aim => not end.unwinds_to(aim))
+  goals = [start] + aims.filter(aim => aim.rear.length() <= furthest and not end.unwinds_to(aim))
   goals.min_by(goal => (end.unwinds_to(goal), end.his_way_to(goal)))
 }
 
