@@ -1,4 +1,5 @@
 // One loop in the making, from the first press until it closes.
+import ./flower { Flower, Times }
 import ./plane { Point, distance, distance_to_segment, rounded }
 import ./ride { Ride }
 import ./route { paces }
@@ -35,10 +36,20 @@ pub type Drawing {
   pub readonly has_left_home: Bool = false,
   // Whether it was closed by letting go inside the red ring.
   pub readonly has_seam: Bool = false,
+  // At 2 or more the line is a motion, which has no red ring.
+  pub readonly times: Times,
+  let_go_at: Point,
 }
 
-pub fn Drawing.new(lead_in: Track, home: Point) -> Drawing {
-  Drawing { strokes: [[home]], ride: Ride(lead_in, home), home, last_seen: home, pointer: home }
+pub fn Drawing.new(lead_in: Track, home: Point, times: Times = 1) -> Drawing {
+  ride = Ride(lead_in, home)
+  Drawing { strokes: [[home]], ride, home, last_seen: home, pointer: home, times, let_go_at: home }
+}
+
+pub fn Drawing.is_motion(self) -> Bool { @times > 1 }
+
+pub fn Drawing.flower(self) -> Flower? {
+  if @is_motion() { Flower { times: @times, let_go_at: @let_go_at } } else { none }
 }
 
 pub fn Drawing.move_to(edit self, place: Point) {
@@ -60,7 +71,9 @@ pub fn Drawing.move_to(edit self, place: Point) {
 fn Drawing.is_a_move(self, place: Point) -> Bool { distance(@last_seen, place) > @slack }
 
 fn Drawing.leads_home(self, place: Point) -> Bool {
-  @has_left_home and distance_to_segment(@home, @last_seen, place) <= home_radius
+  @has_left_home
+    and not @is_motion()
+    and distance_to_segment(@home, @last_seen, place) <= home_radius
 }
 
 // Saved cloths are ridden from here on, so a change to what this does with a place changes them.
@@ -77,9 +90,14 @@ fn Drawing.see(edit self, place: Point) {
 }
 
 // `has_come_back` says that the pointer is near enough to the start to close even the least loop.
-pub fn Drawing.release(edit self, has_come_back: Bool = false) {
+// `at` is where it really is, if that may be a tremor away from its last move.
+pub fn Drawing.release(edit self, has_come_back: Bool = false, at: Point? = none) {
   if @stage is :waiting | :closed { return }
   @stop()
+
+  // A press that picked her up says nothing about her line until it has begun to lead her.
+  if @slack == 0.0 { @let_go_at = at else @last_seen }
+  if @flower() is some(flower) { return @ride_round(flower) }
 
   // Until it's let go, a small loop can't be told from a curl at the start of a large one.
   is_in_ring = distance(@home, @last_seen) <= home_radius
@@ -91,7 +109,15 @@ pub fn Drawing.release(edit self, has_come_back: Bool = false) {
 fn Drawing.stop(edit self) {
   if @stage is :waiting | :closed { return }
   @ride.pull_up()
-  @stage = if meets_itself(@ride.course().steps) { :closed } else { :waiting }
+  is_loop = not @is_motion() and meets_itself(@ride.course().steps)
+  @stage = if is_loop { :closed } else { :waiting }
+}
+
+fn Drawing.ride_round(edit self, flower: Flower) {
+  if @stage == :waiting { flower.complete(edit @ride) }
+  @times = flower.times
+  @let_go_at = flower.let_go_at
+  @stage = :closed
 }
 
 fn Drawing.is_back_in_ring(self) -> Bool {
@@ -114,8 +140,9 @@ pub fn Drawing.pick_up(edit self, place: Point) -> Bool {
 
 pub fn Drawing.advance(edit self, steps: F64) { @ride.advance(steps) }
 
-pub fn replay(strokes: [List<Point>], has_seam: Bool = false) -> Drawing? {
-  var drawing = Drawing(Track(Tandem()), try (try strokes.first()).first())
+pub fn replay(strokes: [List<Point>], has_seam: Bool = false, flower: Flower? = none) -> Drawing? {
+  home = try (try strokes.first()).first()
+  var drawing = Drawing(Track(Tandem()), home, times: flower?.times else 1)
   for stroke in strokes {
     _ = drawing.pick_up(drawing.last_seen)
     for place in stroke { drawing.see(place) }
@@ -123,6 +150,7 @@ pub fn replay(strokes: [List<Point>], has_seam: Bool = false) -> Drawing? {
   }
 
   if has_seam { drawing.join_ribbon() }
+  if flower is some(it) { drawing.ride_round(it) }
 
   // Only a cloth that was saved before there were seams can end like this.
   if drawing.stage == :waiting and drawing.is_back_in_ring() { drawing.come_home() }

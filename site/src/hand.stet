@@ -24,7 +24,7 @@ const easing_distance = 100.0
 const rounding = 0.15
 
 // The run has the latest places that counted as moves, and `pointer` may not be one of them.
-pub type Hand { run: List<Point>, pointer: Point, held_back: Point = point(0.0, 0.0) }
+pub type Hand { run: List<Point>, pub readonly pointer: Point, held_back: Point = point(0.0, 0.0) }
 
 pub fn Hand.new(start: Point) -> Hand { Hand { run: [start], pointer: start } }
 

@@ -2,9 +2,11 @@
 import math { tau }
 import test_tabs { BrowserTab, TestColor, css, open_tab, wait }
 import ./colors { indigo, marigold, red }
+import ./flower { Times }
 import ./outing { Loop, Outing }
-import ./plane { Point, point, polar }
+import ./plane { Point, distance, point, polar }
 import ./sweeps { Band }
+import ./track { Track }
 
 // In a test's window the stage is 980 by 800, so a unit of the ground is one pixel.
 const middle = point(490.0, 400.0)
@@ -118,7 +120,30 @@ pub fn draw(edit outing: Outing, path: [Point], pixel: F64 = 1.0) -> Loop? {
   outing.pass(60.0)
 }
 
-pub fn loop_from(path: [Point]) -> Loop? {
+pub fn loop_from(path: [Point], times: Times = 1) -> Loop? {
   var outing = Outing()
+  outing.times = times
   draw(edit outing, path)
+}
+
+// Ten straight strokes, from the origin down to (0, 300).
+pub fn zigzag() -> List<Point> { through(List.filled_by(11, i => (i % 2 * 300, i * 30))) }
+
+pub fn expect_same_track(one: Track, other: Track) {
+  expect one.steps.size == other.steps.size
+  for i, step in one.steps {
+    expect distance(step.rear, other.steps[i].rear) < 1e-4
+    expect distance(step.front(), other.steps[i].front()) < 1e-4
+  }
+}
+
+// She passes within 5 of each place, in that order, and ends at the last.
+pub fn expect_to_visit(track: Track, places: [(Int, Int)]) {
+  var reached = 0
+  for place in through(places) {
+    reached += track.steps[reached..].find_where(step => distance(step.rear, place) <= 5.0)
+      else panic("she missed ({place.x}, {place.y})")
+  }
+
+  expect distance(track.end().rear, through(places)[places.size - 1]) <= 5.0
 }

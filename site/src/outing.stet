@@ -1,5 +1,6 @@
 // What the two of them are up to, and how the pointer and the passing of time change that.
 import ./drawing { Drawing }
+import ./flower { Flower, Times }
 import ./hand { Hand }
 import ./lap { lap_of_honor }
 import ./lessons { Lesson }
@@ -29,13 +30,20 @@ pub type Activity =
   | celebrating(ride: Ride, seconds: F64)
 
 // A loop that has been ridden to its end, and the strokes of the pointer that made it, if any did.
-pub data Loop { track: Track, strokes: List<List<Point>>, has_seam: Bool = false }
+pub data Loop {
+  track: Track,
+  strokes: List<List<Point>>,
+  has_seam: Bool = false,
+  flower: Flower? = none,
+}
 
 pub type Outing {
   pub readonly activity: Activity,
   hand: Hand = Hand(Tandem().rear),
   // The press that's still down, unless it picked her up or its line has been given up.
   pressed: Press? = none,
+  // How many times she'll ride the next line that's drawn.
+  pub times: Times = 1,
 }
   claim @pressed is none or @activity is not :teaching(_, _)
 
@@ -107,7 +115,7 @@ pub fn Outing.press(edit self, place: Point) -> Loop? {
   }
 
   finished = @closed_loop()
-  @activity = :dyeing(Drawing(@lead_in(), place))
+  @activity = :dyeing(Drawing(@lead_in(), place, times: @times))
   @pressed = Press(place)
   finished
 }
@@ -173,7 +181,7 @@ pub fn Outing.move_to(edit self, seen: Point, pixel: F64 = 1.0) {
 
   if was_waiting and @pressed is some(press) and not press.is_click() {
     places = press.unridden
-    @activity = :dyeing(Drawing(@lead_in(), press.start))
+    @activity = :dyeing(Drawing(@lead_in(), press.start, times: @times))
   }
 
   for place in places {
@@ -199,7 +207,7 @@ pub fn Outing.release(edit self) {
   if @is_waiting() { return }
 
   if edit @activity is :dyeing(drawing) {
-    if not is_click { drawing.release(has_come_back: has_come_back) }
+    if not is_click { drawing.release(has_come_back: has_come_back, at: @hand.pointer) }
 
     // A click or a short drag only calls her over, and leaves nothing to finish.
     if is_click or (drawing.stage == :waiting and not drawing.has_left_home) {
@@ -267,6 +275,7 @@ fn Outing.closed_loop(self) -> Loop? {
       track: drawing.ride.course(),
       strokes: drawing.strokes,
       has_seam: drawing.has_seam,
+      flower: drawing.flower(),
     }
     else => none
   }

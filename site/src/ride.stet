@@ -54,6 +54,24 @@ pub fn Ride.cut_across(edit self, offset: Point, heading: Direction) {
   @turn_to(heading, 0.0)
 }
 
+// Rolls straight on until she's level with a place that's ahead. It's too near to steer for, unless
+// her route was so small that she never set off.
+pub fn Ride.draw_level_with(edit self, place: Point) {
+  if @set_off_at is none { @set_off(Direction.along(place - @last_pace) else Direction.east()) }
+
+  // A replay comes to the start from elsewhere, which changes the last digits.
+  ahead = (place - @plan.end().rear).dot(@plan.end().heading.unit()).round_to(6)
+  if ahead > 0.0 { @go_straight(ahead) }
+}
+
+// Steers and rolls as she did in an earlier step, but turned clockwise by an angle.
+pub fn Ride.step_as(edit self, from: Tandem, to: Tandem, angle: F64) {
+  reach = distance(from.rear, to.rear) / (from.heading.unit() + to.heading.unit()).length()
+
+  // Measuring a whole stride can make it longer in its last digits.
+  @plan.roll(to.heading.turned(angle), reach.round_to(9))
+}
+
 pub fn Ride.tandem(self) -> Tandem { @plan.steps[@position] }
 
 pub fn Ride.steps_left(self) -> Int { @plan.steps.size - 1 - @position }
