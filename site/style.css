@@ -25,7 +25,7 @@ body {
 
 .masthead {
   grid-area: masthead;
-  padding: 20px 22px 8px;
+  padding: 16px 22px 6px;
   background: none;
   color: var(--wax);
 }
@@ -51,8 +51,8 @@ body {
   grid-area: panel;
   display: flex;
   flex-direction: column;
-  gap: 12px;
-  padding: 6px 22px 18px;
+  gap: 8px;
+  padding: 6px 22px 14px;
   overflow-y: auto;
   background: none;
   color: var(--wax);
@@ -111,9 +111,32 @@ body {
   box-shadow: 0 0 0 2px var(--wax), inset 0 0 0 2px var(--ink);
 }
 
-.shelf > div {
+.shelf > div,
+.times > div {
   display: grid;
   grid-template-columns: repeat(6, 1fr);
+}
+
+/* The heading is beside the counts, which leaves room for her portrait. */
+.times {
+  display: grid;
+  grid-template-columns: auto 1fr;
+  gap: 10px;
+  align-items: center;
+}
+
+.times h2 {
+  margin: 0;
+}
+
+.times > div {
+  gap: 3px;
+}
+
+.times button {
+  height: 24px;
+  min-height: 0;
+  padding: 0;
 }
 
 .shelf button {
@@ -273,7 +296,12 @@ body {
   }
 
   .panel {
+    gap: 12px;
     padding: 12px 16px 20px;
+  }
+
+  .times button {
+    height: 36px;
   }
 
   .portrait {

@@ -1,8 +1,10 @@
 // Steps that the tests share. Places are on the ground, whose origin is the stage's middle.
+import json
 import math { tau }
 import test_tabs { BrowserTab, TestColor, css, open_tab, wait }
 import ./colors { indigo, marigold, red }
 import ./flower { Times }
+import ./keepsake { Keepsake }
 import ./outing { Loop, Outing }
 import ./plane { Point, distance, point, polar }
 import ./sweeps { Band }
@@ -146,4 +148,39 @@ pub fn expect_to_visit(track: Track, places: [(Int, Int)]) {
   }
 
   expect distance(track.end().rear, through(places)[places.size - 1]) <= 5.0
+}
+
+pub fn cloth_sample(tab: BrowserTab) -> List<Text> {
+  List.filled_by(12, i => color_on(tab, "#cloth", polar(70.0 + 8.0 * F64(i), F64(i))))
+}
+
+pub fn saved_triangles(count: Int, size: F64) -> Text {
+  stroke: List<Point> = [point(0.0, 0.0), point(size, 0.0), point(0.0, size), point(0.0, 0.0)]
+  json.encode(List.filled_by(count, i => Keepsake {
+    id: "old-{i}",
+    strokes: [stroke],
+    ground: :shea,
+    repeat: :mirror,
+  }))
+}
+
+pub fn saved_cloths(tab: BrowserTab) -> List<Keepsake> {
+  json.try_decode<List<Keepsake>>(tab.stored(:local, "cloths") else "[]") else panic("it should be readable")
+}
+
+pub fn saved_ids(tab: BrowserTab) -> List<Text> { saved_cloths(tab).map(kept => copy kept.id) }
+
+// The track of the newest cloth, as it would be ridden after a reload.
+pub fn saved_track(tab: BrowserTab) -> Track {
+  saved_cloths(tab)[0].cloth()?.motif.track else panic("it has a stroke")
+}
+
+pub fn choose(tab: BrowserTab, times: Times) { tab.click("{times}") }
+
+pub fn chosen_times(tab: BrowserTab) -> List<Text> { tab.texts(css(".times [aria-pressed=true]")) }
+
+// Drags straight to the right from the origin, and lets go.
+pub fn draw_dash(tab: BrowserTab, length: Int = 100) {
+  drag_through(tab, through([(0, 0), (length, 0)]))
+  tab.pointer_up()
 }

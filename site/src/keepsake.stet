@@ -3,6 +3,7 @@
 import json { Json }
 import ./cloth { Cloth, Ground, Repeat }
 import ./drawing { replay }
+import ./flower { Flower }
 import ./motif { Motif }
 import ./plane { Point, is_within }
 
@@ -15,11 +16,13 @@ pub data Keepsake {
   has_seam: Bool = false,
   // This is higher for a cloth that was drawn or worn later. A clock could be set back.
   last_used: Int = 0,
+  // If there's one of these, the strokes are a motion.
+  flower: Flower? = none,
 } where strokes.all(stroke => stroke.all(place => is_within(place, 50_000.0)))
 
 pub Keepsake is Json
 
 pub fn Keepsake.cloth(self) -> Cloth? {
-  ridden = try replay(@strokes, has_seam: @has_seam)
+  ridden = try replay(@strokes, has_seam: @has_seam, flower: @flower)
   Cloth { motif: Motif(ridden.ride.course()), ground: @ground, repeat: @repeat }
 }

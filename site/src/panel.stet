@@ -1,6 +1,7 @@
 // The controls beside the stage.
 import icons { Icon }
 import ./cloth { Ground, Repeat }
+import ./flower { most_times }
 import ./lessons { Lesson }
 import ./portrait { Portrait }
 import ./printer
@@ -11,6 +12,7 @@ import ./workshop
 pub view Panel() {
   <aside class="panel dark">
     <Portrait/>
+    <Counts/>
     <Choices label="Show me">
       for lesson in Lesson.all {
         <button on.click={workshop.teach(lesson)}>{lesson.label}</button>
@@ -23,6 +25,23 @@ pub view Panel() {
       "Save as a picture"
     </button>
   </aside>
+}
+
+view Counts() {
+  <div class="choices times" role="group" aria-label="Times">
+    <h2>"Times"</h2>
+    <div>
+      for count in 1..=most_times {
+        <button
+          aria-pressed={workshop.times == count}
+          disabled={workshop.is_pressed}
+          on.click={workshop.choose(count)}
+        >
+          "{count}"
+        </button>
+      }
+    </div>
+  </div>
 }
 
 view Styles() {

@@ -1,24 +1,12 @@
-import json
 import test_tabs { BrowserTab, css, wait }
 import ./colors { marigold }
-import ./helpers { color_on, drag_through, draw_square, dye_on, hex, open_page, pixel_circle }
-import ./plane { Point, point, polar }
+import ./helpers {
+  cloth_sample, drag_through, draw_square, dye_on, hex, open_page, pixel_circle, saved_ids,
+  saved_triangles,
+}
+import ./plane { point, polar }
 
 with test_tabs
-
-fn cloth_sample(tab: BrowserTab) -> List<Text> {
-  List.filled_by(12, i => color_on(tab, "#cloth", polar(70.0 + 8.0 * F64(i), F64(i))))
-}
-
-fn saved_triangles(count: Int, size: F64) -> Text {
-  stroke: List<Point> = [point(0.0, 0.0), point(size, 0.0), point(0.0, size), point(0.0, 0.0)]
-  json.encode(List.filled_by(count, i => Keepsake {
-    id: "old-{i}",
-    strokes: [stroke],
-    ground: :shea,
-    repeat: :mirror,
-  }))
-}
 
 test "a cloth comes back after a reload just as it was left" {
   tab = open_page()
@@ -75,11 +63,6 @@ test "a favourite that has just been worn isn't the one to go" {
   wait(1s)
   saved = tab.stored(:local, "cloths") else ""
   expect saved.contains("old-11") and not saved.contains("old-10")
-}
-
-fn saved_ids(tab: BrowserTab) -> List<Text> {
-  saved = json.try_decode<List<Keepsake>>(tab.stored(:local, "cloths") else "")
-  (saved else panic("it should be readable")).map(kept => copy kept.id)
 }
 
 // Cloth 1 is the newest.

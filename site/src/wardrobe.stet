@@ -32,6 +32,7 @@ pub fn keep(finished: Loop) {
     ground: printer.next_ground,
     repeat: printer.repeat,
     has_seam: finished.has_seam,
+    flower: finished.flower,
   }
 
   @worn = newest.id

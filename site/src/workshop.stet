@@ -1,6 +1,7 @@
 // The page's state.
 import widgets/toasts
 import ./drawing { most_steps }
+import ./flower { Times }
 import ./grandson { Grandson }
 import ./keepsake { Keepsake }
 import ./lessons { Lesson }
@@ -18,6 +19,9 @@ var showings = Map<Lesson, Int>()
 
 // The pointer that's drawing. Any other finger is ignored until this one lifts.
 var holder: Int? = none
+
+pub live is_pressed = @holder is not none
+pub live times = @outing.times
 
 task open_with_a_lesson {
   teach(:daisies)
@@ -58,6 +62,8 @@ pub fn teach(lesson: Lesson) {
   if @outing.teach(lesson, showing) is some(finished) { print(finished) }
 }
 
+pub fn choose(count: Times) { @outing.times = count }
+
 pub fn rub_out() {
   if @outing.rub_out() is some(finished) { print(finished) }
 }
@@ -66,6 +72,7 @@ pub fn wear(kept: Keepsake) {
   // Printing a closed loop now would push out the marked cloth, so she's left to finish it.
   if not (@outing.has_closed() and wardrobe.marked == kept.id) { rub_out() }
   wardrobe.wear(kept)
+  if kept.flower is some(flower) { @outing.times = flower.times }
 }
 
 pub fn pass(seconds: F64) {

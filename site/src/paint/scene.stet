@@ -42,7 +42,7 @@ pub fn paint_scene(
 
   paint_backing(pen, figures)
   paint_figures(pen, figures, dress)
-  if outing.activity is :dyeing(drawing) { paint_rings(pen, drawing) }
+  if outing.activity is :dyeing(drawing) and not drawing.is_motion() { paint_rings(pen, drawing) }
 }
 
 fn paint_wet_tracks(pen: Pen, ride: Ride) {

@@ -1,0 +1,114 @@
+// The choice of Times on the page, and the flowers that it makes.
+import test_tabs { css, role, wait }
+import ./colors { red }
+import ./helpers {
+  choose, chosen_times, cloth_sample, color_on, drag_through, draw_dash, expect_to_visit, open_page,
+  pixel_circle, saved_cloths, saved_track, saved_triangles, zigzag,
+}
+import ./plane { point }
+
+with test_tabs
+
+test "Times opens at 1, and each count is one click or key away" {
+  tab = open_page()
+  expect tab.count(role(:group, "Times")) == 1 and chosen_times(tab) == ["1"]
+  expect tab.texts(css(".times button")) == List.filled_by(12, i => "{i + 1}")
+  choose(tab, 11)
+  expect chosen_times(tab) == ["11"]
+  tab.press("tab")
+  tab.press("enter")
+  expect chosen_times(tab) == ["12"]
+  tab.reload()
+  expect chosen_times(tab) == ["1"]
+}
+
+test "Times can't be changed during a press, which may end off the stage" {
+  tab = open_page()
+  drag_through(tab, [point(0.0, 0.0)])
+  expect tab.count(css(".times button:disabled")) == 12
+  tab.point_at(css("h1"), 10.0, 10.0)
+  expect tab.is_disabled("4")
+  tab.pointer_up()
+  expect tab.count(css(".times button:disabled")) == 0
+}
+
+test "at 1280 by 800 a full shelf needs no scrolling, and her portrait is 200 high" {
+  tab = open_page()
+  tab.store(:local, "cloths", saved_triangles(12, 90.0))
+  last = tab.bounding_box("Save as a picture")
+  expect last.y + last.height <= 800.0 and tab.bounding_box(css("#portrait")).height >= 200.0
+  tab.scroll_by(css(".panel"), 0.0, 100.0)
+  expect tab.bounding_box("Save as a picture") == last
+  expect not tab.overflows_horizontally(css(".panel"))
+}
+
+test "a motion has no red ring, and only letting go ends it, as the hint says" {
+  set_time_limit(2m)
+  tab = open_page()
+  tab.press("escape")
+  choose(tab, 6)
+  expect tab.texts(css(".hint p")) == ["Press, draw one motion and let go. She'll ride it 6 times."]
+  drag_through(tab, pixel_circle(30.0))
+  wait(2s)
+  expect tab.texts(css(".hint p"))
+    == ["Draw one motion. There's no ring, so it ends when you let go."]
+  expect color_on(tab, "#riders", point(24.0, 0.0)) != red and saved_cloths(tab).is_empty()
+
+  tab.pointer_up()
+  expect tab.texts(css(".hint p")) == ["She's riding your motion 6 times."]
+  wait(5s)
+  expect saved_cloths(tab).size == 1
+}
+
+test "a flower comes back after a reload, and wearing it selects its count" {
+  set_time_limit(2m)
+  tab = open_page()
+  choose(tab, 4)
+  draw_dash(tab)
+  wait(7s)
+  before = cloth_sample(tab)
+  expect saved_cloths(tab).size == 1 and not before.has("clear")
+  expect_to_visit(saved_track(tab), [(100, 0), (100, 100), (0, 100), (0, 0)])
+
+  tab.reload()
+  tab.click("Wear cloth 1")
+  wait(200ms)
+  expect cloth_sample(tab) == before and chosen_times(tab) == ["4"]
+}
+
+test "a flower is saved whole, and once, if she's interrupted as soon as it's let go" {
+  set_time_limit(2m)
+  tab = open_page()
+  choose(tab, 12)
+  draw_dash(tab, length: 200)
+  if each(true, false) { tab.press("escape") } else { tab.reload() }
+  wait(1s)
+  expect saved_cloths(tab).size == 1
+  expect_to_visit(saved_track(tab), [(200, 0), (473, 473), (0, 746), (0, 0)])
+}
+
+test "the page says so when the dye runs out part of the way round" {
+  set_time_limit(2m)
+  tab = open_page()
+  choose(tab, 12)
+  drag_through(tab, zigzag())
+  tab.pointer_up()
+  tab.press("escape")
+  expect tab.has_text(css(".toast"), "The dye ran out, so she printed what she had ridden.")
+  expect saved_track(tab).steps.size == 16_000
+}
+
+test "lessons and other cloths ignore Times, and leave it alone" {
+  set_time_limit(2m)
+  tab = open_page()
+  tab.store(:local, "cloths", saved_triangles(1, 90.0))
+  choose(tab, 7)
+  tab.click("Petals")
+  expect tab.texts(css(".hint p")) == ["For petals, sway a little on the way round."]
+  wait(6s)
+  expect not tab.is_disabled("Save as a picture") and saved_cloths(tab).size == 1
+  expect chosen_times(tab) == ["7"]
+
+  tab.click("Wear cloth 1")
+  expect chosen_times(tab) == ["7"]
+}
