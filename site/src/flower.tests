@@ -182,3 +182,14 @@ test "a replay rides the same flower, wherever the tandem came from" (
     expect_same_track(again.ride.course(), finished.track)
   }
 }
+
+test "a flower can be watched, and takes at most five seconds" {
+  (path, times) = each((straight_drag(20, 5), 2), (straight_drag(100, 5), 4), (zigzag(), 12))
+  var outing = Outing(), seconds = 0.0
+  outing.times = times
+  _ = outing.press(path[0])
+  for place in path { outing.move_to(place) }
+  outing.release()
+  while outing.pass(0.02) is none { seconds += 0.02 }
+  expect 1.0 < seconds < 4.5
+}

@@ -21,6 +21,9 @@ const least_steps_a_second = 150.0
 const lesson_steps_a_second = 210.0
 const longest_lesson_seconds = 5.0
 
+// This leaves a second for getting to the start.
+const longest_flower_seconds = 4.0
+
 pub type Activity =
   // She follows a pointer that isn't pressed, on dry tyres.
   | strolling(Ride)
@@ -64,6 +67,10 @@ pub fn Outing.has_wet_tyres(self) -> Bool { @activity is :dyeing(_) | :teaching(
 
 pub fn Outing.is_waiting(self) -> Bool {
   @activity is :dyeing(drawing) and drawing.stage == :waiting
+}
+
+pub fn Outing.is_riding_flower(self) -> Bool {
+  @has_closed() and @activity is :dyeing(drawing) and drawing.is_motion()
 }
 
 // Whether the pointer is down, and letting go now would be a click.
@@ -207,7 +214,9 @@ pub fn Outing.release(edit self) {
   if @is_waiting() { return }
 
   if edit @activity is :dyeing(drawing) {
-    if not is_click { drawing.release(has_come_back: has_come_back, at: @hand.pointer) }
+    if not is_click {
+      drawing.release(has_come_back: has_come_back, at: @hand.pointer)
+    }
 
     // A click or a short drag only calls her over, and leaves nothing to finish.
     if is_click or (drawing.stage == :waiting and not drawing.has_left_home) {
@@ -240,7 +249,12 @@ pub fn Outing.pass(edit self, seconds: F64) -> Loop? {
   claim if old @is_waiting() { @is_waiting() and identical(@ride().plan, was.plan) }
   claim if old @is_clicking() { result is none and identical(@pressed, old @pressed) }
 
-  steps = seconds * max(least_steps_a_second, F64(@ride().steps_left()) / seconds_behind)
+  steps = if @is_riding_flower() {
+    flower_steps(@ride(), seconds)
+  } else {
+    seconds * max(least_steps_a_second, F64(@ride().steps_left()) / seconds_behind)
+  }
+
   match edit @activity {
     :strolling(ride) => {
       ride.advance(steps)
@@ -257,6 +271,12 @@ pub fn Outing.pass(edit self, seconds: F64) -> Loop? {
   finished = try @finished_loop()
   @activity = :celebrating(lap_of_honor(@tandem()), 0.0)
   finished
+}
+
+// She hurries to the start, and then goes slowly enough to be watched.
+fn flower_steps(ride: Ride, seconds: F64) -> F64 {
+  pace = max(lesson_steps_a_second, F64(ride.course_size()) / longest_flower_seconds)
+  seconds * pace + F64(ride.steps_to_start()) * min(1.0, seconds / seconds_behind)
 }
 
 fn lesson_pace(ride: Ride) -> F64 {

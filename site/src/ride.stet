@@ -76,6 +76,8 @@ pub fn Ride.tandem(self) -> Tandem { @plan.steps[@position] }
 
 pub fn Ride.steps_left(self) -> Int { @plan.steps.size - 1 - @position }
 
+pub fn Ride.steps_to_start(self) -> Int { max(0, @steps_left() + 1 - @course_size()) }
+
 pub fn Ride.advance(edit self, steps: F64) {
   due = @part_step + steps
   @position += due.to_int_clamped(0, @steps_left())
