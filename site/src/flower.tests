@@ -193,3 +193,25 @@ test "a flower can be watched, and takes at most five seconds" {
   while outing.pass(0.02) is none { seconds += 0.02 }
   expect 1.0 < seconds < 4.5
 }
+
+test "the guide is just where she then goes, and a click or a plain line has none" (
+  corners: Corners,
+  times: Times,
+  frames: u8,
+) {
+  for path in paths_from(point(0.0, 0.0), corners) {
+    var outing = Outing()
+    outing.times = times
+    _ = outing.press(path[0])
+    for place in path { outing.move_to(place) }
+    _ = outing.pass(F64(frames) / 2000.0)
+    (guide, ridden) = (outing.guide(), outing.ride().behind().map(step => step.rear))
+    outing.release()
+    expect outing.guide().is_empty()
+    if times > 1 and outing.pass(60.0) is some(finished) {
+      expect ridden + guide == finished.track.steps.map(step => step.rear)
+    } else {
+      expect guide.is_empty()
+    }
+  }
+}

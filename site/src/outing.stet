@@ -76,6 +76,20 @@ pub fn Outing.is_riding_flower(self) -> Bool {
 // Whether the pointer is down, and letting go now would be a click.
 fn Outing.is_clicking(self) -> Bool { @pressed is some(press) and press.is_click() }
 
+// Where the pointer is, if it's drawing a motion that letting go would end.
+pub fn Outing.tip_of_motion(self) -> Point? {
+  is_drawing = @activity is :dyeing(drawing) and drawing.is_motion() and drawing.stage == :held
+  if is_drawing and not @is_clicking() { @hand.pointer } else { none }
+}
+
+// Where she'd still have to go, if a motion were let go now.
+pub fn Outing.guide(self) -> List<Point> {
+  if @tip_of_motion() is none { return [] }
+  var trial = copy self
+  trial.release()
+  trial.ride().course().steps[@ride().behind().size..].map(step => step.rear)
+}
+
 // How far the latest cloth has got.
 pub fn Outing.phase(self) -> Phase {
   phase_at(if @activity is :celebrating(_, seconds) { seconds } else { printed_at })

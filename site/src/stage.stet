@@ -23,6 +23,7 @@ data Look {
   phase: Phase,
   has_wet_tyres: Bool,
   is_waiting: Bool,
+  tip_of_motion: Point?,
   dress_edition: Int,
 }
 
@@ -120,6 +121,7 @@ fn has_settled(seconds: F64) -> Bool {
     phase: workshop.outing.phase(),
     has_wet_tyres: workshop.outing.has_wet_tyres(),
     is_waiting: workshop.outing.is_waiting(),
+    tip_of_motion: workshop.outing.tip_of_motion(),
     dress_edition: printer.dress_edition,
   }
 

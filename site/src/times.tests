@@ -2,8 +2,8 @@
 import test_tabs { css, role, wait }
 import ./colors { red }
 import ./helpers {
-  choose, chosen_times, cloth_sample, color_on, drag_through, draw_dash, expect_to_visit, open_page,
-  pixel_circle, saved_cloths, saved_track, saved_triangles, zigzag,
+  choose, chosen_times, cloth_sample, color_on, drag_through, draw_dash, expect_to_visit, move_to,
+  open_page, pixel_on, pixel_circle, saved_cloths, saved_track, saved_triangles, zigzag,
 }
 import ./plane { point }
 
@@ -111,4 +111,39 @@ test "lessons and other cloths ignore Times, and leave it alone" {
 
   tab.click("Wear cloth 1")
   expect chosen_times(tab) == ["7"]
+}
+
+test "a faint guide shows the other three sides of a square, and is never printed" {
+  set_time_limit(3m)
+  tab = open_page()
+  choose(tab, 4)
+  drag_through(tab, [point(0.0, 0.0), point(100.0, 0.0)])
+  wait(1s)
+  sides = [point(100.0, 70.0), point(50.0, 100.0), point(0.0, 70.0)]
+  expect sides.all(place => 40 < pixel_on(tab, "#riders", place).a < 100)
+  expect color_on(tab, "#riders", point(50.0, 70.0)) == "clear"
+
+  // A cloth that's worn is painted from what was saved, with no guide anywhere near.
+  tab.pointer_up()
+  wait(3s)
+  tab.click("Save as a picture")
+  wait(1s)
+  tab.reload()
+  tab.click("Wear cloth 1")
+  tab.click("Save as a picture")
+  wait(1s)
+  [drawn, worn] = tab.downloads() else panic("there should be two downloads")
+  expect drawn.body == worn.body
+}
+
+test "the guide follows a move that's too small to steer her, though she has long been still" {
+  tab = open_page()
+  choose(tab, 12)
+  drag_through(tab, [point(0.0, -300.0), point(100.0, -300.0)])
+  wait(3500ms)
+  (before, after) = (point(50.0, 73.0), point(50.0, 80.0))
+  expect color_on(tab, "#riders", before) != "clear" and color_on(tab, "#riders", after) == "clear"
+  move_to(tab, point(102.0, -300.0))
+  wait(200ms)
+  expect color_on(tab, "#riders", before) == "clear" and color_on(tab, "#riders", after) != "clear"
 }

@@ -7,6 +7,7 @@ import ../colors { green, red, wax }
 import ../drawing { Drawing, home_radius, pickup_radius }
 import ../grandson { Grandson }
 import ../outing { Outing }
+import ../plane { Point }
 import ../printing { Phase }
 import ../ride { Ride }
 import ./figures { paint_backing, paint_figures, paint_shadow }
@@ -23,9 +24,12 @@ pub fn paint_scene(
 ) {
   match outing.activity {
     :strolling(ride) => paint_dry_tracks(pen, ride.behind())
-    :dyeing(drawing) => paint_wet_tracks(pen, drawing.ride)
+    :dyeing(drawing) => {
+      paint_chalk_line(pen, outing.guide())
+      paint_wet_tracks(pen, drawing.ride)
+    }
     :teaching(_, ride) => {
-      paint_chalk_line(pen, ride)
+      paint_chalk_line(pen, ride.course().steps.map(step => step.rear))
       paint_wet_tracks(pen, ride)
     }
     :celebrating(ride, _) => {
@@ -49,9 +53,9 @@ fn paint_wet_tracks(pen: Pen, ride: Ride) {
   paint_tracks(pen, ride.behind().map(step => step.rear), ride.behind().map(step => step.front()))
 }
 
-// In a lesson, this is the line that a pointer would have to draw.
-fn paint_chalk_line(pen: Pen, ride: Ride) {
-  stroke(pen, path_through(ride.course().steps.map(step => step.rear)), 2.5, "rgb(31 42 112 / 0.3)")
+// This is the line that a pointer would have to draw, for a lesson or the rest of a flower.
+fn paint_chalk_line(pen: Pen, line: [Point]) {
+  stroke(pen, path_through(line), 2.5, "rgb(31 42 112 / 0.3)")
 }
 
 fn paint_new_motif(pen: Pen, bolt: Bolt, phase: Phase) {
