@@ -109,7 +109,8 @@ test "a line that's left open prints nothing until it's dragged on to the ring" 
   drag_through(tab, [point(0.0, 0.0), point(200.0, 0.0), point(200.0, 200.0)])
   tab.pointer_up()
   wait(4s)
-  expect tab.texts(css(".hint p")) == ["It isn't a loop yet. Drag her on to the red ring."]
+  expect tab.texts(css(".hint p"))
+    == ["It isn't a loop yet. Drag her on to the red ring, or choose 2 or more Times."]
   expect color_on(tab, "#riders", point(-24.0, 0.0)) == red
   expect color_on(tab, "#cloth", point(0.0, 0.0)) == "clear"
 

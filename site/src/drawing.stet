@@ -138,6 +138,13 @@ pub fn Drawing.pick_up(edit self, place: Point) -> Bool {
   true
 }
 
+// Makes the whole of an open line the motion of a flower.
+pub fn Drawing.repeat(edit self, times: Times) {
+  require @stage == :waiting and times > 1
+
+  @ride_round(Flower { times, let_go_at: @let_go_at })
+}
+
 pub fn Drawing.advance(edit self, steps: F64) { @ride.advance(steps) }
 
 pub fn replay(strokes: [List<Point>], has_seam: Bool = false, flower: Flower? = none) -> Drawing? {

@@ -6,7 +6,6 @@ import ./helpers {
 import ./outing { Outing }
 import ./plane { angle_between, distance, polar }
 import ./sweeps { net_sweeps }
-import ./tandem { Tandem }
 import ./track { Track }
 
 fn flower_from(path: [Point], times: Times) -> Track {
@@ -214,4 +213,32 @@ test "the guide is just where she then goes, and a click or a plain line has non
       expect guide.is_empty()
     }
   }
+}
+
+test "an open line of several strokes is one motion, and is replayed the same" (times: Count) {
+  var outing = Outing()
+  for stroke in [[(0, 0), (100, 0)], [(100, 0), (100, 60)], [(100, 150)], [(-300, 0), (-295, 0)]] {
+    expect draw(edit outing, through(stroke)) is none and outing.is_waiting()
+  }
+
+  // The last two were clicks, on the frame and far away, so they're no part of it.
+  outing.choose(times)
+  finished = outing.pass(60.0) else panic("it should have closed")
+  expect_to_visit(finished.track, [(50, 0), (100, 60), (0, 0)])
+  expect distance(finished.track.steps[finished.track.steps.size / times].rear, point(100.0, 60.0))
+    < 0.5
+  expect_alike(finished.track, times)
+
+  again = replay(finished.strokes, flower: finished.flower) else panic("it has a stroke")
+  expect_same_track(again.ride.course(), finished.track)
+}
+
+test "an open line makes the same flower as if the count had been chosen first" {
+  path = straight_drag(200, each(1, 2, 200))
+  var outing = Outing()
+  _ = draw(edit outing, path)
+  outing.choose(1)
+  expect outing.is_waiting()
+  outing.choose(12)
+  expect outing.pass(60.0) == loop_from(path, times: 12)
 }

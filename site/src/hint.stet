@@ -19,7 +19,7 @@ fn advice(activity: Activity, times: Times) -> Text {
   match activity {
     :teaching(lesson, _) => lesson.tip
     :dyeing(drawing) if drawing.stage == :waiting =>
-      "It isn't a loop yet. Drag her on to the red ring."
+      "It isn't a loop yet. Drag her on to the red ring, or choose 2 or more Times."
     :dyeing(drawing) if drawing.is_motion() and drawing.stage == :held =>
       "Draw one motion. There's no ring, so it ends when you let go."
     :dyeing(drawing) if drawing.is_motion() => "She's riding your motion {drawing.times} times."

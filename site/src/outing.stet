@@ -73,6 +73,10 @@ pub fn Outing.is_riding_flower(self) -> Bool {
   @has_closed() and @activity is :dyeing(drawing) and drawing.is_motion()
 }
 
+fn Outing.is_pressed(self) -> Bool {
+  @pressed is not none or (@activity is :dyeing(drawing) and drawing.stage == :held)
+}
+
 // Whether the pointer is down, and letting go now would be a click.
 fn Outing.is_clicking(self) -> Bool { @pressed is some(press) and press.is_click() }
 
@@ -149,6 +153,14 @@ pub fn Outing.teach(edit self, lesson: Lesson, showing: Int) -> Loop? {
   @activity = :teaching(lesson, lesson.ride(@lead_in(), showing))
   @pressed = none
   finished
+}
+
+pub fn Outing.choose(edit self, times: Times) {
+  if @is_pressed() { return }
+  @times = times
+  if times == 1 { return }
+
+  if edit @activity is :dyeing(drawing) and drawing.stage == :waiting { drawing.repeat(times) }
 }
 
 // Gives up a lesson, or a line that hasn't closed.

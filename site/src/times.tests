@@ -147,3 +147,21 @@ test "the guide follows a move that's too small to steer her, though she has lon
   wait(200ms)
   expect color_on(tab, "#riders", before) == "clear" and color_on(tab, "#riders", after) != "clear"
 }
+
+test "choosing 6 while she waits makes a new cloth of the open line, and leaves the last alone" {
+  set_time_limit(2m)
+  tab = open_page()
+  choose(tab, 4)
+  draw_dash(tab)
+  tab.press("escape")
+  before = saved_cloths(tab)
+
+  choose(tab, 1)
+  draw_dash(tab)
+  expect tab.has_text(css(".hint p"), "or choose 2 or more Times")
+  choose(tab, 6)
+  expect not tab.is_visible("Rub it out")
+  wait(4s)
+  expect before.size == 1 and saved_cloths(tab)[1..] == before
+  expect_to_visit(saved_track(tab), [(100, 0), (150, 87), (100, 173), (0, 173), (-50, 87), (0, 0)])
+}

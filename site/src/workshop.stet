@@ -62,7 +62,7 @@ pub fn teach(lesson: Lesson) {
   if @outing.teach(lesson, showing) is some(finished) { print(finished) }
 }
 
-pub fn choose(count: Times) { @outing.times = count }
+pub fn choose(count: Times) { @outing.choose(count) }
 
 pub fn rub_out() {
   if @outing.rub_out() is some(finished) { print(finished) }
