@@ -7,6 +7,7 @@ import ./workshop
 
 // Painting a cloth can take seconds, and a tab that's closing doesn't wait for it.
 claim before printer.print(_) { wardrobe.keep(_) returned _ }
+claim before printer.reprint(_) { wardrobe.keep_count(_) returned _ }
 
 view Page() {
   <main class="page" on.keydown.escape={workshop.rub_out()}>

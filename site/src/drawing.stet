@@ -1,5 +1,5 @@
 // One loop in the making, from the first press until it closes.
-import ./flower { Flower, Times }
+import ./flower { Flower, Motion, Times }
 import ./plane { Point, distance, distance_to_segment, rounded }
 import ./ride { Ride }
 import ./route { paces }
@@ -39,6 +39,8 @@ pub type Drawing {
   // At 2 or more the line is a motion, which has no red ring.
   pub readonly times: Times,
   let_go_at: Point,
+  // Whether it's the motion of the cloth on the ground, which is being ridden at another count.
+  pub readonly is_retry: Bool = false,
 }
 
 pub fn Drawing.new(lead_in: Track, home: Point, times: Times = 1) -> Drawing {
@@ -147,9 +149,21 @@ pub fn Drawing.repeat(edit self, times: Times) {
 
 pub fn Drawing.advance(edit self, steps: F64) { @ride.advance(steps) }
 
-pub fn replay(strokes: [List<Point>], has_seam: Bool = false, flower: Flower? = none) -> Drawing? {
+pub fn retry(lead_in: Track, motion: Motion, times: Times) -> Drawing? {
+  flower = Flower { ..motion.flower, times }
+  var drawing = try replay(motion.strokes, flower: flower, lead_in: lead_in)
+  drawing.is_retry = true
+  drawing
+}
+
+pub fn replay(
+  strokes: [List<Point>],
+  has_seam: Bool = false,
+  flower: Flower? = none,
+  lead_in: Track = Track(Tandem()),
+) -> Drawing? {
   home = try (try strokes.first()).first()
-  var drawing = Drawing(Track(Tandem()), home, times: flower?.times else 1)
+  var drawing = Drawing(lead_in, home, times: flower?.times else 1)
   for stroke in strokes {
     _ = drawing.pick_up(drawing.last_seen)
     for place in stroke { drawing.see(place) }

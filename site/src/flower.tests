@@ -3,7 +3,7 @@ import ./drawing { replay }
 import ./helpers {
   draw, expect_same_track, expect_to_visit, loop_from, pixel_circle, through, zigzag,
 }
-import ./outing { Outing }
+import ./outing { Loop, Outing }
 import ./plane { angle_between, distance, polar }
 import ./sweeps { net_sweeps }
 import ./track { Track }
@@ -145,7 +145,7 @@ type Corners = List<(i8, i8)> where it.size <= 6
 type Count = Int where 2 <= it <= 12
 
 // The coarse grid has many exact hairpins and ties, which rounding could decide.
-fn paths_from(home: Point, corners: Corners) -> List<List<Point>> {
+fn paths_from(home: Point, corners: [(i8, i8)]) -> List<List<Point>> {
   [
     [home] + corners.map(((x, y)) => home + point(F64(x), F64(y))),
     [home] + corners.map(((x, y)) => home + point(F64(x % 14), F64(y % 14))),
@@ -222,7 +222,7 @@ test "an open line of several strokes is one motion, and is replayed the same" (
   }
 
   // The last two were clicks, on the frame and far away, so they're no part of it.
-  outing.choose(times)
+  expect outing.choose(times, none) is none
   finished = outing.pass(60.0) else panic("it should have closed")
   expect_to_visit(finished.track, [(50, 0), (100, 60), (0, 0)])
   expect distance(finished.track.steps[finished.track.steps.size / times].rear, point(100.0, 60.0))
@@ -237,8 +237,33 @@ test "an open line makes the same flower as if the count had been chosen first" 
   path = straight_drag(200, each(1, 2, 200))
   var outing = Outing()
   _ = draw(edit outing, path)
-  outing.choose(1)
+  expect outing.choose(1, none) is none
   expect outing.is_waiting()
-  outing.choose(12)
+  expect outing.choose(12, none) is none
   expect outing.pass(60.0) == loop_from(path, times: 12)
+}
+
+type Tries = List<(Times, Bool)> where it.size <= 5
+
+test "however counts are tried, there's one new cloth, and it ends as if drawn at the last" (
+  corners: Corners,
+  first: Count,
+  tries: Tries,
+) {
+  path = paths_from(point(0.0, 0.0), [(60, 0)] + corners)[0]
+  var outing = Outing(), printed = List<Loop>(), latest: Times = first
+  outing.times = first
+  _ = outing.press(path[0])
+  for place in path { outing.move_to(place) }
+  outing.release()
+  for (times, is_patient) in tries {
+    if outing.pass(if is_patient { 60.0 } else { 0.1 }) is some(it) { printed.push(it) }
+    if outing.choose(times, printed.last()?.motion()) is some(it) { printed.push(it) }
+    expect outing.times == times
+    if times > 1 { latest = times }
+  }
+
+  if outing.pass(60.0) is some(it) { printed.push(it) }
+  expect not printed[0].is_retry and printed[1..].all(it => it.is_retry)
+  expect_same_track(printed[printed.size - 1].track, flower_from(path, latest))
 }

@@ -1,6 +1,6 @@
 // What the two of them are up to, and how the pointer and the passing of time change that.
-import ./drawing { Drawing }
-import ./flower { Flower, Times }
+import ./drawing { Drawing, retry }
+import ./flower { Flower, Motion, Times }
 import ./hand { Hand }
 import ./lap { lap_of_honor }
 import ./lessons { Lesson }
@@ -38,7 +38,11 @@ pub data Loop {
   strokes: List<List<Point>>,
   has_seam: Bool = false,
   flower: Flower? = none,
+  // A retry changes the cloth on the ground, and makes no new one.
+  is_retry: Bool = false,
 }
+
+pub fn Loop.motion(self) -> Motion? { Motion { strokes: @strokes, flower: try @flower } }
 
 pub type Outing {
   pub readonly activity: Activity,
@@ -155,12 +159,23 @@ pub fn Outing.teach(edit self, lesson: Lesson, showing: Int) -> Loop? {
   finished
 }
 
-pub fn Outing.choose(edit self, times: Times) {
-  if @is_pressed() { return }
+// `on_ground` is the motion that the cloth on the ground came from, if it came from one.
+pub fn Outing.choose(edit self, times: Times, on_ground: Motion?) -> Loop? {
+  if @is_pressed() { return none }
   @times = times
-  if times == 1 { return }
+  if times == 1 or @activity is :teaching(_, _) { return none }
 
-  if edit @activity is :dyeing(drawing) and drawing.stage == :waiting { drawing.repeat(times) }
+  if edit @activity is :dyeing(drawing) and drawing.stage == :waiting {
+    drawing.repeat(times)
+    return none
+  }
+
+  // A loop that she's still finishing is about to be the cloth on the ground.
+  finished = @closed_loop()
+  motion = try if finished is some(closed) { closed.motion() } else { on_ground }
+  if motion.flower.times == times { return none }
+  @activity = :dyeing(try retry(@lead_in(), motion, times))
+  finished
 }
 
 // Gives up a lesson, or a line that hasn't closed.
@@ -322,6 +337,7 @@ fn Outing.closed_loop(self) -> Loop? {
       strokes: drawing.strokes,
       has_seam: drawing.has_seam,
       flower: drawing.flower(),
+      is_retry: drawing.is_retry,
     }
     else => none
   }
@@ -331,3 +347,5 @@ fn Outing.closed_loop(self) -> Loop? {
 pub fn Outing.has_closed(self) -> Bool {
   @activity is :dyeing(drawing) and drawing.stage == :closed and not @is_clicking()
 }
+
+pub fn Outing.is_retrying(self) -> Bool { @activity is :dyeing(drawing) and drawing.is_retry }

@@ -109,6 +109,8 @@ type Event =
   | lesson(Lesson)
   // Escape does this, and so does wearing a saved cloth.
   | rub_out
+  // This is over a cloth that came from a straight drag.
+  | choose(Times)
   | pause(Pause)
 
 type Events = List<Event> where it.size <= 14
@@ -128,6 +130,11 @@ fn watch(edit outing: Outing, seconds: F64) -> List<Tandem> {
   seen
 }
 
+const square = Motion {
+  strokes: [[point(0.0, 0.0), point(100.0, 0.0)]],
+  flower: Flower { times: 4, let_go_at: point(100.0, 0.0) },
+}
+
 // Returns everywhere that the tandem was, in order.
 fn film(events: [Event]) -> List<Tandem> {
   var outing = Outing()
@@ -145,6 +152,7 @@ fn film(events: [Event]) -> List<Tandem> {
       }
       :lesson(lesson) => _ = outing.teach(lesson, 0)
       :rub_out => _ = outing.rub_out()
+      :choose(times) => _ = outing.choose(times, square)
       :pause(pause) => seen.append(watch(edit outing, pause.seconds))
     }
 
@@ -173,6 +181,14 @@ test "she rides all of a closed loop, however soon and however often she's inter
   expect_no_jump(seen)
   for corner in [point(350.0, -180.0), point(240.0, -290.0)] {
     expect seen.any(tandem => distance(tandem.rear, corner) < 8.0)
+  }
+}
+
+test "she rides all of a flower before she rides it at another count" {
+  seen = film([:choose(6), :pause(:breath), :choose(3), :pause(:rest)])
+  expect_no_jump(seen)
+  for corner in [point(100.0, 173.0), point(-50.0, 87.0), point(50.0, 87.0)] {
+    expect seen.any(tandem => distance(tandem.rear, corner) < 2.0)
   }
 }
 

@@ -26,10 +26,10 @@ pub view Shelf() {
           aria-describedby={if wardrobe.marked == kept.id { "goes-next" } else { none }}
           style.--color={kept.ground.color}
           style.--echo={kept.ground.color}
-          on.click={workshop.wear(kept)}
+          on.click={workshop.wear(kept.id)}
         >
           <canvas
-            key={kept.ground}
+            key="{kept.ground.name} {kept.flower?.times else 1}"
             aria-hidden="true"
             width={swatch_pixels}
             height={swatch_pixels}

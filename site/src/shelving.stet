@@ -1,4 +1,5 @@
 // Which cloths the shelf keeps. They stand in the order of drawing, newest first.
+import ./flower { Flower }
 import ./keepsake { Keepsake }
 
 pub const capacity = 12
@@ -49,6 +50,19 @@ pub fn note_wearing(edit shelf: List<Keepsake>, id: Str) {
   now = next_use(shelf)
   for edit kept in shelf {
     if kept.id == id { kept.last_used = now }
+  }
+}
+
+pub fn recount(edit shelf: List<Keepsake>, id: Str, flower: Flower) {
+  // No cloth comes, goes or moves, and that one keeps its strokes, ground, repeat and last use.
+  spec was = old shelf
+  claim shelf.size == was.size
+  claim every i in 0..was.size {
+    identical(shelf[i], if was[i].id == id { Keepsake { ..was[i], flower } } else { was[i] })
+  }
+
+  for edit kept in shelf {
+    if kept.id == id { kept.flower = flower }
   }
 }
 

@@ -2,10 +2,11 @@
 import page
 import storage
 import ./cloth { Ground, Repeat }
+import ./flower { Motion }
 import ./keepsake { Keepsake }
 import ./outing { Loop }
 import ./printer
-import ./shelving { next_to_go, note_wearing, shelve }
+import ./shelving { next_to_go, note_wearing, recount, shelve }
 
 live saved = storage.slot("cloths", List<Keepsake>())
 pub live keepsakes = @saved.value
@@ -16,9 +17,24 @@ pub live marked = next_to_go(@keepsakes).map(at => copy @keepsakes[at].id)
 // The id of the one that's on the ground.
 pub var worn: Text? = none
 
+// The motion that the cloth on the ground came from. That cloth may not be on the shelf, if storage
+// is full or another tab has pushed it out.
+pub var motion: Motion? = none
+
 pub fn print(finished: Loop) {
-  keep(finished)
-  printer.print(finished.track)
+  @motion = finished.motion()
+  if finished.is_retry {
+    keep_count(finished)
+    printer.reprint(finished.track)
+  } else {
+    keep(finished)
+    printer.print(finished.track)
+  }
+}
+
+pub fn keep_count(finished: Loop) {
+  (some(id), some(flower)) = (@worn, finished.flower) else return
+  @saved.change(all => recount(edit all, id, flower))
 }
 
 // A lesson's cloth isn't kept, so that it can't push out one of yours.
@@ -42,6 +58,7 @@ pub fn keep(finished: Loop) {
 pub fn wear(kept: Keepsake) {
   printer.lay(kept.cloth() else return)
   @worn = kept.id
+  @motion = kept.flower.map(flower => Motion { strokes: kept.strokes, flower })
   @saved.change(all => note_wearing(edit all, kept.id))
 }
 

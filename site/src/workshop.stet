@@ -3,7 +3,6 @@ import widgets/toasts
 import ./drawing { most_steps }
 import ./flower { Times }
 import ./grandson { Grandson }
-import ./keepsake { Keepsake }
 import ./lessons { Lesson }
 import ./outing { Loop, Outing }
 import ./plane { Point }
@@ -62,15 +61,20 @@ pub fn teach(lesson: Lesson) {
   if @outing.teach(lesson, showing) is some(finished) { print(finished) }
 }
 
-pub fn choose(count: Times) { @outing.choose(count) }
+pub fn choose(count: Times) {
+  if @outing.choose(count, wardrobe.motion) is some(finished) { print(finished) }
+}
 
 pub fn rub_out() {
   if @outing.rub_out() is some(finished) { print(finished) }
 }
 
-pub fn wear(kept: Keepsake) {
-  // Printing a closed loop now would push out the marked cloth, so she's left to finish it.
-  if not (@outing.has_closed() and wardrobe.marked == kept.id) { rub_out() }
+pub fn wear(id: Text) {
+  // Printing a new loop now would push out the marked cloth, so she's left to finish it.
+  if not (@outing.has_closed() and not @outing.is_retrying() and wardrobe.marked == id) { rub_out() }
+
+  // It's looked up only now, since printing a retry may have changed its count.
+  kept = wardrobe.keepsakes.first_where(it => it.id == id) else return
   wardrobe.wear(kept)
   if kept.flower is some(flower) { @outing.times = flower.times }
 }

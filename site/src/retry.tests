@@ -1,0 +1,168 @@
+// Trying another count on a cloth that came from a motion.
+import test_tabs { BrowserTab, css, wait }
+import ./flower { Flower }
+import ./helpers {
+  choose, chosen_times, cloth_sample, color_on, drag_through, draw_dash, draw_square,
+  expect_to_visit, hex, open_page, saved_cloths, saved_ids, saved_track, saved_triangles, zigzag,
+}
+import ./keepsake { Keepsake }
+import ./plane { point, polar }
+
+with test_tabs
+
+// The newest cloth is a square that's been printed, and there are that many others.
+fn page_with_square(others: Int = 0) -> BrowserTab {
+  tab = open_page()
+  tab.store(:local, "cloths", saved_triangles(others, 90.0))
+  choose(tab, 4)
+  draw_dash(tab)
+  tab.press("escape")
+  tab
+}
+
+// A cloth that didn't come from a motion has a count of 1.
+fn saved_counts(tab: BrowserTab) -> List<Int> {
+  saved_cloths(tab).map(kept => Int(kept.flower?.times else 1))
+}
+
+fn swatch_sample(tab: BrowserTab) -> List<Text> {
+  List.filled_by(12, i => {
+    place = point(16.0, 16.0) + polar(4.0 + F64(i), 2.4 * F64(i))
+    hex(tab.color_at(css(".shelf button:first-child canvas"), place.x, place.y))
+  })
+}
+
+test "other counts change the cloth and its swatch, and nothing else on a full shelf" {
+  set_time_limit(4m)
+  tab = page_with_square(others: 11)
+  tab.click("Hibiscus")
+  tab.click("Rosette")
+  wait(200ms)
+  (shelf, square, swatch) = (saved_cloths(tab), cloth_sample(tab), swatch_sample(tab))
+
+  choose(tab, 6)
+  wait(500ms)
+  choose(tab, 3)
+  expect tab.texts(css(".hint p")) == ["She's riding your motion 3 times."]
+  wait(6500ms)
+  expect_to_visit(saved_track(tab), [(100, 0), (50, 87), (0, 0)])
+  three = shelf[0].flower.map(it => Flower { ..it, times: 3 })
+  expect saved_cloths(tab) == [Keepsake { ..shelf[0], flower: three }] + shelf[1..]
+  expect tab.has_text(css("#goes-next"), "Cloth 12 goes next")
+  for label in ["Hibiscus", "Rosette", "Wear cloth 1"] {
+    expect tab.attribute(label, "aria-pressed") == "true"
+  }
+
+  (triangle, new_swatch) = (cloth_sample(tab), swatch_sample(tab))
+  expect triangle != square and new_swatch != swatch
+
+  tab.reload()
+  tab.click("Wear cloth 1")
+  wait(200ms)
+  expect chosen_times(tab) == ["3"]
+  expect cloth_sample(tab) == triangle and swatch_sample(tab) == new_swatch
+
+  choose(tab, 4)
+  wait(6500ms)
+  expect cloth_sample(tab) == square and swatch_sample(tab) == swatch
+  choose(tab, 1)
+  wait(200ms)
+  expect cloth_sample(tab) == square and saved_counts(tab)[0] == 4
+  expect tab.count(css("#cloth.faded")) == 0 and saved_ids(tab) == shelf.map(kept => copy kept.id)
+}
+
+test "a new flower that she's still riding is printed first, and is the one that changes" {
+  set_time_limit(2m)
+  tab = page_with_square()
+  draw_dash(tab, length: 60)
+  choose(tab, 5)
+  expect saved_counts(tab) == [4, 4]
+  tab.reload()
+  expect saved_counts(tab) == [5, 4] and saved_cloths(tab)[0].ground == :midnight
+}
+
+test "a plain loop that she's still finishing is printed, and the flower before it is left alone" {
+  set_time_limit(2m)
+  tab = page_with_square()
+  choose(tab, 1)
+  draw_square(tab)
+  choose(tab, 5)
+  wait(1s)
+  choose(tab, 6)
+  tab.reload()
+  expect saved_counts(tab) == [1, 4]
+}
+
+test "a lower count completes a zigzag that the dye ran out on" {
+  set_time_limit(3m)
+  tab = open_page()
+  choose(tab, 12)
+  drag_through(tab, zigzag())
+  tab.pointer_up()
+  tab.reload()
+  tab.click("Wear cloth 1")
+  choose(tab, 3)
+  tab.press("escape")
+  expect saved_counts(tab) == [3] and tab.count(css(".toast")) == 0
+  expect_to_visit(saved_track(tab), [(0, 300), (-260, 150), (0, 0)])
+}
+
+test "wearing a cloth during a retry gives the new count to the cloth that was tried" {
+  set_time_limit(4m)
+  number = each(1, 2, 12)
+  tab = page_with_square(others: 11)
+  choose(tab, 6)
+  tab.click("Wear cloth {number}")
+  expect chosen_times(tab) == ["6"]
+  expect tab.attribute("Wear cloth {number}", "aria-pressed") == "true"
+  tab.reload()
+  expect saved_counts(tab) == [6] + List.filled(11, 1)
+}
+
+test "choosing during a lesson or over its cloth only sets the count" {
+  set_time_limit(2m)
+  tab = page_with_square()
+  tab.click("Fans")
+  choose(tab, 7)
+  expect tab.has_text(css(".hint p"), "For fans")
+  wait(5500ms)
+  choose(tab, 8)
+  expect tab.has_text(css(".hint p"), "She'll ride it 8 times") and saved_counts(tab) == [4]
+}
+
+test "choosing over an older cloth changes neither it nor the tandem" {
+  set_time_limit(2m)
+  tab = page_with_square(others: 1)
+  tab.click("Wear cloth 2")
+  wait(1s)
+  (shelf, cloth) = (saved_cloths(tab), cloth_sample(tab))
+  frame = List.filled_by(8, i => point(20.0 * F64(i) - 23.0, 0.0))
+  expect frame.all(place => color_on(tab, "#riders", place) != "clear")
+  choose(tab, 5)
+  wait(500ms)
+  expect frame.all(place => color_on(tab, "#riders", place) != "clear")
+  expect saved_cloths(tab) == shelf and cloth_sample(tab) == cloth
+  expect tab.count(css("#cloth.faded")) == 0
+}
+
+test "a flower that another tab has pushed out can still be tried, and doesn't come back" {
+  set_time_limit(2m)
+  tab = page_with_square()
+  tab.store(:local, "cloths", saved_triangles(1, 90.0))
+  choose(tab, 3)
+  expect tab.has_text(css(".hint p"), "She's riding your motion 3 times.")
+  tab.press("escape")
+  expect tab.stored(:local, "cloths") == saved_triangles(1, 90.0)
+}
+
+test "one tab's count and another's ground are both kept" {
+  set_time_limit(2m)
+  (first, second) = (page_with_square(), open_page())
+  second.click("Wear cloth 1")
+  choose(first, 3)
+  second.click("Shea")
+  first.press("escape")
+  second.click("Mirror")
+  [kept] = saved_cloths(first) else panic("there should be one cloth")
+  expect kept.flower?.times == 3 and kept.ground == :shea and kept.repeat == :mirror
+}
