@@ -28,6 +28,10 @@ data Look {
 }
 
 var viewport = Viewport { width: 0.0, height: 0.0 }
+
+// The riders are seen through this. The pointer and the cloth on the ground never are.
+live drawn_back = Viewport { ..@viewport, distance: workshop.camera.distance }
+
 var last_look: Look? = none
 var unchanged_for = 0.0
 
@@ -74,7 +78,7 @@ view ClothOnGround() {
 
 // The styles make the bubble trail after him, since nobody could read one that kept up.
 view SpeechBubble(words: Str) {
-  live place = @viewport.screen_at(workshop.outing.tandem().front())
+  live place = @drawn_back.screen_at(workshop.outing.tandem().front())
 
   // He knows better than to talk over his grandmother.
   live is_below = workshop.outing.tandem().heading.y > 0.4
@@ -104,11 +108,11 @@ fn animate(canvas: HTMLCanvasElement) {
     now = await Window.next_frame()
     seconds = ((now - last_frame) / 1000.0).clamp(0.0, longest_frame_seconds)
     last_frame = now
-    workshop.pass(seconds)
     @viewport = viewport_of(canvas)
+    workshop.pass_frame(seconds, @viewport)
     if has_settled(seconds) { continue }
 
-    pen = wiped(canvas, @viewport)
+    pen = wiped(canvas, @drawn_back)
     paint_scene(pen, workshop.outing, workshop.grandson, printer.bolt, printer.dress)
   }
 }
@@ -116,7 +120,7 @@ fn animate(canvas: HTMLCanvasElement) {
 // Once nothing has changed for a while, frames aren't painted, which spares a battery.
 fn has_settled(seconds: F64) -> Bool {
   look = Look {
-    viewport: @viewport,
+    viewport: @drawn_back,
     tandem: workshop.outing.tandem(),
     phase: workshop.outing.phase(),
     has_wet_tyres: workshop.outing.has_wet_tyres(),

@@ -2,10 +2,11 @@
 import ./plane { Point, point, rounded }
 
 // The width and height are in CSS pixels, and the density is the screen's pixels to each of those.
-pub data Viewport { width: F64, height: F64, density: F64 = 1.0 }
+// At a distance of 2, the view has drawn back until everything is half its usual size.
+pub data Viewport { width: F64, height: F64, density: F64 = 1.0, distance: F64 = 1.0 }
 
 // A small screen shows everything smaller, so that the grandson still has room to swing.
-pub fn Viewport.zoom(self) -> F64 { (min(@width, @height) / 800.0).clamp(0.6, 1.5) }
+pub fn Viewport.zoom(self) -> F64 { (min(@width, @height) / 800.0).clamp(0.6, 1.5) / @distance }
 
 // The place on the ground that's at the bottom right corner.
 pub fn Viewport.corner(self) -> Point { point(@width, @height) / (2.0 * @zoom()) }

@@ -1,5 +1,6 @@
 // The page's state.
 import widgets/toasts
+import ./camera { Camera }
 import ./drawing { most_steps }
 import ./flower { Times }
 import ./grandson { Grandson }
@@ -7,12 +8,14 @@ import ./lessons { Lesson }
 import ./outing { Loop, Outing }
 import ./plane { Point }
 import ./printer
+import ./viewport { Viewport }
 import ./wardrobe
 
 const long_enough_to_finish = 60.0
 
 pub var outing = Outing()
 pub var grandson = Grandson {}
+pub var camera = Camera()
 
 var showings = Map<Lesson, Int>()
 
@@ -40,6 +43,7 @@ fn prefers_stillness() -> Bool { Window.matches_media("(prefers-reduced-motion: 
 pub fn press(pointer: Int, place: Point) {
   if is_held_by_another(pointer) { return }
   @holder = pointer
+  @camera = Camera()
   if @outing.press(place) is some(finished) { print(finished) }
 }
 
@@ -79,9 +83,14 @@ pub fn wear(id: Text) {
   if kept.flower is some(flower) { @outing.times = flower.times }
 }
 
-pub fn pass(seconds: F64) {
+pub fn pass_frame(seconds: F64, viewport: Viewport) {
+  pass(seconds, may_ride: @camera.shows_all(@outing, viewport))
+  @camera.follow(@outing, viewport, seconds, prefers_stillness())
+}
+
+fn pass(seconds: F64, may_ride: Bool = true) {
   before = @outing.tandem()
-  if @outing.pass(seconds) is some(finished) { print(finished) }
+  if may_ride and @outing.pass(seconds) is some(finished) { print(finished) }
   @grandson.endure(before, @outing.tandem(), seconds)
 
   if @outing.phase() is :flooding(_) and prefers_stillness() { @outing.stop_celebrating() }
