@@ -1,0 +1,34 @@
+#!/usr/bin/env node
+// Rides the widest flower that the stage allows, and one that uses all the dye, in real time.
+import assert from 'node:assert/strict'
+import { close, hint, openPage } from './chromium.mjs'
+
+try {
+  const { run, until, mouse } = await openPage()
+  const choose = times => run(`document.querySelectorAll(".times button")[${times - 1}].click()`)
+
+  async function savedCounts() {
+    await until(`!${hint}.includes("riding")`)
+    return JSON.parse(await run('localStorage.cloths')).map(cloth => cloth.flower.times)
+  }
+
+  async function draw(path) {
+    await mouse('mousePressed', path[0])
+    for (const place of path) await mouse('mouseMoved', place)
+    await mouse('mouseReleased', path.at(-1))
+  }
+
+  await choose(12)
+  await draw([{ x: 301, y: 1 }, { x: 1279, y: 799 }])
+  assert.deepEqual(await savedCounts(), [12])
+  assert.doesNotMatch(await run('document.body.textContent'), /The dye ran out/)
+
+  await draw(Array.from({ length: 11 }, (_, i) => ({ x: 790 + i % 2 * 300, y: 400 + i * 30 })))
+  assert.deepEqual(await savedCounts(), [12, 12])
+  assert.match(await run('document.body.textContent'), /The dye ran out/)
+
+  await choose(3)
+  assert.deepEqual(await savedCounts(), [3, 12])
+} finally {
+  await close()
+}
