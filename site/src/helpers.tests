@@ -165,7 +165,8 @@ pub fn saved_triangles(count: Int, size: F64) -> Text {
 }
 
 pub fn saved_cloths(tab: BrowserTab) -> List<Keepsake> {
-  json.try_decode<List<Keepsake>>(tab.stored(:local, "cloths") else "[]") else panic("it should be readable")
+  json.try_decode<List<Keepsake>>(tab.stored(:local, "cloths") else "[]")
+    else panic("it should be readable")
 }
 
 pub fn saved_ids(tab: BrowserTab) -> List<Text> { saved_cloths(tab).map(kept => copy kept.id) }

@@ -30,7 +30,9 @@ pub fn print(track: Track) {
   lay(Cloth { motif: Motif(track), ground: @next_ground, repeat: @repeat })
 }
 
-pub fn reprint(track: Track) { lay(Cloth { motif: Motif(track), ground: @ground, repeat: @repeat }) }
+pub fn reprint(track: Track) {
+  lay(Cloth { motif: Motif(track), ground: @ground, repeat: @repeat })
+}
 
 pub fn restyle(new_ground: Ground, new_repeat: Repeat) {
   if @bolt is some(laid) {

@@ -57,7 +57,9 @@ pub fn Ride.cut_across(edit self, offset: Point, heading: Direction) {
 // Rolls straight on until she's level with a place that's ahead. It's too near to steer for, unless
 // her route was so small that she never set off.
 pub fn Ride.draw_level_with(edit self, place: Point) {
-  if @set_off_at is none { @set_off(Direction.along(place - @last_pace) else Direction.east()) }
+  if @set_off_at is none {
+    @set_off(Direction.along(place - @last_pace) else Direction.east())
+  }
 
   // A replay comes to the start from elsewhere, which changes the last digits.
   ahead = (place - @plan.end().rear).dot(@plan.end().heading.unit()).round_to(6)

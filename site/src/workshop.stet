@@ -75,7 +75,9 @@ pub fn rub_out() {
 
 pub fn wear(id: Text) {
   // Printing a new loop now would push out the marked cloth, so she's left to finish it.
-  if not (@outing.has_closed() and not @outing.is_retrying() and wardrobe.marked == id) { rub_out() }
+  if not (@outing.has_closed() and not @outing.is_retrying() and wardrobe.marked == id) {
+    rub_out()
+  }
 
   // It's looked up only now, since printing a retry may have changed its count.
   kept = wardrobe.keepsakes.first_where(it => it.id == id) else return
