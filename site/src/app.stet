@@ -9,6 +9,9 @@ import ./workshop
 claim before printer.print(_) { wardrobe.keep(_) returned _ }
 claim before printer.reprint(_) { wardrobe.keep_count(_) returned _ }
 
+// Trying a count never adds a cloth to the shelf, and so never pushes one out.
+claim before wardrobe.keep(finished) { not finished.is_retry }
+
 view Page() {
   <main class="page" on.keydown.escape={workshop.rub_out()}>
     <header class="masthead dark">

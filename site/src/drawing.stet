@@ -42,6 +42,7 @@ pub type Drawing {
   // Whether it's the motion of the cloth on the ground, which is being ridden at another count.
   pub readonly is_retry: Bool = false,
 }
+  claim not @is_retry or @stage == :closed
 
 pub fn Drawing.new(lead_in: Track, home: Point, times: Times = 1) -> Drawing {
   ride = Ride(lead_in, home)
@@ -193,7 +194,7 @@ fn Drawing.come_home(edit self) {
 
 fn Drawing.ride_on(edit self, place: Point) {
   @ride.follow(place)
-  @stage = if @ride.course_size() >= most_steps { :closed } else { :held }
+  if @ride.course_size() >= most_steps { @stage = :closed }
 }
 
 // Whether her wheel comes back to a place that it had left well behind.

@@ -106,13 +106,21 @@ pub fn Outing.phase(self) -> Phase {
 // An interruption returns any loop that had closed, which is printed at once. Its track is the one
 // that she was on, and the new plan begins with all that she had left of it.
 spec fn Outing.takes_over(self, before: Outing, returned: Loop?) -> Bool {
-  (was, now) = (before.ride(), @ride())
   closed = returned else return not before.has_closed()
+  @hands_over(before, closed) and not @has_closed()
+}
+
+spec fn Outing.hands_over(self, before: Outing, closed: Loop) -> Bool {
+  (was, now) = (before.ride(), @ride())
   before.has_closed()
-    and not @has_closed()
+    and closed.is_retry == before.is_retrying()
     and is_course_of(closed, was)
     and now.position == 0
     and now.plan.begins_with(was.plan.since(was.position))
+}
+
+spec fn Outing.carries_on(self, before: Outing, returned: Loop?) -> Bool {
+  returned is none and identical(@activity, before.activity)
 }
 
 // A loop's track is all of a plan from where she set off, step for step.
@@ -161,6 +169,40 @@ pub fn Outing.teach(edit self, lesson: Lesson, showing: Int) -> Loop? {
 
 // `on_ground` is the motion that the cloth on the ground came from, if it came from one.
 pub fn Outing.choose(edit self, times: Times, on_ground: Motion?) -> Loop? {
+  claim identical(@tandem(), old @tandem())
+  claim if old @is_pressed() { identical(self, old self) } else { @times == times }
+
+  // A loop that has closed is either left to her or handed over, and she still rides all of it.
+  claim if result is some(closed) {
+    @hands_over(old self, closed)
+  } else {
+    not old @has_closed() or @carries_on(old self, result)
+  }
+
+  // An open line becomes a new flower. Any other ride that a count begins is a retry.
+  spec is_chosen = times > 1 and not old @is_pressed()
+  claim if is_chosen and old @is_waiting() {
+    @is_riding_flower() and not @is_retrying() and @ride().only_extends(old @ride())
+  } else {
+    @carries_on(old self, result) or (is_chosen and @is_riding_flower() and @is_retrying())
+  }
+
+  // Over a cloth that came from a motion, another count does set her off.
+  claim if is_chosen
+      and not old @has_wet_tyres()
+      and on_ground is some(motion)
+      and motion.flower.times != times
+      and motion.strokes.first()?.first() is not none {
+    @activity is :dyeing(drawing) and drawing.is_retry and drawing.times == times
+  }
+
+  // During a lesson or over any other cloth, it only sets the count.
+  claim if old @activity is :teaching(_, _) { @carries_on(old self, result) }
+  claim if old @has_closed() and not old @is_riding_flower() { @carries_on(old self, result) }
+  claim if on_ground is none and not old @has_closed() and not old @is_waiting() {
+    @carries_on(old self, result)
+  }
+
   if @is_pressed() { return none }
   @times = times
   if times == 1 or @activity is :teaching(_, _) { return none }
@@ -249,6 +291,9 @@ pub fn Outing.release(edit self) {
   claim if old @is_waiting() { identical(@activity, old @activity) }
   claim if old @is_clicking() { not @has_closed() }
 
+  // Any other motion counts as closed from the moment that it's let go.
+  claim if old @tip_of_motion() is not none { @is_riding_flower() }
+
   is_click = @is_clicking()
   has_come_back = @pressed is some(press) and press.has_come_back()
   @pressed = none
@@ -274,13 +319,15 @@ pub fn Outing.pass(edit self, seconds: F64) -> Loop? {
   spec was = old @ride()
   claim any i in was.position..was.plan.steps.size { identical(@tandem(), was.plan.steps[i]) }
   claim if result is some(closed) {
-    is_course_of(closed, was) and identical(@tandem(), closed.track.end())
+    is_course_of(closed, was)
+      and identical(@tandem(), closed.track.end())
+      and closed.is_retry == old @is_retrying()
   }
 
   // A closed loop waits unchanged until it's returned, which happens only once.
   claim if old @has_closed() {
     if result is none {
-      @has_closed() and identical(@ride().plan, was.plan)
+      @has_closed() and identical(@ride().plan, was.plan) and @is_retrying() == old @is_retrying()
     } else {
       not @has_closed()
     }
