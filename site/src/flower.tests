@@ -267,3 +267,24 @@ test "however counts are tried, there's one new cloth, and it ends as if drawn a
   expect not printed[0].is_retry and printed[1..].all(it => it.is_retry)
   expect_same_track(printed[printed.size - 1].track, flower_from(path, latest))
 }
+
+// How long she takes to reach a lesson's start, and then to ride it.
+fn lesson_seconds(edit outing: Outing) -> (F64, F64) {
+  var to_start = 0.0, riding = 0.0
+  _ = outing.teach(:petals, 0)
+  while outing.pass(0.02) is none {
+    if outing.ride().behind().is_empty() { to_start += 0.02 } else { riding += 0.02 }
+  }
+
+  (to_start, riding)
+}
+
+test "a lesson that interrupts a long flower is as slow as ever, and soon begins" {
+  var fresh = Outing(), busy = Outing()
+  busy.times = 6
+  _ = busy.press(point(0.0, 0.0))
+  for place in zigzag() { busy.move_to(place) }
+  busy.release()
+  (usual, after_flower) = (lesson_seconds(edit fresh), lesson_seconds(edit busy))
+  expect after_flower.0 < usual.0 + 1.0 and after_flower.1.is_near(usual.1, 0.3)
+}

@@ -349,7 +349,7 @@ pub fn Outing.pass(edit self, seconds: F64) -> Loop? {
       ride.forget_all_but(dry_steps)
     }
     :dyeing(drawing) => drawing.advance(steps)
-    :teaching(_, ride) => ride.advance(seconds * lesson_pace(ride))
+    :teaching(_, ride) => ride.advance(lesson_steps(ride, seconds))
     :celebrating(ride, so_far) => {
       so_far += seconds
       if so_far > laid_at { ride.advance(seconds * least_steps_a_second) }
@@ -364,12 +364,19 @@ pub fn Outing.pass(edit self, seconds: F64) -> Loop? {
 // She hurries to the start, and then goes slowly enough to be watched.
 fn flower_steps(ride: Ride, seconds: F64) -> F64 {
   pace = max(lesson_steps_a_second, F64(ride.course_size()) / longest_flower_seconds)
-  seconds * pace + F64(ride.steps_to_start()) * min(1.0, seconds / seconds_behind)
+  seconds * pace + hurried(ride.steps_to_start(), seconds)
 }
 
-fn lesson_pace(ride: Ride) -> F64 {
-  max(lesson_steps_a_second, F64(ride.plan.steps.size) / longest_lesson_seconds)
+// The lead-in may be most of a flower, which mustn't take up the lesson's time.
+fn lesson_steps(ride: Ride, seconds: F64) -> F64 {
+  size = ride.plan.steps.size - ride.end_of_lead_in
+  pace = max(lesson_steps_a_second, F64(size) / longest_lesson_seconds)
+  seconds * pace + hurried(max(0, ride.end_of_lead_in - ride.position), seconds)
 }
+
+// How many of those steps she gets through in that time, if she hurries as she does after a
+// pointer.
+fn hurried(steps: Int, seconds: F64) -> F64 { F64(steps) * min(1.0, seconds / seconds_behind) }
 
 fn Outing.finished_loop(self) -> Loop? {
   if @ride().steps_left() > 0 { return none }

@@ -18,7 +18,7 @@ pub type Ride {
   // The step that she's at, and how far she is toward the next.
   pub readonly position: Int = 0,
   part_step: F64 = 0.0,
-  end_of_lead_in: Int,
+  pub readonly end_of_lead_in: Int,
 }
   claim 0 <= @position < @plan.steps.size
 
