@@ -8,6 +8,7 @@ try {
   const choose = times => run(`document.querySelectorAll(".times button")[${times - 1}].click()`)
 
   async function savedCounts() {
+    await until(`${hint}.includes("riding")`)
     await until(`!${hint}.includes("riding")`)
     return JSON.parse(await run('localStorage.cloths')).map(cloth => cloth.flower.times)
   }
