@@ -18,6 +18,7 @@ pub data Keepsake {
   last_used: Int = 0,
   // If there's one of these, the strokes are a motion.
   flower: Flower? = none,
+  is_pinned: Bool = false,
 } where strokes.all(stroke => stroke.all(place => is_within(place, 50_000.0)))
 
 pub Keepsake is Json

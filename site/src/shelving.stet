@@ -4,18 +4,25 @@ import ./keepsake { Keepsake }
 
 pub const capacity = 12
 
-// The place of the cloth that has gone longest without being drawn or worn, if the shelf is full.
+// One place is always left for the next cloth that's drawn.
+pub const most_pins = capacity - 1
+
+// The place of the unpinned cloth that has gone longest without being drawn or worn, if the shelf
+// is full.
 pub fn next_to_go(shelf: [Keepsake]) -> Int? {
-  claim (result is none) == (shelf.size < 12)
+  claim (result is none) == (shelf.size < 12 or every kept in shelf { kept.is_pinned })
   claim if result is some(at) {
     0 <= at < shelf.size
-      and (every kept in shelf { shelf[at].last_used <= kept.last_used })
-      and every older in at + 1..shelf.size { shelf[at].last_used < shelf[older].last_used }
+      and not shelf[at].is_pinned
+      and (every kept in shelf { kept.is_pinned or shelf[at].last_used <= kept.last_used })
+      and every older in at + 1..shelf.size {
+        shelf[older].is_pinned or shelf[at].last_used < shelf[older].last_used
+      }
   }
 
   if shelf.size < capacity { return none }
-  stalest = try shelf.min_by(kept => kept.last_used)
-  shelf.find_last_where(kept => kept.last_used == stalest.last_used)
+  stalest = try shelf.filter(kept => not kept.is_pinned).map(kept => kept.last_used).min()
+  shelf.find_last_where(kept => not kept.is_pinned and kept.last_used == stalest)
 }
 
 pub fn shelve(edit shelf: List<Keepsake>, newest: Keepsake) {
@@ -54,16 +61,36 @@ pub fn note_wearing(edit shelf: List<Keepsake>, id: Str) {
 }
 
 pub fn recount(edit shelf: List<Keepsake>, id: Str, flower: Flower) {
-  // No cloth comes, goes or moves, and that one keeps its strokes, ground, repeat and last use.
+  // No cloth comes, goes or moves. Only that one's count changes, and only if it isn't pinned.
   spec was = old shelf
   claim shelf.size == was.size
   claim every i in 0..was.size {
-    identical(shelf[i], if was[i].id == id { Keepsake { ..was[i], flower } } else { was[i] })
+    if was[i].id == id and not was[i].is_pinned {
+      identical(shelf[i], Keepsake { ..was[i], flower })
+    } else {
+      identical(shelf[i], was[i])
+    }
   }
 
   for edit kept in shelf {
-    if kept.id == id { kept.flower = flower }
+    if kept.id == id and not kept.is_pinned { kept.flower = flower }
   }
 }
+
+// Returns false if that would leave no place for a new cloth.
+pub fn pin(edit shelf: List<Keepsake>, id: Str) -> Bool {
+  at = shelf.find_where(kept => kept.id == id and not kept.is_pinned) else return true
+  if pin_count(shelf) >= most_pins { return false }
+  shelf[at].is_pinned = true
+  true
+}
+
+pub fn unpin(edit shelf: List<Keepsake>, id: Str) {
+  for edit kept in shelf {
+    if kept.id == id { kept.is_pinned = false }
+  }
+}
+
+pub fn pin_count(shelf: [Keepsake]) -> Int { shelf.count(kept => kept.is_pinned) }
 
 fn next_use(shelf: [Keepsake]) -> Int { (shelf.map(kept => kept.last_used).max() else 0) + 1 }
