@@ -111,7 +111,7 @@ body {
   box-shadow: 0 0 0 2px var(--wax), inset 0 0 0 2px var(--ink);
 }
 
-.shelf > div,
+.choices > .shelf,
 .times > div {
   display: grid;
   grid-template-columns: repeat(6, 1fr);
@@ -139,6 +139,25 @@ body {
   padding: 0;
 }
 
+.cloths header {
+  display: flex;
+  justify-content: space-between;
+  align-items: center;
+  margin-bottom: 6px;
+}
+
+.cloths h2 {
+  margin: 0;
+}
+
+.cloths header button {
+  flex: none;
+  gap: 4px;
+  height: 24px;
+  min-height: 0;
+  padding: 0 12px 0 9px;
+}
+
 .shelf button {
   position: relative;
   height: auto;
@@ -149,13 +168,14 @@ body {
   width: 100%;
 }
 
-.shelf p {
+.cloths p {
   margin: 0;
   font-size: 0.85rem;
   opacity: 0.7;
 }
 
-.mark {
+.mark,
+.pin {
   display: grid;
   place-items: center;
   width: 18px;
@@ -174,6 +194,23 @@ body {
 .swatch .mark {
   position: absolute;
   inset: auto -3px -3px auto;
+}
+
+/* A pin differs from the mark in its color, its picture and its corner. */
+.pin {
+  position: absolute;
+  inset: -3px auto auto -3px;
+  width: 15px;
+  height: 15px;
+  background: white;
+  color: var(--ink);
+}
+
+.pin svg {
+  width: 11px;
+  height: 11px;
+  fill: currentColor;
+  rotate: 30deg;
 }
 
 #goes-next {
@@ -300,7 +337,8 @@ body {
     padding: 12px 16px 20px;
   }
 
-  .times button {
+  .times button,
+  .cloths header button {
     height: 36px;
   }
 

@@ -171,6 +171,15 @@ pub fn saved_cloths(tab: BrowserTab) -> List<Keepsake> {
 
 pub fn saved_ids(tab: BrowserTab) -> List<Text> { saved_cloths(tab).map(kept => copy kept.id) }
 
+// Cloth 1 is the newest.
+pub fn expect_mark_on(tab: BrowserTab, number: Int) {
+  expect tab.count(css(".shelf button .mark")) == 1
+  expect tab.count(css(".shelf button:nth-child({number}) .mark")) == 1
+  expect tab.count(css(".shelf [aria-describedby]")) == 1
+  expect tab.attribute("Wear cloth {number}", "aria-describedby") == "goes-next"
+  expect tab.has_text(css("#goes-next"), "Cloth {number} goes next, unless worn.")
+}
+
 // The track of the newest cloth, as it would be ridden after a reload.
 pub fn saved_track(tab: BrowserTab) -> Track {
   saved_cloths(tab)[0].cloth()?.motif.track else panic("it has a stroke")

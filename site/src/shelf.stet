@@ -5,23 +5,37 @@ import ./colors { marigold }
 import ./keepsake { Keepsake }
 import ./paint/block { carve }
 import ./paint/pens { pen_for }
-import ./shelving { capacity }
+import ./shelving { capacity, most_pins, pin_count }
 import ./wardrobe
 import ./workshop
 
 const swatch_pixels = 96
 
 pub view Shelf() {
-  <div class="choices shelf" role="group" aria-label="Your cloths">
-    <h2>"Your cloths"</h2>
+  live can_be_spared = pin_count(wardrobe.keepsakes) < most_pins
+
+  <div class="choices cloths" role="group" aria-label="Your cloths">
+    <header>
+      <h2>"Your cloths"</h2>
+      <button
+        aria-pressed={wardrobe.is_pinned}
+        disabled={not wardrobe.is_on_shelf}
+        on.click={wardrobe.toggle_pin()}
+      >
+        <Icon name={icons.pin}/>
+        "Pin"
+      </button>
+    </header>
     if wardrobe.keepsakes.is_empty() {
       <p>"Up to {capacity} that you draw are kept here."</p>
     }
-    <div>
+    <div class="shelf">
       for i, kept in wardrobe.keepsakes {
         <button
           class="swatch"
-          aria-label="Wear cloth {i + 1}"
+          aria-label={
+            if kept.is_pinned { "Wear cloth {i + 1}, pinned" } else { "Wear cloth {i + 1}" }
+          }
           aria-pressed={wardrobe.worn == kept.id}
           aria-describedby={if wardrobe.marked == kept.id { "goes-next" } else { none }}
           style.--color={kept.ground.color}
@@ -35,6 +49,9 @@ pub view Shelf() {
             height={swatch_pixels}
             on.mount={paint_swatch(element, kept)}
           ></canvas>
+          if kept.is_pinned {
+            <span class="pin"><Icon name={icons.pin}/></span>
+          }
           if wardrobe.marked == kept.id { <Mark/> }
         </button>
       }
@@ -42,7 +59,11 @@ pub view Shelf() {
     if wardrobe.keepsakes.find_where(kept => wardrobe.marked == kept.id) is some(at) {
       <p id="goes-next">
         <Mark/>
-        "Cloth {at + 1} goes next, unless worn."
+        if @can_be_spared {
+          "Cloth {at + 1} goes next, unless worn."
+        } else {
+          "Cloth {at + 1} goes next, even if worn."
+        }
       </p>
     }
   </div>

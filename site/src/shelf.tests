@@ -1,8 +1,8 @@
-import test_tabs { BrowserTab, css, wait }
+import test_tabs { css, wait }
 import ./colors { marigold }
 import ./helpers {
-  cloth_sample, drag_through, draw_square, dye_on, hex, open_page, pixel_circle, saved_ids,
-  saved_triangles,
+  cloth_sample, drag_through, draw_square, dye_on, expect_mark_on, hex, open_page, pixel_circle,
+  saved_ids, saved_triangles,
 }
 import ./plane { point, polar }
 
@@ -63,15 +63,6 @@ test "a favourite that has just been worn isn't the one to go" {
   wait(1s)
   saved = tab.stored(:local, "cloths") else ""
   expect saved.contains("old-11") and not saved.contains("old-10")
-}
-
-// Cloth 1 is the newest.
-fn expect_mark_on(tab: BrowserTab, number: Int) {
-  expect tab.count(css(".shelf button .mark")) == 1
-  expect tab.count(css(".shelf button:nth-child({number}) .mark")) == 1
-  expect tab.count(css(".shelf [aria-describedby]")) == 1
-  expect tab.attribute("Wear cloth {number}", "aria-describedby") == "goes-next"
-  expect tab.has_text(css("#goes-next"), "Cloth {number} goes next, unless worn.")
 }
 
 test "the twelfth cloth marks the first, wearing moves the mark, and only the marked one goes" {

@@ -1,12 +1,13 @@
 // The cloths that have been drawn in this browser, newest first.
 import page
 import storage
+import widgets/toasts
 import ./cloth { Ground, Repeat }
 import ./flower { Motion }
 import ./keepsake { Keepsake }
 import ./outing { Loop }
 import ./printer
-import ./shelving { next_to_go, note_wearing, recount, shelve }
+import ./shelving { most_pins, next_to_go, note_wearing, pin, recount, shelve, unpin }
 
 live saved = storage.slot("cloths", List<Keepsake>())
 pub live keepsakes = @saved.value
@@ -17,8 +18,11 @@ pub live marked = next_to_go(@keepsakes).map(at => copy @keepsakes[at].id)
 // The id of the one that's on the ground.
 pub var worn: Text? = none
 
-// The motion that the cloth on the ground came from. That cloth may not be on the shelf, if storage
-// is full or another tab has pushed it out.
+pub live is_on_shelf = @keepsakes.any(kept => @worn == kept.id)
+pub live is_pinned = @keepsakes.any(kept => @worn == kept.id and kept.is_pinned)
+
+// The motion that the cloth on the ground came from. That cloth may not be on the shelf, if another
+// tab has pushed it out.
 pub var motion: Motion? = none
 
 pub fn print(finished: Loop) {
@@ -60,6 +64,15 @@ pub fn wear(kept: Keepsake) {
   @worn = kept.id
   @motion = kept.flower.map(flower => Motion { strokes: kept.strokes, flower })
   @saved.change(all => note_wearing(edit all, kept.id))
+}
+
+pub fn toggle_pin() {
+  id = @worn else return
+  if @is_pinned {
+    @saved.change(all => unpin(edit all, id))
+  } else if not @saved.change(all => pin(edit all, id)) {
+    toasts.show("You can pin {most_pins}, which leaves room for your next cloth. Unpin one first.")
+  }
 }
 
 pub fn restyle(ground: Ground, repeat: Repeat) {
