@@ -166,3 +166,76 @@ test "one tab's count and another's ground are both kept" {
   [kept] = saved_cloths(first) else panic("there should be one cloth")
   expect kept.flower?.times == 3 and kept.ground == :shea and kept.repeat == :mirror
 }
+
+fn saved_pins(tab: BrowserTab) -> List<Bool> { saved_cloths(tab).map(kept => kept.is_pinned) }
+
+// She has begun no flower, and the next drawing will be ridden that many times.
+fn expect_only_count(tab: BrowserTab, times: Int) {
+  expect chosen_times(tab) == ["{times}"] and tab.count(css("#cloth.faded")) == 0
+  expect tab.has_text(css(".hint p"), "She'll ride it {times} times.")
+}
+
+test "a count over a pinned flower is for the next drawing, until the flower is unpinned" {
+  set_time_limit(4m)
+  tab = page_with_square()
+  wait(200ms)
+  (square, swatch) = (cloth_sample(tab), swatch_sample(tab))
+  tab.click("Pin")
+  pinned = saved_cloths(tab)[0]
+  choose(tab, 6)
+  expect_only_count(tab, 6)
+  wait(1s)
+  expect cloth_sample(tab) == square and swatch_sample(tab) == swatch
+
+  draw_dash(tab)
+  wait(7s)
+  expect saved_counts(tab) == [6, 4] and saved_pins(tab) == [false, true]
+  expect_to_visit(saved_track(tab), [(100, 0), (150, 87), (100, 173), (0, 173), (-50, 87), (0, 0)])
+  expect saved_cloths(tab)[1] == pinned
+
+  tab.reload()
+  tab.click("Wear cloth 2, pinned")
+  wait(200ms)
+  expect chosen_times(tab) == ["4"] and cloth_sample(tab) == square
+  tab.click("Hibiscus")
+  tab.click("Mirror")
+  wait(200ms)
+  restyled = cloth_sample(tab)
+  expect restyled != square
+  expect saved_cloths(tab)[1]
+    == Keepsake { ..pinned, ground: :hibiscus, repeat: :mirror, last_used: 3 }
+
+  choose(tab, 3)
+  tab.click("Pin")
+  expect_only_count(tab, 3)
+  wait(1s)
+  expect cloth_sample(tab) == restyled and saved_counts(tab) == [6, 4]
+
+  choose(tab, 5)
+  wait(7s)
+  expect saved_counts(tab) == [6, 5] and saved_pins(tab) == [false, false]
+  pentagon = saved_cloths(tab)[1].cloth()?.motif.track else panic("it has a stroke")
+  expect_to_visit(pentagon, [(100, 0), (131, 95), (50, 154), (-31, 95), (0, 0)])
+}
+
+test "over a pinned flower, a count still changes a new flower and finishes an open line" {
+  set_time_limit(2m)
+  times = each(1, 4)
+  tab = page_with_square()
+  tab.click("Pin")
+  choose(tab, times)
+  draw_dash(tab)
+  choose(tab, 5)
+  tab.press("escape")
+  expect saved_counts(tab) == [5, 4] and saved_pins(tab) == [false, true]
+}
+
+test "Pin waits until she has ridden a flower afresh" {
+  set_time_limit(2m)
+  tab = page_with_square()
+  choose(tab, 3)
+  expect tab.is_disabled("Pin")
+  wait(4s)
+  tab.click("Pin")
+  expect saved_counts(tab) == [3] and saved_pins(tab) == [true]
+}

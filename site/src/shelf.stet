@@ -19,7 +19,7 @@ pub view Shelf() {
       <h2>"Your cloths"</h2>
       <button
         aria-pressed={wardrobe.is_pinned}
-        disabled={not wardrobe.is_on_shelf}
+        disabled={not workshop.can_pin}
         on.click={wardrobe.toggle_pin()}
       >
         <Icon name={icons.pin}/>

@@ -25,6 +25,9 @@ var holder: Int? = none
 pub live is_pressed = @holder is not none
 pub live times = @outing.times
 
+// During a retry it isn't clear which count is meant, and a pinned cloth couldn't take the new one.
+pub live can_pin = wardrobe.is_on_shelf and not @outing.is_retrying()
+
 task open_with_a_lesson {
   teach(:daisies)
   if prefers_stillness() { pass(long_enough_to_finish) }
@@ -66,7 +69,8 @@ pub fn teach(lesson: Lesson) {
 }
 
 pub fn choose(count: Times) {
-  if @outing.choose(count, wardrobe.motion) is some(finished) { print(finished) }
+  motion = if wardrobe.is_pinned { none } else { wardrobe.motion }
+  if @outing.choose(count, motion) is some(finished) { print(finished) }
 }
 
 pub fn rub_out() {
