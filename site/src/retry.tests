@@ -239,3 +239,61 @@ test "Pin waits until she has ridden a flower afresh" {
   tab.click("Pin")
   expect saved_counts(tab) == [3] and saved_pins(tab) == [true]
 }
+
+// Both tabs are wearing the same square.
+fn pages_with_square() -> (BrowserTab, BrowserTab) {
+  (first, second) = (page_with_square(), open_page())
+  second.click("Wear cloth 1")
+  wait(200ms)
+  (first, second)
+}
+
+test "a flower that's pinned in one tab keeps its count in another" {
+  set_time_limit(2m)
+  (first, second) = pages_with_square()
+  square = cloth_sample(first)
+  first.click("Pin")
+  expect second.attribute("Pin", "aria-pressed") == "true" and second.is_visible(css(".pin"))
+  choose(second, 6)
+  expect_only_count(second, 6)
+  wait(1s)
+  expect cloth_sample(first) == square and cloth_sample(second) == square
+  expect saved_counts(first) == [4]
+}
+
+test "a flower keeps its count if it's pinned while another tab is riding it afresh" {
+  set_time_limit(4m)
+  (first, second) = pages_with_square()
+  choose(second, 6)
+  first.click("Pin")
+  shelf = saved_cloths(first)
+  expect saved_counts(first) == [4] and saved_pins(first) == [true]
+  match each("patience", "another count", "reload") {
+    "patience" => {
+      wait(5s)
+      expect second.is_visible("That flower was pinned in another tab, so this count isn't kept.")
+      expect second.is_disabled("Pin")
+      expect second.attribute("Wear cloth 1, pinned", "aria-pressed") == "false"
+      second.click("Shea")
+    }
+    "another count" => {
+      choose(second, 3)
+      second.press("escape")
+    }
+    else => second.reload()
+  }
+
+  expect saved_cloths(first) == shelf
+}
+
+test "the count that's pinned is the one on the ground, whatever another tab has tried" {
+  set_time_limit(2m)
+  (first, second) = pages_with_square()
+  swatch = swatch_sample(first)
+  choose(second, 6)
+  second.press("escape")
+  expect saved_counts(first) == [6]
+  first.click("Pin")
+  expect saved_counts(first) == [4] and saved_pins(first) == [true]
+  expect swatch_sample(second) == swatch
+}

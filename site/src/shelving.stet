@@ -77,10 +77,12 @@ pub fn recount(edit shelf: List<Keepsake>, id: Str, flower: Flower) {
   }
 }
 
-// Returns false if that would leave no place for a new cloth.
-pub fn pin(edit shelf: List<Keepsake>, id: Str) -> Bool {
+// `seen` is the flower as it lies on the ground, which another tab may since have recounted.
+// Returns false if the pin would leave no place for a new cloth.
+pub fn pin(edit shelf: List<Keepsake>, id: Str, seen: Flower? = none) -> Bool {
   at = shelf.find_where(kept => kept.id == id and not kept.is_pinned) else return true
   if pin_count(shelf) >= most_pins { return false }
+  if seen is not none { shelf[at].flower = seen }
   shelf[at].is_pinned = true
   true
 }

@@ -39,6 +39,12 @@ pub fn print(finished: Loop) {
 pub fn keep_count(finished: Loop) {
   (some(id), some(flower)) = (@worn, finished.flower) else return
   @saved.change(all => recount(edit all, id, flower))
+
+  // What she rode is still printed, but it's no longer the cloth on the shelf.
+  if @keepsakes.any(kept => kept.id == id and kept.is_pinned and kept.flower != flower) {
+    @worn = none
+    toasts.show("That flower was pinned in another tab, so this count isn't kept.")
+  }
 }
 
 // A lesson's cloth isn't kept, so that it can't push out one of yours.
@@ -68,9 +74,10 @@ pub fn wear(kept: Keepsake) {
 
 pub fn toggle_pin() {
   id = @worn else return
+  seen = @motion?.flower
   if @is_pinned {
     @saved.change(all => unpin(edit all, id))
-  } else if not @saved.change(all => pin(edit all, id)) {
+  } else if not @saved.change(all => pin(edit all, id, seen: seen)) {
     toasts.show("You can pin {most_pins}, which leaves room for your next cloth. Unpin one first.")
   }
 }
