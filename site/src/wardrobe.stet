@@ -7,7 +7,7 @@ import ./flower { Motion }
 import ./keepsake { Keepsake }
 import ./outing { Loop }
 import ./printer
-import ./shelving { most_pins, next_to_go, note_wearing, pin, recount, shelve, unpin }
+import ./shelving { most_pins, next_to_go, note_wearing, pin, recount, redye, shelve, unpin }
 
 live saved = storage.slot("cloths", List<Keepsake>())
 pub live keepsakes = @saved.value
@@ -85,9 +85,5 @@ pub fn toggle_pin() {
 pub fn restyle(ground: Ground, repeat: Repeat) {
   printer.restyle(ground, repeat)
   id = @worn else return
-  @saved.change(all => {
-    for edit kept in all {
-      if kept.id == id { kept = Keepsake { ..kept, ground, repeat } }
-    }
-  })
+  @saved.change(all => redye(edit all, id, ground, repeat))
 }
