@@ -1,5 +1,6 @@
 #!/usr/bin/env node
 // Rides the widest flower that the stage allows, and one that uses all the dye, in real time.
+// Then it pins the second.
 import assert from 'node:assert/strict'
 import { close, hint, openPage } from './chromium.mjs'
 
@@ -30,6 +31,14 @@ try {
 
   await choose(3)
   assert.deepEqual(await savedCounts(), [3, 12])
+
+  await run('document.querySelector(".cloths header button").click()')
+  await until('document.querySelector(".pin") !== null')
+  await choose(12)
+  await until(`${hint}.includes("12 times")`)
+  assert.match(await run(hint), /^Press, draw one motion/)
+  const shelf = JSON.parse(await run('localStorage.cloths'))
+  assert.deepEqual(shelf.map(cloth => [cloth.flower.times, cloth.is_pinned]), [[3, true], [12, false]])
 } finally {
   await close()
 }
