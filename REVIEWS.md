@@ -67,3 +67,73 @@ I saw each of these. They may be deliberate, but could cost someone a cloth or a
   page up for about as long.
 
 I didn't try a real hand, a screen reader or another browser.
+
+## 2027-01-08, a second look: painting, pictures and other devices (at 5569095)
+
+Two more bugs. Both give a wrong or missing picture with no warning, and neither harms the shelf. The
+code hasn't changed since the review above, so its two bugs still stand, and are worse than these. I
+used one tab of the built page in headless Chromium, at 1280 by 800 unless it says otherwise.
+
+### Bugs
+
+**3. After the browser resets its graphics, the page goes blank and saves an empty picture.**
+
+- Input: choose 5, drag from (0, 0) to (100, 0), and let her finish. Then have the browser lose and
+  restore its canvases, as it does when a graphics driver restarts. I turned on GPU canvases with
+  `--enable-gpu --use-gl=angle --use-angle=swiftshader --enable-unsafe-swiftshader
+  --ignore-gpu-blocklist --enable-gpu-rasterization`, and sent the DevTools command
+  `Browser.crashGpuProcess`. Wait 8 seconds, and click Save as a picture.
+- Right: the cloth, the riders, the portrait and the swatches come back, since the browser has
+  restored the canvases. The picture is the cloth, as README.md says, or the page says that it
+  couldn't be made.
+- Seen, in both of two runs: the ground was bare, and the portrait and every swatch were empty. The
+  riders were gone, or were only their pale outline. The download was a 2400 by 2400 PNG whose every
+  pixel is transparent, with no message. Wearing a cloth brought back all but the swatches, which
+  stayed empty until a reload.
+
+**4. Save as a picture ignores a click while the last picture is being made, even for another cloth.**
+
+- Input: at 1440 by 900 with two pixels to a point, and no GPU, draw the same flower and wait 4
+  seconds after it floods. Click Save as a picture, Mirror, and Save as a picture, 0.6 seconds apart.
+- Right: two files, one in Half-drop and one in Mirror, since each click "downloads the cloth".
+  Failing that, the button is disabled or the page says that it's busy.
+- Seen, in five runs of five: only the Half-drop file, with Mirror on the ground and no message.
+- It depends on how busy the page is. With the clicks a second apart, or at 1280 by 800, that input
+  gave both files. But a picture took up to 4.3 seconds during her lap on a phone's screen, where I
+  lost a second Save that came 3.3 seconds after the first. Wearing another cloth in between lost
+  one too.
+
+### For the owner to decide
+
+- **Should a Ground that's chosen while she rides be for the new cloth?** Pin a flower, draw another,
+  and click Midnight as she rides. The pinned one is saved on Midnight, and the new one comes out on
+  Hibiscus. README.md allows it, but the new cloth never gets the ground that was clicked.
+- **Should a pinch or an interrupted touch make a cloth?** At 2 or more, each saves a flower, and so
+  would push one off a full shelf. So does a swipe to scroll down to the controls, if it begins on
+  the stage, which is most of a phone's screen.
+- **Should a large flower's swatch be bolder?** For a drag of 900 at 12 it's all but a blank square,
+  though its cloth is bold. Drags of 300 and 500 at 12 give much the same faint ring.
+- **Should a plain star be mostly bare?** README.md expects holes in "a horseshoe or a scribble". But
+  (0, 0), (60, 40), (100, 0) at 5 gives five indigo hooks on bare ground, with hardly any other dye.
+- **Should restyling a long flower hold the page up so long?** For eight curls of radius 30 at 12,
+  Rosette froze it for 4 to 5 seconds without a GPU, and for 17 with the processor slowed four times
+  to stand in for a phone. There the ride also took about 9 seconds, and not five.
+- **Should the page suit people with poor sight?** In forced colors, the four grounds that aren't
+  chosen are identical empty boxes. At the size that 400% zoom gives, the stage is 20 pixels wide.
+  With the browser's text at 24 pixels, the title is cut off and the lessons' names run together.
+
+### Tried, and right
+
+- 40 random loops and flowers, measured from what the canvases were told to paint. They were drawn by
+  touch on a scrolled phone and a sideways one, and by mouse on a large screen and at 110%. The frame
+  stayed 130 long, her wheel never slid, and she kept within 4 of the pointer outside the red ring. The
+  tracks that were shown, printed and worn after a reload were the same.
+- 16 shapes in pictures, among them a figure of eight, a pentagram, a spiral and the stage's edge.
+- Six loops saved by each of three earlier versions of the page, which all ride the same tracks now.
+- The ticket's cases 3, 4 and 5, the order of Tab, and Escape with nothing focused.
+- A pen, a right click during a drag, a release that never arrives, turning the phone while she
+  waits, and a whole loop drawn by touch while the page was frozen.
+- Plain HTTP, and a browser that blocks storage, where the page says that it couldn't save.
+- 300 restyles, over which memory stayed level.
+
+I didn't try a real phone, GPU or hand, a screen reader or another browser.
