@@ -1,6 +1,8 @@
 // What reaches the browser's storage when it's full, and when other tabs are saving too.
+import json
 import test_tabs { BrowserTab, css, wait }
-import ./helpers { choose, draw_dash, open_page, saved_cloths }
+import ./helpers { choose, draw_dash, open_page, saved_cloths, saved_triangles }
+import ./keepsake { Keepsake }
 
 with test_tabs
 
@@ -64,4 +66,72 @@ test "each cloth or pin that doesn't fit brings the warning back, and all are sa
   expect not is_warning(tab)
   tab.reload()
   expect swatch_labels(tab) == ["Wear cloth 1", "Wear cloth 2, pinned", "Wear cloth 3"]
+}
+
+// These are done to a full shelf, whose first cloth this tab is wearing and whose last is marked.
+type Mine = draw | pin | dye
+type Theirs = pin_marked | pin_the_rest | pin_the_rest_and_draw | dye
+
+table is_prevented(mine: Mine, theirs: Theirs) -> Bool {
+  :draw | :pin_the_rest_and_draw => true
+  :pin  | :pin_the_rest          => true
+  :dye  | :dye                   => true
+  _     | _                      => false
+}
+
+// Returns the cloths that the other tab changed or drew.
+fn save_in_another_tab(tab: BrowserTab, theirs: Theirs) -> List<Keepsake> {
+  before = saved_cloths(tab)
+  pinned = before.map(kept => Keepsake { ..kept, is_pinned: true })
+  shelf = match theirs {
+    :pin_marked => before[..11] + pinned[11..]
+    :pin_the_rest => before[..1] + pinned[1..]
+    :pin_the_rest_and_draw => [Keepsake { ..before[0], id: "theirs", last_used: 2 }] + pinned[..11]
+    :dye => [Keepsake { ..before[0], ground: :midnight }] + before[1..]
+  }
+
+  tab.store(:local, "cloths", json.encode(shelf))
+  shelf.filter(kept => not before.has(kept))
+}
+
+test "whatever didn't fit is saved later or said to be lost, and undoes no other tab's work" {
+  set_time_limit(6m)
+  (mine, theirs) = (each(Mine.all), each(Theirs.all))
+  tab = open_page()
+  tab.store(:local, "cloths", saved_triangles(12, 90.0))
+  tab.click("Wear cloth 1")
+  tab.set_storage_full(true)
+  match mine {
+    :draw => print_flower(tab, 100)
+    :pin => tab.click("Pin")
+    :dye => tab.click("Saffron")
+  }
+
+  dismiss_warning(tab)
+  tab.set_storage_full(false)
+  their_work = save_in_another_tab(tab, theirs)
+  tab.click(css(".shelf button:nth-child(6)"))
+  tab.click("Rosette")
+
+  shelf = saved_cloths(tab)
+  expect shelf.size == 12 and shelf[5].repeat == :rosette
+  for it in their_work {
+    expect shelf.any(kept => {
+      kept.id == it.id
+        and if theirs == :dye { kept.ground == it.ground } else { kept.is_pinned == it.is_pinned }
+    })
+  }
+
+  is_saved = shelf.any(kept => match mine {
+    :draw => kept.flower is not none
+    :pin => kept.id == "old-0" and kept.is_pinned
+    :dye => kept.id == "old-0" and kept.ground == :saffron
+  })
+
+  expect is_saved == not is_prevented(mine, theirs)
+  expect tab.has_text(css("body"), "has been lost") == not is_saved and not is_warning(tab)
+
+  shown = swatch_labels(tab)
+  tab.reload()
+  expect swatch_labels(tab) == shown
 }
