@@ -1,16 +1,15 @@
 // The cloths that have been drawn in this browser, newest first.
 import page
-import storage
 import widgets/toasts
 import ./cloth { Ground, Repeat }
 import ./flower { Motion }
 import ./keepsake { Keepsake }
 import ./outing { Loop }
 import ./printer
-import ./shelving { most_pins, next_to_go, note_wearing, pin, recount, redye, shelve, unpin }
+import ./saving
+import ./shelving { most_pins, next_to_go }
 
-live saved = storage.slot("cloths", List<Keepsake>())
-pub live keepsakes = @saved.value
+pub live keepsakes = saving.keepsakes
 
 // The id of the one that the next new cloth will push out.
 pub live marked = next_to_go(@keepsakes).map(at => copy @keepsakes[at].id)
@@ -38,7 +37,7 @@ pub fn print(finished: Loop) {
 
 pub fn keep_count(finished: Loop) {
   (some(id), some(flower)) = (@worn, finished.flower) else return
-  @saved.change(all => recount(edit all, id, flower))
+  _ = saving.make(:recount(id, flower))
 
   // What she rode is still printed, but it's no longer the cloth on the shelf.
   if @keepsakes.any(kept => kept.id == id and kept.is_pinned and kept.flower != flower) {
@@ -62,22 +61,22 @@ pub fn keep(finished: Loop) {
   }
 
   @worn = newest.id
-  @saved.change(all => shelve(edit all, newest))
+  _ = saving.make(:shelve(newest))
 }
 
 pub fn wear(kept: Keepsake) {
   printer.lay(kept.cloth() else return)
   @worn = kept.id
   @motion = kept.flower.map(flower => Motion { strokes: kept.strokes, flower })
-  @saved.change(all => note_wearing(edit all, kept.id))
+  _ = saving.make(:wear(kept.id))
 }
 
 pub fn toggle_pin() {
   id = @worn else return
   seen = @motion?.flower
   if @is_pinned {
-    @saved.change(all => unpin(edit all, id))
-  } else if not @saved.change(all => pin(edit all, id, seen: seen)) {
+    _ = saving.make(:unpin(id))
+  } else if not saving.make(:pin(id, seen)) {
     toasts.show("You can pin {most_pins}, which leaves room for your next cloth. Unpin one first.")
   }
 }
@@ -85,5 +84,5 @@ pub fn toggle_pin() {
 pub fn restyle(ground: Ground, repeat: Repeat) {
   printer.restyle(ground, repeat)
   id = @worn else return
-  @saved.change(all => redye(edit all, id, ground, repeat))
+  _ = saving.make(:redye(id, ground, repeat))
 }
