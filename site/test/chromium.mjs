@@ -45,20 +45,66 @@ async function send(sessionId, method, params) {
 
 export const hint = 'document.querySelector(".hint p")?.textContent'
 
-// The stage's middle is at (790, 400), and a unit of the ground is one pixel.
+export const button = name => `[...document.querySelectorAll("button")]
+  .find(it => (it.ariaLabel ?? it.textContent.trim()) === ${JSON.stringify(name)})`
+
+// Ten straight strokes, which at 12 make a cloth that takes seconds to paint.
+export const zigzag = Array.from({ length: 11 }, (_, i) => [i % 2 * 300, i * 30])
+
+// Opens a window. The stage's middle is at (790, 400), and a unit of the ground is one pixel.
 export async function openPage() {
-  const { targetId } = await send(undefined, 'Target.createTarget', { url: 'about:blank' })
+  const target = { url: 'about:blank', newWindow: true }
+  const { targetId } = await send(undefined, 'Target.createTarget', target)
   const { sessionId } = await send(undefined, 'Target.attachToTarget', { targetId, flatten: true })
   const tab = (method, params) => send(sessionId, method, params)
-  const run = async expression => (await tab('Runtime.evaluate', { expression })).result.value
   const until = async expression => { while (!await run(expression)) await sleep(100) }
-  const mouse = (type, { x, y }) => tab('Input.dispatchMouseEvent', { type, x, y, button: 'left' })
+  const mouse = (type, { x, y }, clickCount) =>
+    tab('Input.dispatchMouseEvent', { type, x, y, button: 'left', clickCount })
+
+  async function run(expression) {
+    const reply = await tab('Runtime.evaluate', { expression, awaitPromise: true, returnByValue: true })
+    return reply.result.value
+  }
+
+  // A busy page can't say where a button is, so this finds it ahead of time. The function that it
+  // returns sends a click at once, and resolves when the page has handled it.
+  async function aimAt(name) {
+    await until(`${button(name)}?.disabled === false`)
+    const box = await run(`${button(name)}.getBoundingClientRect().toJSON()`)
+    const place = { x: box.x + box.width / 2, y: box.y + box.height / 2 }
+    return () => Promise.all([mouse('mousePressed', place, 1), mouse('mouseReleased', place, 1)])
+  }
+
+  const click = async name => (await aimAt(name))()
+
+  // Waits until the page has nothing left to do.
+  const rest = () => run('new Promise(done => requestAnimationFrame(() => requestIdleCallback(done))).then(() => {})')
+
+  // The places are on the ground. She's still riding when this returns.
+  async function drag(times, places) {
+    if (await run(`${button(`${times}`)}.ariaPressed`) !== 'true') await click(`${times}`)
+    const path = places.map(([x, y]) => ({ x: 790 + x, y: 400 + y }))
+    await mouse('mousePressed', path[0])
+    for (const place of path) await mouse('mouseMoved', place)
+    await mouse('mouseReleased', path.at(-1))
+  }
+
+  // Ends a lesson, or prints a flower without waiting for her.
+  async function escape() {
+    await tab('Input.dispatchKeyEvent', { type: 'keyDown', key: 'Escape', code: 'Escape' })
+    await tab('Input.dispatchKeyEvent', { type: 'keyUp', key: 'Escape', code: 'Escape' })
+    await rest()
+  }
+
+  async function load() {
+    await tab('Page.navigate', { url: `http://127.0.0.1:${server.address().port}/` })
+    await until(`${hint}.includes("daisies")`)
+  }
 
   const screen = { width: 1280, height: 800, deviceScaleFactor: 1, mobile: false }
   await tab('Emulation.setDeviceMetricsOverride', screen)
-  await tab('Page.navigate', { url: `http://127.0.0.1:${server.address().port}/` })
-  await until(`${hint}.includes("daisies")`)
-  return { run, until, mouse }
+  await load()
+  return { run, until, mouse, aimAt, click, rest, drag, escape, load }
 }
 
 export async function close() {
