@@ -1,7 +1,7 @@
 // Serves the built page to a real Chromium, for the scripts beside this.
 import assert from 'node:assert/strict'
 import { spawn } from 'node:child_process'
-import { once } from 'node:events'
+import { EventEmitter, once } from 'node:events'
 import { mkdtemp, readFile, rm } from 'node:fs/promises'
 import { createServer } from 'node:http'
 import { tmpdir } from 'node:os'
@@ -12,6 +12,7 @@ const { SITE, CHROME, CHROME_PATH, STET_NO_BROWSER_SANDBOX } = process.env
 const types = { '.js': 'text/javascript', '.css': 'text/css', '.wasm': 'application/wasm' }
 
 const server = createServer(async (request, response) => {
+  if (request.url === '/hold') return server.emit('hold', response)
   const path = request.url === '/' ? '/index.html' : request.url
   const body = await readFile(join(SITE, path)).catch(() => null)
   response.writeHead(body ? 200 : 404, { 'content-type': types[extname(path)] ?? 'text/html' })
@@ -27,11 +28,15 @@ const chromium = spawn(
 )
 
 const awaitingReply = []
+const events = new EventEmitter()
 let unread = ''
 chromium.stdio[4].on('data', data => {
   const messages = (unread + data).split('\0')
   unread = messages.pop()
-  for (const reply of messages.map(text => JSON.parse(text))) awaitingReply[reply.id]?.(reply)
+  for (const message of messages.map(text => JSON.parse(text))) {
+    if (message.method) events.emit(`${message.sessionId} ${message.method}`)
+    else awaitingReply[message.id]?.(message)
+  }
 })
 
 async function send(sessionId, method, params) {
@@ -96,15 +101,26 @@ export async function openPage() {
     await rest()
   }
 
+  // Keeps the page as busy as painting would, until the function that this returns is called.
+  async function holdUp() {
+    const held = once(server, 'hold')
+    await run('setTimeout(() => { const it = new XMLHttpRequest(); it.open("GET", "/hold", false); it.send() }, 20)')
+    const [response] = await held
+    return () => response.end()
+  }
+
   async function load() {
+    const loaded = once(events, `${sessionId} Page.loadEventFired`)
     await tab('Page.navigate', { url: `http://127.0.0.1:${server.address().port}/` })
+    await loaded
     await until(`${hint}.includes("daisies")`)
   }
 
   const screen = { width: 1280, height: 800, deviceScaleFactor: 1, mobile: false }
   await tab('Emulation.setDeviceMetricsOverride', screen)
+  await tab('Page.enable')
   await load()
-  return { run, until, mouse, aimAt, click, rest, drag, escape, load }
+  return { run, until, mouse, aimAt, click, rest, drag, escape, holdUp, load }
 }
 
 export async function close() {

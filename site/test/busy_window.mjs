@@ -1,0 +1,58 @@
+#!/usr/bin/env node
+// Makes each kind of change in a window that's too busy to hear it, while another window saves
+// several times. Both windows' changes have to be kept.
+import assert from 'node:assert/strict'
+import { setTimeout as sleep } from 'node:timers/promises'
+import { close, openPage } from './chromium.mjs'
+
+const dash = [[0, 0], [60, 0]]
+
+try {
+  const other = await openPage()
+  await other.drag(4, dash)
+  await other.escape()
+  const busy = await openPage()
+  await busy.drag(4, dash)
+  await busy.escape()
+  let isPinned = false
+
+  // The other window's cloth is always the last, and the busy one works on the first.
+  async function check(name, act, isKept) {
+    const togglePin = await other.aimAt('Pin')
+    const release = await busy.holdUp()
+    const acted = act()
+    await sleep(200)
+    for (let i = 0; i < 3; i++) {
+      await togglePin()
+      await other.rest()
+      isPinned = !isPinned
+    }
+
+    await sleep(100)
+    release()
+    await acted
+    for (const page of [busy, other, busy, other]) await page.rest()
+    const shelf = JSON.parse(await other.run('localStorage.cloths'))
+    assert.equal(shelf.at(-1).is_pinned, isPinned, `${name} undid the other window's save`)
+    assert.ok(isKept(shelf[0], shelf), `${name} wasn't saved`)
+  }
+
+  await check('Ground', await busy.aimAt('Shea'), it => it.ground === 'shea')
+  await check('Repeat', await busy.aimAt('Mirror'), it => it.repeat === 'mirror')
+  await check('Pin', await busy.aimAt('Pin'), it => it.is_pinned)
+  await check('Unpinning', await busy.aimAt('Pin'), it => !it.is_pinned)
+  await check('Wearing', await busy.aimAt('Wear cloth 1'), it => it.last_used === 3)
+
+  await busy.click('3')
+  await check('A count', busy.escape, it => it.flower.times === 3)
+  await busy.drag(3, dash)
+  await check('A new cloth', busy.escape, (_, shelf) => shelf.length === 3)
+
+  const rosette = await busy.aimAt('Rosette')
+  const restyleAndReload = () => Promise.all([rosette(), busy.load()])
+  await check('Repeat and a reload', restyleAndReload, it => it.repeat === 'rosette')
+  await busy.drag(3, dash)
+  await check('A new cloth and a reload', busy.load, (_, shelf) => shelf.length === 4)
+} finally {
+  await close()
+}
