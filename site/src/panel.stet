@@ -20,7 +20,7 @@ pub view Panel() {
     </Choices>
     <Styles/>
     <Shelf/>
-    <button disabled={printer.bolt is none} on.click={printer.save_picture()}>
+    <button disabled={printer.cloth is none} on.click={printer.save_picture()}>
       <Icon name={icons.download}/>
       "Save as a picture"
     </button>
@@ -53,7 +53,7 @@ view Styles() {
         aria-pressed={printer.ground == ground}
         style.--color={ground.color}
         style.--echo={ground.echo}
-        disabled={printer.bolt is none}
+        disabled={printer.cloth is none}
         on.click={wardrobe.restyle(ground, printer.repeat)}
       ></button>
     }
@@ -62,7 +62,7 @@ view Styles() {
     for repeat in Repeat.all {
       <button
         aria-pressed={printer.repeat == repeat}
-        disabled={printer.bolt is none}
+        disabled={printer.cloth is none}
         on.click={wardrobe.restyle(printer.ground, repeat)}
       >
         {repeat.label}

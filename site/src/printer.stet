@@ -6,11 +6,15 @@ import ./motif { Motif }
 import ./paint/pens { blank }
 import ./paint/yardage { Bolt }
 import ./plane { point }
+import ./saving
 import ./track { Track }
 
 const picture_pixels = 2400
 const tiles_in_picture = 2.0
 
+pub var cloth: Cloth? = none
+
+// The cloth once it's painted. Until then this is the one before it.
 pub var bolt: Bolt? = none
 
 // This changes whenever the bolt does, and is far cheaper to compare.
@@ -20,11 +24,11 @@ pub var edition = 0
 pub var dress: CanvasPattern? = none
 pub var dress_edition = 0
 
-pub live ground = @bolt?.cloth.ground else Ground.lagoon
-pub live repeat = @bolt?.cloth.repeat else Repeat.half_drop
+pub live ground = @cloth?.ground else Ground.lagoon
+pub live repeat = @cloth?.repeat else Repeat.half_drop
 
 // Each new cloth is dyed on the next ground.
-pub live next_ground = if @bolt is none { @ground } else { @ground.next() }
+pub live next_ground = if @cloth is none { @ground } else { @ground.next() }
 
 pub fn print(track: Track) {
   lay(Cloth { motif: Motif(track), ground: @next_ground, repeat: @repeat })
@@ -35,13 +39,22 @@ pub fn reprint(track: Track) {
 }
 
 pub fn restyle(new_ground: Ground, new_repeat: Repeat) {
-  if @bolt is some(laid) {
-    lay(Cloth { ..laid.cloth, ground: new_ground, repeat: new_repeat })
+  if @cloth is some(laid) {
+    lay(Cloth { ..laid, ground: new_ground, repeat: new_repeat })
   }
 }
 
-pub fn lay(take cloth: Cloth) {
-  @bolt = Bolt(cloth)
+pub fn lay(take new: Cloth) {
+  @cloth = new
+  paint()
+}
+
+// Painting can take seconds, and a tab that's closing doesn't wait for it, so saving goes first.
+pub action paint() {
+  restart if running
+
+  await until not saving.is_waiting
+  @bolt = @cloth.map(it => Bolt(it))
   @edition += 1
 }
 
@@ -55,6 +68,7 @@ pub fn sew_dress() {
 pub action save_picture() {
   skip if running
 
+  await until not paint.running
   saved = @bolt else return
   side = saved.cloth.repeat.tile * tiles_in_picture
   pen = blank(picture_pixels, picture_pixels, F64(picture_pixels) / side)

@@ -1,4 +1,5 @@
 // Keeps the shelf in the browser's storage, which other tabs write to and which can be full.
+import browser
 import json
 import storage
 import widgets/toasts
@@ -15,6 +16,9 @@ var backlog = Backlog()
 var must_warn = false
 
 pub live keepsakes = @backlog.shelf
+
+// A save is waiting for the page to be idle, so nothing slow should begin.
+pub live is_waiting = save.running
 
 task open { read_again() }
 
@@ -33,7 +37,23 @@ pub fn make(change: Change) -> Bool {
   true
 }
 
-fn save() {
+action save() {
+  skip if running
+
+  await hear_other_tabs()
+  write()
+}
+
+// A tab has its own copy of storage. Other tabs' saves reach that one at a time, and wait behind
+// clicks, frames and timers. Only a task of the lowest priority is sure to come after them all.
+pub fn hear_other_tabs() {
+  scheduler = window.scheduler else return await sleep(100ms)
+  _ = await scheduler.post_task(() => {}, priority: :background) catch _ {
+    panic("nothing aborts it")
+  }
+}
+
+pub fn write() {
   read_again()
   if @backlog.is_empty() { return }
   @slot.set(@backlog.shelf)

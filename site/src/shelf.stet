@@ -5,6 +5,7 @@ import ./colors { marigold }
 import ./keepsake { Keepsake }
 import ./paint/block { carve }
 import ./paint/pens { pen_for }
+import ./saving
 import ./shelving { capacity, most_pins, pin_count }
 import ./wardrobe
 import ./workshop
@@ -47,7 +48,7 @@ pub view Shelf() {
             aria-hidden="true"
             width={swatch_pixels}
             height={swatch_pixels}
-            on.mount={paint_swatch(element, kept)}
+            on.mount={await paint_swatch(element, kept)}
           ></canvas>
           if kept.is_pinned {
             <span class="pin"><Icon name={icons.pin}/></span>
@@ -74,6 +75,7 @@ view Mark() {
 }
 
 fn paint_swatch(canvas: HTMLCanvasElement, kept: Keepsake) {
+  await until not saving.is_waiting
   cloth = kept.cloth() else return
   image = carve(cloth.motif, cloth.ground.dyes(), marigold, pixels: swatch_pixels)
   pen_for(canvas).draw_image(image, 0, 0)

@@ -6,6 +6,7 @@ import ./paint/scene { paint_scene }
 import ./plane { Point }
 import ./printer
 import ./printing { Phase }
+import ./saving
 import ./tandem { Tandem }
 import ./viewport { Viewport }
 import ./workshop
@@ -110,7 +111,7 @@ fn animate(canvas: HTMLCanvasElement) {
     last_frame = now
     @viewport = viewport_of(canvas)
     workshop.pass_frame(seconds, @viewport)
-    if has_settled(seconds) { continue }
+    if saving.is_waiting or printer.paint.running or has_settled(seconds) { continue }
 
     pen = wiped(canvas, @drawn_back)
     paint_scene(pen, workshop.outing, workshop.grandson, printer.bolt, printer.dress)

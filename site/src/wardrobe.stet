@@ -65,10 +65,11 @@ pub fn keep(finished: Loop) {
 }
 
 pub fn wear(kept: Keepsake) {
-  printer.lay(kept.cloth() else return)
+  cloth = kept.cloth() else return
   @worn = kept.id
   @motion = kept.flower.map(flower => Motion { strokes: kept.strokes, flower })
   _ = saving.make(:wear(kept.id))
+  printer.lay(cloth)
 }
 
 pub fn toggle_pin() {
@@ -82,7 +83,6 @@ pub fn toggle_pin() {
 }
 
 pub fn restyle(ground: Ground, repeat: Repeat) {
+  if @worn is some(id) { _ = saving.make(:redye(id, ground, repeat)) }
   printer.restyle(ground, repeat)
-  id = @worn else return
-  _ = saving.make(:redye(id, ground, repeat))
 }

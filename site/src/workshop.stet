@@ -1,4 +1,5 @@
 // The page's state.
+import browser
 import widgets/toasts
 import ./camera { Camera }
 import ./drawing { most_steps }
@@ -8,6 +9,7 @@ import ./lessons { Lesson }
 import ./outing { Loop, Outing }
 import ./plane { Point }
 import ./printer
+import ./saving
 import ./viewport { Viewport }
 import ./wardrobe
 
@@ -35,10 +37,15 @@ task open_with_a_lesson {
 
 // A page that's hidden or left gets no more frames, so she might never reach the end of a loop.
 task print_before_leaving {
-  loop {
-    await Window.wait_for(["visibilitychange", "pagehide"])
-    if @outing.has_closed() { rub_out() }
-  }
+  document.on_visibilitychange(_ => print_if_closed())
+  window.on_pagehide(_ => {
+    print_if_closed()
+    if saving.is_waiting { saving.write() }
+  })
+}
+
+fn print_if_closed() {
+  if @outing.has_closed() { rub_out() }
 }
 
 fn prefers_stillness() -> Bool { Window.matches_media("(prefers-reduced-motion: reduce)") }
