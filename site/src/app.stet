@@ -1,6 +1,8 @@
 import widgets/toasts
 import ./panel { Panel }
+import ./paint/yardage { Bolt }
 import ./printer
+import ./saving
 import ./stage { Stage }
 import ./wardrobe
 import ./workshop
@@ -8,6 +10,10 @@ import ./workshop
 // Painting a cloth can take seconds, and a tab that's closing doesn't wait for it.
 claim before printer.print(_) { wardrobe.keep(_) returned _ }
 claim before printer.reprint(_) { wardrobe.keep_count(_) returned _ }
+claim before Bolt.new(_) { saving.let_save_finish() returned _ }
+
+// Nothing goes round the save that waits to hear other tabs.
+claim never uses Storage.set except [saving.save, saving.leave, saving.take_left_steps]
 
 // Trying a count never adds a cloth to the shelf, and so never pushes one out.
 claim before wardrobe.keep(finished) { not finished.is_retry }

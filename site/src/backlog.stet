@@ -1,5 +1,6 @@
 // This tab's changes to the shelf that aren't saved yet. They're kept as changes, and not as the
 // shelf that they made, so that they can be made again on whatever another tab saves meanwhile.
+import json { Json }
 import ./cloth { Ground, Repeat }
 import ./flower { Flower }
 import ./keepsake { Keepsake }
@@ -12,6 +13,8 @@ pub type Change =
   | redye(id: Text, ground: Ground, repeat: Repeat)
   | pin(id: Text, seen: Flower?)
   | unpin(id: Text)
+
+pub Change is Json
 
 // The id of the cloth that it's about.
 fn Change.id(self) -> Str {
@@ -41,7 +44,8 @@ fn Change.make(self, edit shelf: List<Keepsake>) -> Bool {
   }
 
   match self {
-    :shelve(newest) => shelve(edit shelf, newest)
+    // Two tabs may both inherit it from one that closed.
+    :shelve(newest) => if not shelf.any(kept => kept.id == newest.id) { shelve(edit shelf, newest) }
     :wear(id) => note_wearing(edit shelf, id)
     :recount(id, flower) => recount(edit shelf, id, flower)
     :redye(id, ground, repeat) => redye(edit shelf, id, ground, repeat)
@@ -64,13 +68,17 @@ data Traits {
   last_used: Int,
 }
 
+Traits is Json
+
 fn traits_of(kept: Keepsake) -> Traits {
   Keepsake { id, ground, repeat, flower, is_pinned, last_used, .. } = kept
   Traits { id, ground, repeat, flower, is_pinned, last_used }
 }
 
 // `failed_on` is what was saved when it first didn't fit. Anything since is another tab's work.
-data Step { change: Change, failed_on: List<Traits>? = none }
+pub type Step { change: Change, failed_on: List<Traits>? = none }
+
+pub Step is Json
 
 // Whether the shelf has all that has been done to a saved cloth since the step failed.
 fn Step.spares(self, saved: Keepsake, shelf: [Keepsake]) -> Bool {
@@ -86,7 +94,9 @@ fn Step.spares(self, saved: Keepsake, shelf: [Keepsake]) -> Bool {
 
 pub type Backlog {
   saved: List<Keepsake> = [],
-  steps: List<Step> = [],
+  pub readonly steps: List<Step> = [],
+  // Whether this page has warned about any of them. Those that it inherits may have failed before.
+  has_warned: Bool = false,
   // What was last found saved, with each step made on it.
   pub readonly shelf: List<Keepsake> = [],
 }
@@ -108,13 +118,18 @@ pub fn Backlog.add(edit self, change: Change) -> Bool {
   true
 }
 
-// Makes the changes again on what's saved now. Gives up and returns those that it prevents.
-pub fn Backlog.move_onto(edit self, take saved: List<Keepsake>) -> List<Change> {
+// Makes the changes again on what's saved now, and then any that a closed tab left. Gives up and
+// returns those that the saved shelf prevents.
+pub fn Backlog.move_onto(
+  edit self,
+  take saved: List<Keepsake>,
+  inherited: [Step] = [],
+) -> List<Change> {
   claim identical(@saved, saved)
-  claim @steps.size + result.size == old @steps.size
+  claim @steps.size + result.size == old @steps.size + inherited.size
 
   var moved = Backlog { saved, shelf: saved }, lost = List<Change>()
-  for step in @steps {
+  for step in @steps + inherited {
     var trial = copy moved.shelf
     if step.change.make(edit trial) and moved.saved.all(it => step.spares(it, trial)) {
       moved.shelf = trial
@@ -124,6 +139,7 @@ pub fn Backlog.move_onto(edit self, take saved: List<Keepsake>) -> List<Change> 
     }
   }
 
+  moved.has_warned = @has_warned and inherited.is_empty() and not moved.is_empty()
   self = moved
   lost
 }
@@ -131,6 +147,7 @@ pub fn Backlog.move_onto(edit self, take saved: List<Keepsake>) -> List<Change> 
 pub fn Backlog.note_saved(edit self) {
   @saved = copy @shelf
   @steps = []
+  @has_warned = false
 }
 
 // Returns whether that calls for a warning, as the first failure does, and each new cloth or pin.
@@ -141,10 +158,12 @@ pub fn Backlog.note_failure(edit self) -> Bool {
     result
   }
 
-  untried = @steps.filter(step => step.failed_on is none)
+  must_warn = not @has_warned
+    or @steps.any(step => step.failed_on is none and step.change is :shelve(_) | :pin(_, _))
   for edit step in @steps {
     if step.failed_on is none { step.failed_on = @saved.map(traits_of) }
   }
 
-  untried.size == @steps.size or untried.any(step => step.change is :shelve(_) | :pin(_, _))
+  @has_warned = true
+  must_warn
 }

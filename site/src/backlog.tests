@@ -90,3 +90,15 @@ test "after the first failure, only a new cloth or a pin calls for another warni
 
   expect warnings == [true, false, true, false, true]
 }
+
+test "two tabs that inherit the same new cloth shelve it once, and each warns if it doesn't fit" {
+  var closed = tab_on(full_shelf(0)), first = Backlog(), second = Backlog()
+  act(edit closed, :draw, "new")
+  _ = closed.note_failure()
+  expect first.move_onto(full_shelf(0), inherited: closed.steps).is_empty()
+  expect second.move_onto(full_shelf(0), inherited: closed.steps).is_empty()
+  expect first.note_failure() and second.note_failure()
+
+  expect second.move_onto(first.shelf).is_empty()
+  expect first.shelf == closed.shelf and second.shelf == closed.shelf
+}

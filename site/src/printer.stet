@@ -49,11 +49,10 @@ pub fn lay(take new: Cloth) {
   paint()
 }
 
-// Painting can take seconds, and a tab that's closing doesn't wait for it, so saving goes first.
 pub action paint() {
   restart if running
 
-  await until not saving.is_waiting
+  await saving.let_save_finish()
   @bolt = @cloth.map(it => Bolt(it))
   @edition += 1
 }

@@ -1,16 +1,23 @@
 // Keeps the shelf in the browser's storage, which other tabs write to and which can be full.
 import browser
 import json
+import page
 import storage
 import widgets/toasts
-import ./backlog { Backlog, Change }
+import ./backlog { Backlog, Change, Step }
 import ./keepsake { Keepsake }
 
 const shelf_key = "cloths"
 
+// A page that closes before it has saved leaves its changes under a key that begins with this. If
+// the site's storage is full, the tab's own lets it say so after a reload.
+const left_prefix = "cloths.left."
+const left_areas: List<page.StorageArea> = [:local, :session]
+
 // This is only written to. Once a save has failed, its value no longer follows other tabs.
 live slot = storage.slot("cloths", List<Keepsake>(), shows_notice: false)
 live other_tabs = storage.watch(shelf_key, on.outside_change: read_again())
+live closed_tabs = storage.watch(left_prefix, on.outside_change: save())
 
 var backlog = Backlog()
 var must_warn = false
@@ -20,7 +27,10 @@ pub live keepsakes = @backlog.shelf
 // A save is waiting for the page to be idle, so nothing slow should begin.
 pub live is_waiting = save.running
 
-task open { read_again() }
+task open {
+  read_again(inherited: take_left_steps())
+  if not @backlog.is_empty() { save() }
+}
 
 task warn {
   run while @must_warn
@@ -37,8 +47,14 @@ pub fn make(change: Change) -> Bool {
   true
 }
 
-action save() {
+// Painting can take seconds, and a tab that's closing doesn't wait for it, so a save goes first.
+pub fn let_save_finish() { await until not @is_waiting }
+
+pub action save() {
   skip if running
+
+  // The shelf is never written over a copy of storage that may be out of date.
+  claim before write() { hear_other_tabs() returned _ }
 
   await hear_other_tabs()
   write()
@@ -46,15 +62,15 @@ action save() {
 
 // A tab has its own copy of storage. Other tabs' saves reach that one at a time, and wait behind
 // clicks, frames and timers. Only a task of the lowest priority is sure to come after them all.
-pub fn hear_other_tabs() {
+fn hear_other_tabs() {
   scheduler = window.scheduler else return await sleep(100ms)
   _ = await scheduler.post_task(() => {}, priority: :background) catch _ {
     panic("nothing aborts it")
   }
 }
 
-pub fn write() {
-  read_again()
+fn write() {
+  read_again(inherited: take_left_steps())
   if @backlog.is_empty() { return }
   @slot.set(@backlog.shelf)
   if not @slot.has_failed {
@@ -65,9 +81,34 @@ pub fn write() {
   }
 }
 
-fn read_again() {
+// There's no time to hear other tabs, so the shelf is left for one of them, or the next to open.
+pub fn leave() {
+  if not @is_waiting or @backlog.is_empty() { return }
+  (key, text) = ("{left_prefix}{page.uuid()}", json.encode(@backlog.steps))
+  for area in left_areas {
+    if Storage.set(area, key, text) {
+      @backlog = Backlog()
+      return
+    }
+  }
+}
+
+pub fn take_left_steps() -> List<Step> {
+  var steps = List<Step>()
+  for area in left_areas {
+    for key in Storage.keys(area).filter(it => it.starts_with(left_prefix)) {
+      text = Storage.get(area, key) else continue
+      steps.append(json.try_decode<List<Step>>(text) else continue)
+      _ = Storage.set(area, key, none)
+    }
+  }
+
+  steps
+}
+
+fn read_again(inherited: [Step] = []) {
   text = Storage.get(:local, shelf_key) else "[]"
-  lost = @backlog.move_onto(json.try_decode<List<Keepsake>>(text) else [])
+  lost = @backlog.move_onto(json.try_decode<List<Keepsake>>(text) else [], inherited: inherited)
   if @backlog.is_empty() { @must_warn = false }
   for what in Set.of(lost.filter_map(name_of)) {
     toasts.show(

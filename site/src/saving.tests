@@ -135,3 +135,13 @@ test "whatever didn't fit is saved later or said to be lost, and undoes no other
   tab.reload()
   expect swatch_labels(tab) == shown
 }
+
+test "a cloth that a closing tab leaves is saved by one that's open, and only once" {
+  set_time_limit(2m)
+  (first, second) = (open_page(), open_page())
+  choose(first, 4)
+  draw_dash(first)
+  first.close()
+  expect swatch_labels(second) == ["Wear cloth 1"] and saved_cloths(second).size == 1
+  expect second.stored_keys(:local) == ["cloths"]
+}

@@ -75,7 +75,7 @@ view Mark() {
 }
 
 fn paint_swatch(canvas: HTMLCanvasElement, kept: Keepsake) {
-  await until not saving.is_waiting
+  await saving.let_save_finish()
   cloth = kept.cloth() else return
   image = carve(cloth.motif, cloth.ground.dyes(), marigold, pixels: swatch_pixels)
   pen_for(canvas).draw_image(image, 0, 0)

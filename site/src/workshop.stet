@@ -40,7 +40,7 @@ task print_before_leaving {
   document.on_visibilitychange(_ => print_if_closed())
   window.on_pagehide(_ => {
     print_if_closed()
-    if saving.is_waiting { saving.write() }
+    saving.leave()
   })
 }
 

@@ -53,6 +53,20 @@ try {
   await check('Repeat and a reload', restyleAndReload, it => it.repeat === 'rosette')
   await busy.drag(3, dash)
   await check('A new cloth and a reload', busy.load, (_, shelf) => shelf.length === 4)
+
+  // A page that's closing can't warn that storage is full, so the one after the reload has to.
+  await other.run('location = "about:blank"')
+  await busy.run(`for (let text = "", size = 2 ** 23; size >= 1; size /= 2) {
+    try { text = localStorage.filler = text + " ".repeat(size) } catch {}
+  }`)
+  await busy.drag(3, dash)
+  await busy.load()
+  await busy.rest()
+  assert.match(await busy.run('document.body.textContent'), /couldn't be saved/)
+  await busy.run('localStorage.removeItem("filler")')
+  await busy.click('Try again')
+  await busy.rest()
+  assert.equal(JSON.parse(await busy.run('localStorage.cloths')).length, 5)
 } finally {
   await close()
 }
