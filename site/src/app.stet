@@ -18,6 +18,10 @@ claim never uses Storage.set except [saving.save, saving.leave, saving.take_left
 // Trying a count never adds a cloth to the shelf, and so never pushes one out.
 claim before wardrobe.keep(finished) { not finished.is_retry }
 
+// While a new cloth is coming, nothing restyles, pins or unpins the one before it.
+claim before wardrobe.restyle(_, _) { not workshop.outing.is_cloth_coming() }
+claim before wardrobe.toggle_pin() { not workshop.outing.is_cloth_coming() }
+
 view Page() {
   <main class="page" on.keydown.escape={workshop.rub_out()}>
     <header class="masthead dark">

@@ -403,3 +403,8 @@ pub fn Outing.has_closed(self) -> Bool {
 }
 
 pub fn Outing.is_retrying(self) -> Bool { @activity is :dyeing(drawing) and drawing.is_retry }
+
+// Whether she's riding to a new cloth, as she is once a new loop closes or a lesson begins.
+pub fn Outing.is_cloth_coming(self) -> Bool {
+  @activity is :teaching(_, _) or (@has_closed() and not @is_retrying())
+}
