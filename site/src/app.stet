@@ -8,7 +8,7 @@ import ./wardrobe
 import ./workshop
 
 // Painting a cloth can take seconds, and a tab that's closing doesn't wait for it.
-claim before printer.print(_) { wardrobe.keep(_) returned _ }
+claim before printer.print(_, _) { wardrobe.keep(_) returned _ }
 claim before printer.reprint(_) { wardrobe.keep_count(_) returned _ }
 claim before Bolt.new(_) { saving.let_save_finish() returned _ }
 

@@ -40,6 +40,9 @@ pub table Repeat | label: Str  | tile: F64 {
 
 pub Repeat is Json
 
+// What has been chosen for a cloth that isn't printed yet.
+pub data Wish { ground: Ground? = none, repeat: Repeat? = none }
+
 pub data Cloth { motif: Motif, ground: Ground, repeat: Repeat }
 
 // A large loop gets a larger repeat on the ground, or its lines would shrink to threads.

@@ -1,7 +1,7 @@
 // Ground, Repeat and Pin while she's riding to a new cloth.
 import test_tabs { BrowserTab, css, wait }
 import ./cloth { Ground, Repeat }
-import ./helpers { choose, cloth_sample, draw_dash, open_page, saved_cloths }
+import ./helpers { choose, cloth_sample, drag_through, draw_dash, open_page, saved_cloths, through }
 
 with test_tabs
 
@@ -63,4 +63,44 @@ test "a ground that's chosen during a lesson is for its cloth, and is given up w
   wait(200ms)
   expect shows_style(tab, :lagoon, :half_drop) and cloth_sample(tab) == square
   expect saved_styles(tab) == [(:lagoon, :half_drop, true)]
+}
+
+test "the last choice wins, and with no choice the cloth takes the next ground" {
+  set_time_limit(2m)
+  tab = page_with_favourite()
+  draw_dash(tab)
+  tab.click("Mirror")
+  expect shows_style(tab, :midnight, :mirror)
+  tab.press("escape")
+  draw_dash(tab)
+  for label in ["Shea", "Rosette", "Lagoon", "Half-drop"] { tab.click(label) }
+  choose(tab, 5)
+  expect saved_styles(tab)[..2] == [(:lagoon, :half_drop, false), (:midnight, :mirror, false)]
+}
+
+test "a choice isn't handed on from a lesson that another lesson or a drawing interrupts" {
+  set_time_limit(2m)
+  tab = page_with_favourite()
+  tab.click("Petals")
+  tab.click("Shea")
+  tab.click("Fans")
+  expect shows_style(tab, :midnight, :half_drop) and tab.is_disabled("Pin")
+  tab.click("Rosette")
+  draw_dash(tab)
+  tab.press("escape")
+  expect saved_styles(tab) == [(:midnight, :half_drop, false), (:lagoon, :half_drop, true)]
+}
+
+test "during a retry or an open line, Ground and Repeat restyle the cloth on the ground" {
+  set_time_limit(2m)
+  tab = page_with_favourite()
+  tab.click("Pin")
+  choose(tab, 6)
+  tab.click("Shea")
+  expect saved_styles(tab) == [(:shea, :half_drop, false)]
+  choose(tab, 1)
+  drag_through(tab, through([(-300, 0), (0, 0)]))
+  tab.pointer_up()
+  tab.click("Mirror")
+  expect saved_styles(tab) == [(:shea, :mirror, false)] and tab.is_visible("Rub it out")
 }

@@ -1,4 +1,5 @@
 // What the two of them are up to, and how the pointer and the passing of time change that.
+import ./cloth { Wish }
 import ./drawing { Drawing, retry }
 import ./flower { Flower, Motion, Times }
 import ./hand { Hand }
@@ -40,6 +41,7 @@ pub data Loop {
   flower: Flower? = none,
   // A retry changes the cloth on the ground, and makes no new one.
   is_retry: Bool = false,
+  wish: Wish = Wish {},
 }
 
 pub fn Loop.motion(self) -> Motion? { Motion { strokes: @strokes, flower: try @flower } }
@@ -51,7 +53,15 @@ pub type Outing {
   pressed: Press? = none,
   // How many times she'll ride the next line that's drawn.
   pub times: Times = 1,
+  pub readonly wish: Wish = Wish {},
 }
+  // A wish never outlasts the cloth that it was made for.
+  claim @wish == Wish {}
+    or @activity is :teaching(_, _)
+    or (@activity is :dyeing(drawing)
+      and drawing.stage == :closed
+      and not drawing.is_retry
+      and not (@pressed is some(press) and press.is_click()))
   claim @pressed is none or @activity is not :teaching(_, _)
 
 pub fn Outing.new() -> Outing { Outing { activity: stroll_after(Track(Tandem())) } }
@@ -106,6 +116,7 @@ pub fn Outing.phase(self) -> Phase {
 // An interruption returns any loop that had closed, which is printed at once. Its track is the one
 // that she was on, and the new plan begins with all that she had left of it.
 spec fn Outing.takes_over(self, before: Outing, returned: Loop?) -> Bool {
+  if @wish != Wish {} { return false }
   closed = returned else return not before.has_closed()
   @hands_over(before, closed) and not @has_closed()
 }
@@ -114,13 +125,14 @@ spec fn Outing.hands_over(self, before: Outing, closed: Loop) -> Bool {
   (was, now) = (before.ride(), @ride())
   before.has_closed()
     and closed.is_retry == before.is_retrying()
+    and closed.wish == before.wish
     and is_course_of(closed, was)
     and now.position == 0
     and now.plan.begins_with(was.plan.since(was.position))
 }
 
 spec fn Outing.carries_on(self, before: Outing, returned: Loop?) -> Bool {
-  returned is none and identical(@activity, before.activity)
+  returned is none and identical(@activity, before.activity) and @wish == before.wish
 }
 
 // A loop's track is all of a plan from where she set off, step for step.
@@ -154,6 +166,7 @@ pub fn Outing.press(edit self, place: Point) -> Loop? {
   finished = @closed_loop()
   @activity = :dyeing(Drawing(@lead_in(), place, times: @times))
   @pressed = Press(place)
+  @wish = Wish {}
   finished
 }
 
@@ -164,6 +177,7 @@ pub fn Outing.teach(edit self, lesson: Lesson, showing: Int) -> Loop? {
   finished = @closed_loop()
   @activity = :teaching(lesson, lesson.ride(@lead_in(), showing))
   @pressed = none
+  @wish = Wish {}
   finished
 }
 
@@ -217,7 +231,17 @@ pub fn Outing.choose(edit self, times: Times, on_ground: Motion?) -> Loop? {
   motion = try if finished is some(closed) { closed.motion() } else { on_ground }
   if motion.flower.times == times { return none }
   @activity = :dyeing(try retry(@lead_in(), motion, times))
+  @wish = Wish {}
   finished
+}
+
+// Whatever the new wish leaves open stays as it was.
+pub fn Outing.wish_for(edit self, new: Wish) {
+  require @is_cloth_coming()
+  claim identical(self, Outing { ..old self, wish: @wish })
+
+  if new.ground is not none { @wish.ground = new.ground }
+  if new.repeat is not none { @wish.repeat = new.repeat }
 }
 
 // Gives up a lesson, or a line that hasn't closed.
@@ -228,6 +252,7 @@ pub fn Outing.rub_out(edit self) -> Loop? {
   finished = @closed_loop()
   if @has_wet_tyres() { @activity = stroll_after(@lead_in()) }
   @pressed = none
+  @wish = Wish {}
   finished
 }
 
@@ -248,6 +273,7 @@ pub fn Outing.stop_celebrating(edit self) {
 pub fn Outing.move_to(edit self, seen: Point, pixel: F64 = 1.0) {
   claim identical(@tandem(), old @tandem())
   claim if old @has_closed() { identical(@activity, old @activity) }
+  claim @wish == old @wish
 
   // A click stays one within 12 units of its start, and only more than a click ends an open line.
   claim if old @pressed is some(press)
@@ -286,6 +312,7 @@ pub fn Outing.move_to(edit self, seen: Point, pixel: F64 = 1.0) {
 pub fn Outing.release(edit self) {
   claim identical(@tandem(), old @tandem())
   claim if old @has_closed() { identical(@activity, old @activity) }
+  claim @wish == old @wish
 
   // A click never costs an open line, and never makes a cloth.
   claim if old @is_waiting() { identical(@activity, old @activity) }
@@ -324,6 +351,8 @@ pub fn Outing.pass(edit self, seconds: F64) -> Loop? {
       and closed.is_retry == old @is_retrying()
   }
 
+  claim (if result is some(closed) { closed.wish } else { @wish }) == old @wish
+
   // A closed loop waits unchanged until it's returned, which happens only once.
   claim if old @has_closed() {
     if result is none {
@@ -358,6 +387,7 @@ pub fn Outing.pass(edit self, seconds: F64) -> Loop? {
 
   finished = try @finished_loop()
   @activity = :celebrating(lap_of_honor(@tandem()), 0.0)
+  @wish = Wish {}
   finished
 }
 
@@ -380,7 +410,10 @@ fn hurried(steps: Int, seconds: F64) -> F64 { F64(steps) * min(1.0, seconds / se
 
 fn Outing.finished_loop(self) -> Loop? {
   if @ride().steps_left() > 0 { return none }
-  if @activity is :teaching(_, ride) { return Loop { track: ride.course(), strokes: [] } }
+  if @activity is :teaching(_, ride) {
+    return Loop { track: ride.course(), strokes: [], wish: @wish }
+  }
+
   @closed_loop()
 }
 
@@ -392,6 +425,7 @@ fn Outing.closed_loop(self) -> Loop? {
       has_seam: drawing.has_seam,
       flower: drawing.flower(),
       is_retry: drawing.is_retry,
+      wish: @wish,
     }
     else => none
   }

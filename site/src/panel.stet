@@ -1,12 +1,11 @@
 // The controls beside the stage.
 import icons { Icon }
-import ./cloth { Ground, Repeat }
+import ./cloth { Ground, Repeat, Wish }
 import ./flower { most_times }
 import ./lessons { Lesson }
 import ./portrait { Portrait }
 import ./printer
 import ./shelf { Shelf }
-import ./wardrobe
 import ./workshop
 
 pub view Panel() {
@@ -50,20 +49,20 @@ view Styles() {
       <button
         class="swatch"
         aria-label={ground.label}
-        aria-pressed={printer.ground == ground}
+        aria-pressed={workshop.ground == ground}
         style.--color={ground.color}
         style.--echo={ground.echo}
         disabled={printer.cloth is none}
-        on.click={wardrobe.restyle(ground, printer.repeat)}
+        on.click={workshop.restyle(Wish { ground })}
       ></button>
     }
   </Choices>
   <Choices label="Repeat">
     for repeat in Repeat.all {
       <button
-        aria-pressed={printer.repeat == repeat}
+        aria-pressed={workshop.repeat == repeat}
         disabled={printer.cloth is none}
-        on.click={wardrobe.restyle(printer.ground, repeat)}
+        on.click={workshop.restyle(Wish { repeat })}
       >
         {repeat.label}
       </button>

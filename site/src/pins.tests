@@ -156,14 +156,15 @@ test "Pin doesn't cost an open line" {
   expect tab.is_visible("Rub it out")
 }
 
-test "while she finishes a new loop, Pin is for the cloth before it" {
+test "while she finishes a new loop, Pin waits for its cloth" {
   tab = page_with_pins([])
   tab.click("Wear cloth 3")
   draw_square(tab)
-  tab.click("Pin")
+  expect tab.is_disabled("Pin")
   wait(1s)
-  expect_pins_on(tab, [4])
-  expect not shows_pinned(tab)
+  expect_pins_on(tab, [])
+  tab.click("Pin")
+  expect_pins_on(tab, [1])
 }
 
 test "pins and the mark have room, on a laptop and on a phone" {

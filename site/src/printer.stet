@@ -1,7 +1,7 @@
 // The cloth that's on the ground, painted and ready to print wherever it's shown.
 import browser
 import widgets/toasts
-import ./cloth { Cloth, Ground, Repeat }
+import ./cloth { Cloth, Ground, Repeat, Wish }
 import ./motif { Motif }
 import ./paint/pens { blank }
 import ./paint/yardage { Bolt }
@@ -27,11 +27,14 @@ pub var dress_edition = 0
 pub live ground = @cloth?.ground else Ground.lagoon
 pub live repeat = @cloth?.repeat else Repeat.half_drop
 
-// Each new cloth is dyed on the next ground.
-pub live next_ground = if @cloth is none { @ground } else { @ground.next() }
+// Unless another is chosen, each new cloth is dyed on the next ground.
+live next_ground = if @cloth is none { @ground } else { @ground.next() }
 
-pub fn print(track: Track) {
-  lay(Cloth { motif: Motif(track), ground: @next_ground, repeat: @repeat })
+pub fn ground_for(wish: Wish) -> Ground { wish.ground else @next_ground }
+pub fn repeat_for(wish: Wish) -> Repeat { wish.repeat else @repeat }
+
+pub fn print(track: Track, wish: Wish) {
+  lay(Cloth { motif: Motif(track), ground: ground_for(wish), repeat: repeat_for(wish) })
 }
 
 pub fn reprint(track: Track) {

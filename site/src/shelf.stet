@@ -21,7 +21,7 @@ pub view Shelf() {
       <button
         aria-pressed={wardrobe.is_pinned}
         disabled={not workshop.can_pin}
-        on.click={wardrobe.toggle_pin()}
+        on.click={workshop.toggle_pin()}
       >
         <Icon name={icons.pin}/>
         "Pin"

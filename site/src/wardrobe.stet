@@ -31,7 +31,7 @@ pub fn print(finished: Loop) {
     printer.reprint(finished.track)
   } else {
     keep(finished)
-    printer.print(finished.track)
+    printer.print(finished.track, finished.wish)
   }
 }
 
@@ -54,8 +54,8 @@ pub fn keep(finished: Loop) {
   newest = Keepsake {
     id: page.uuid(),
     strokes: finished.strokes,
-    ground: printer.next_ground,
-    repeat: printer.repeat,
+    ground: printer.ground_for(finished.wish),
+    repeat: printer.repeat_for(finished.wish),
     has_seam: finished.has_seam,
     flower: finished.flower,
   }

@@ -2,6 +2,7 @@
 import browser
 import widgets/toasts
 import ./camera { Camera }
+import ./cloth { Wish }
 import ./drawing { most_steps }
 import ./flower { Times }
 import ./grandson { Grandson }
@@ -27,8 +28,13 @@ var holder: Int? = none
 pub live is_pressed = @holder is not none
 pub live times = @outing.times
 
+// Ground and Repeat are for the cloth that's coming, or else the one on the ground.
+live is_cloth_coming = @outing.is_cloth_coming()
+pub live ground = if @is_cloth_coming { printer.ground_for(@outing.wish) } else { printer.ground }
+pub live repeat = if @is_cloth_coming { printer.repeat_for(@outing.wish) } else { printer.repeat }
+
 // During a retry it isn't clear which count is meant, and a pinned cloth couldn't take the new one.
-pub live can_pin = wardrobe.is_on_shelf and not @outing.is_retrying()
+pub live can_pin = wardrobe.is_on_shelf and not @is_cloth_coming and not @outing.is_retrying()
 
 task open_with_a_lesson {
   teach(:daisies)
@@ -78,6 +84,18 @@ pub fn teach(lesson: Lesson) {
 pub fn choose(count: Times) {
   motion = if wardrobe.is_pinned { none } else { wardrobe.motion }
   if @outing.choose(count, motion) is some(finished) { print(finished) }
+}
+
+pub fn restyle(wish: Wish) {
+  if @is_cloth_coming {
+    @outing.wish_for(wish)
+  } else {
+    wardrobe.restyle(wish.ground else printer.ground, wish.repeat else printer.repeat)
+  }
+}
+
+pub fn toggle_pin() {
+  if @can_pin { wardrobe.toggle_pin() }
 }
 
 pub fn rub_out() {
