@@ -1,6 +1,7 @@
 // Serves the built page to a real Chromium, for the scripts beside this.
 import assert from 'node:assert/strict'
 import { spawn } from 'node:child_process'
+import { createHash } from 'node:crypto'
 import { EventEmitter, once } from 'node:events'
 import { mkdtemp, readFile, rm } from 'node:fs/promises'
 import { createServer } from 'node:http'
@@ -34,7 +35,7 @@ chromium.stdio[4].on('data', data => {
   const messages = (unread + data).split('\0')
   unread = messages.pop()
   for (const message of messages.map(text => JSON.parse(text))) {
-    if (message.method) events.emit(`${message.sessionId} ${message.method}`)
+    if (message.method) events.emit(`${message.sessionId} ${message.method}`, message.params)
     else awaitingReply[message.id]?.(message)
   }
 })
@@ -56,8 +57,8 @@ export const button = name => `[...document.querySelectorAll("button")]
 // Ten straight strokes, which at 12 make a cloth that takes seconds to paint.
 export const zigzag = Array.from({ length: 11 }, (_, i) => [i % 2 * 300, i * 30])
 
-// Opens a window. The stage's middle is at (790, 400), and a unit of the ground is one pixel.
-export async function openPage() {
+// Opens a window. At its usual size the stage's middle is at (790, 400), and a unit is one pixel.
+export async function openPage({ width = 1280, height = 800, density = 1 } = {}) {
   const target = { url: 'about:blank', newWindow: true }
   const { targetId } = await send(undefined, 'Target.createTarget', target)
   const { sessionId } = await send(undefined, 'Target.attachToTarget', { targetId, flatten: true })
@@ -116,11 +117,31 @@ export async function openPage() {
     await until(`${hint}.includes("daisies")`)
   }
 
-  const screen = { width: 1280, height: 800, deviceScaleFactor: 1, mobile: false }
+  const screen = { width, height, deviceScaleFactor: density, mobile: false }
   await tab('Emulation.setDeviceMetricsOverride', screen)
   await tab('Page.enable')
   await load()
   return { run, until, mouse, aimAt, click, rest, drag, escape, holdUp, load }
+}
+
+// Returns a list that gains the hash of each file that's downloaded from now on.
+export async function watchDownloads() {
+  const hashes = []
+  const downloadPath = join(profile, 'downloads')
+  events.on('undefined Browser.downloadProgress', async ({ guid, state }) => {
+    if (state !== 'completed') return
+    hashes.push(createHash('sha1').update(await readFile(join(downloadPath, guid))).digest('hex'))
+  })
+
+  const behavior = { behavior: 'allowAndName', downloadPath, eventsEnabled: true }
+  await send(undefined, 'Browser.setDownloadBehavior', behavior)
+  return hashes
+}
+
+export async function waitFor(what, isDone, seconds = 45) {
+  for (const end = Date.now() + seconds * 1000; !await isDone(); await sleep(100)) {
+    assert.ok(Date.now() < end, `there should be ${what} by now`)
+  }
 }
 
 export async function close() {

@@ -1,0 +1,31 @@
+#!/usr/bin/env node
+// Asks for a picture while the last is being made. In a page test, each is made within its click.
+import assert from 'node:assert/strict'
+import { setTimeout as sleep } from 'node:timers/promises'
+import { close, openPage, waitFor, watchDownloads } from './chromium.mjs'
+
+try {
+  const downloads = await watchDownloads()
+  const page = await openPage({ width: 1440, height: 900, density: 2 })
+  await page.drag(5, [[0, 0], [100, 0]])
+  await page.escape()
+  const save = await page.aimAt('Save as a picture')
+  const mirror = await page.aimAt('Mirror')
+
+  async function downloadsFrom(act, count) {
+    await act()
+    await waitFor(`${count} pictures`, () => downloads.length >= count)
+    return downloads.splice(0).sort()
+  }
+
+  async function pictureAfter(name) {
+    await page.click(name)
+    return (await downloadsFrom(save, 1))[0]
+  }
+
+  const pictures = [await pictureAfter('Mirror'), await pictureAfter('Half-drop')]
+  const hurry = () => Promise.all([save, mirror, save].map((click, i) => sleep(600 * i).then(click)))
+  assert.deepEqual(await downloadsFrom(hurry, 2), pictures.toSorted())
+} finally {
+  await close()
+}
