@@ -26,6 +26,23 @@ try {
   const pictures = [await pictureAfter('Mirror'), await pictureAfter('Half-drop')]
   const hurry = () => Promise.all([save, mirror, save].map((click, i) => sleep(600 * i).then(click)))
   assert.deepEqual(await downloadsFrom(hurry, 2), pictures.toSorted())
+
+  // However the cloth changes between clicks, and however fast, each gets the one that it saw.
+  await page.drag(5, [[0, 0], [60, 0]])
+  await page.escape()
+  const clicks = [save]
+  for (const name of ['Shea', 'Rosette', 'Wear cloth 2']) clicks.push(await page.aimAt(name), save)
+  const release = await page.holdUp()
+  const clicked = Promise.all(clicks.map(click => click()))
+  await sleep(200)
+  release()
+  const hurried = await downloadsFrom(() => clicked, 4)
+
+  await page.click('Wear cloth 1')
+  const calm = [pictures[0], await pictureAfter('Rosette')]
+  for (const name of ['Mirror', 'Midnight']) calm.push(await pictureAfter(name))
+  assert.equal(new Set(calm).size, 4)
+  assert.deepEqual(hurried, calm.toSorted())
 } finally {
   await close()
 }
