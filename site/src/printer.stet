@@ -13,6 +13,7 @@ const picture_pixels = 2400
 const tiles_in_picture = 2.0
 
 pub var cloth: Cloth? = none
+var cloths_laid = 0
 
 // The cloth once it's painted. Until then this is the one before it.
 pub var bolt: Bolt? = none
@@ -49,6 +50,7 @@ pub fn restyle(new_ground: Ground, new_repeat: Repeat) {
 
 pub fn lay(take new: Cloth) {
   @cloth = new
+  @cloths_laid += 1
   paint()
 }
 
@@ -66,12 +68,17 @@ pub fn sew_dress() {
   @dress_edition = @edition
 }
 
-// The picture is a whole number of tiles across, so copies of it join up.
-pub action save_picture() {
-  skip if running
+pub fn save_picture() {
+  if @cloth is some(laid) { make_picture(laid, @cloths_laid) }
+}
 
+// The picture is a whole number of tiles across, so copies of it join up.
+action make_picture(asked: Cloth, number: Int) {
+  skip if running for number
+
+  await saving.let_save_finish()
   await until not paint.running
-  saved = @bolt else return
+  saved = if number == @cloths_laid and @bolt is some(painted) { painted } else { Bolt(asked) }
   side = saved.cloth.repeat.tile * tiles_in_picture
   pen = blank(picture_pixels, picture_pixels, F64(picture_pixels) / side)
   saved.unroll(pen, point(side, side) / 2.0)
