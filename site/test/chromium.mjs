@@ -22,9 +22,16 @@ const server = createServer(async (request, response) => {
 
 const profile = await mkdtemp(join(tmpdir(), 'busy-page-'))
 const sandbox = STET_NO_BROWSER_SANDBOX === '1' ? ['--no-sandbox'] : []
+
+// A script that imports `chromium.mjs?gpu` has its canvases on a GPU, which is done in software.
+const gpu = !import.meta.url.endsWith('?gpu') ? [] : [
+  '--enable-gpu', '--use-gl=angle', '--use-angle=swiftshader', '--enable-unsafe-swiftshader',
+  '--ignore-gpu-blocklist', '--enable-gpu-rasterization', '--disable-gpu-process-crash-limit',
+]
+
 const chromium = spawn(
   CHROME_PATH ?? CHROME ?? 'chromium',
-  ['--headless', '--remote-debugging-pipe', `--user-data-dir=${profile}`, ...sandbox],
+  ['--headless', '--remote-debugging-pipe', `--user-data-dir=${profile}`, ...sandbox, ...gpu],
   { stdio: ['ignore', 'ignore', 'ignore', 'pipe', 'pipe'], timeout: 300_000 },
 )
 
@@ -48,6 +55,8 @@ async function send(sessionId, method, params) {
   assert.ifError(reply.error)
   return reply.result
 }
+
+export const resetGraphics = () => send(undefined, 'Browser.crashGpuProcess')
 
 export const hint = 'document.querySelector(".hint p")?.textContent'
 
