@@ -2,12 +2,11 @@
 // Has the browser lose and restore its canvases, as it does when a graphics driver restarts.
 import assert from 'node:assert/strict'
 import { setTimeout as sleep } from 'node:timers/promises'
-import { close, openPage, resetGraphics, waitFor, watchDownloads } from './chromium.mjs?gpu'
+import { button, close, openPage, resetGraphics, waitFor, watchDownloads } from './chromium.mjs?gpu'
 
 try {
   const downloads = await watchDownloads()
   const page = await openPage()
-  await page.run('restored = 0; addEventListener("contextrestored", () => restored++, true)')
 
   // A small copy of each canvas on the page.
   const look = () => page.run(`[...document.querySelectorAll("canvas")].map(canvas => {
@@ -36,10 +35,16 @@ try {
     return downloads.pop()
   }
 
-  async function expectToComeBack(canvases) {
-    await page.run('restored = 0')
+  // `meanwhile` is run once the graphics have gone, which the page may not have heard yet.
+  async function expectToComeBack(canvases, meanwhile = () => {}) {
+    await page.run('isRestored = false; addEventListener("contextrestored", () => isRestored = true, true)')
+    const release = await page.holdUp()
     await resetGraphics()
-    await waitFor('restored canvases', () => page.run('restored > 0'))
+    const done = meanwhile()
+    await sleep(200)
+    release()
+    await done
+    await waitFor('restored canvases', () => page.run('isRestored'))
     await waitFor('all that was painted', () => looksLike(canvases))
   }
 
@@ -50,6 +55,24 @@ try {
   assert.equal(canvases.filter(bytes => bytes.some(byte => byte > 0)).length, 4)
   await expectToComeBack(canvases)
   assert.equal(await picture(), right)
+
+  // A picture that's asked for before it has all come back is right, or is said to have failed.
+  const save = await page.aimAt('Save as a picture')
+  const failure = '[...document.querySelectorAll(".toast")].find(it => it.textContent.includes("be made"))'
+  for (const event of [null, 'contextlost', 'contextrestored']) {
+    if (event) await page.run(`addEventListener("${event}", () => ${button('Save as a picture')}.click(), { capture: true, once: true })`)
+    await expectToComeBack(canvases, event ? undefined : save)
+    await waitFor('a picture or a message', async () => downloads.length > 0 || page.run(`!!${failure}`))
+    for (const hash of downloads.splice(0)) assert.equal(hash, right)
+    await page.run(`${failure}?.querySelector("button").click()`)
+    await page.until(`!${failure}`)
+  }
+
+  // A cloth that's painted as the graphics go comes back too, and so does a page with no cloth.
+  await expectToComeBack(canvases, await page.aimAt('Lagoon'))
+  await page.load()
+  await page.escape()
+  await expectToComeBack(await lookWhenStill())
 } finally {
   await close()
 }
