@@ -2,6 +2,7 @@
 import browser
 import ./art/figure { Figure }
 import ./art/standing
+import ./graphics
 import ./paint/figures { paint_backing, paint_figures }
 import ./paint/pens { viewport_of, wiped }
 import ./printer
@@ -11,7 +12,7 @@ pub view Portrait() {
   var frame = Viewport { width: 0.0, height: 0.0 }
 
   task paint {
-    restart on printer.dress_edition, @frame
+    restart on printer.dress_edition, @frame, graphics.recoveries
 
     await next_draw()
     pen = wiped(document.element("canvas#portrait"), @frame)

@@ -2,8 +2,9 @@
 import browser
 import widgets/toasts
 import ./cloth { Cloth, Ground, Repeat, Wish }
+import ./graphics
 import ./motif { Motif }
-import ./paint/pens { blank }
+import ./paint/pens { blank, is_corner_painted }
 import ./paint/yardage { Bolt }
 import ./plane { point }
 import ./saving
@@ -62,6 +63,12 @@ pub action paint() {
   @edition += 1
 }
 
+task paint_after_reset {
+  restart on graphics.recoveries
+
+  if @bolt is not none { paint() }
+}
+
 pub fn sew_dress() {
   if @dress_edition == @edition { return }
   @dress = @bolt?.dress_length()
@@ -78,13 +85,20 @@ action make_picture(asked: Cloth, number: Int) {
 
   await saving.let_save_finish()
   await until not paint.running
-  saved = if number == @cloths_laid and @bolt is some(painted) { painted } else { Bolt(asked) }
+  saved = if number == @cloths_laid and @bolt is some(painted) and painted.is_intact() {
+    painted
+  } else {
+    Bolt(asked)
+  }
+
   side = saved.cloth.repeat.tile * tiles_in_picture
   pen = blank(picture_pixels, picture_pixels, F64(picture_pixels) / side)
   saved.unroll(pen, point(side, side) / 2.0)
-  if await pen.canvas.blob("image/png") is some(picture) {
+  made = await pen.canvas.blob("image/png")
+  if made is some(picture) and saved.is_intact() and is_corner_painted(pen) {
     Files.download(File([picture], "grandmothers-cloth.png", type: "image/png"))
   } else {
-    toasts.show("The picture couldn't be made.", kind: :error)
+    // This stays, since painting the page again could take as long as a toast lasts.
+    toasts.show("The picture couldn't be made.", kind: :error, duration: 0s)
   }
 }

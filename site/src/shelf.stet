@@ -2,6 +2,7 @@
 import browser
 import icons { Icon }
 import ./colors { marigold }
+import ./graphics
 import ./keepsake { Keepsake }
 import ./paint/block { carve }
 import ./paint/pens { pen_for }
@@ -44,7 +45,7 @@ pub view Shelf() {
           on.click={workshop.wear(kept.id)}
         >
           <canvas
-            key="{kept.ground.name} {kept.flower?.times else 1}"
+            key="{kept.ground.name} {kept.flower?.times else 1} {graphics.recoveries}"
             aria-hidden="true"
             width={swatch_pixels}
             height={swatch_pixels}

@@ -1,5 +1,6 @@
 // The ground that they ride on: its canvases, its pointer and its frames.
 import browser
+import ./graphics
 import ./hint { Hint }
 import ./paint/pens { viewport_of, wiped }
 import ./paint/scene { paint_scene }
@@ -26,6 +27,7 @@ data Look {
   is_waiting: Bool,
   tip_of_motion: Point?,
   dress_edition: Int,
+  recoveries: Int,
 }
 
 var viewport = Viewport { width: 0.0, height: 0.0 }
@@ -128,6 +130,7 @@ fn has_settled(seconds: F64) -> Bool {
     is_waiting: workshop.outing.is_waiting(),
     tip_of_motion: workshop.outing.tip_of_motion(),
     dress_edition: printer.dress_edition,
+    recoveries: graphics.recoveries,
   }
 
   @unchanged_for = if @last_look == look { @unchanged_for + seconds } else { 0.0 }

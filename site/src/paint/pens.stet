@@ -45,6 +45,9 @@ pub fn blank(width: Int, height: Int, scale: F64) -> Pen {
   pen
 }
 
+// Whether there's paint at the canvas's top left corner.
+pub fn is_corner_painted(pen: Pen) -> Bool { pen.get_image_data(0, 0, 1, 1).data.list()[3] > 0 }
+
 pub fn path_through(places: [Point]) -> Path2D {
   path = Path2D()
   for place in places { path.line_to(place.x, place.y) }

@@ -2,10 +2,11 @@
 import browser
 import ../cloth { Cloth, Stamp, plate_color }
 import ../colors { marigold, wax }
+import ../graphics
 import ../plane { Point, point }
 import ../printing { eased }
 import ./block { as_ridden, carve, move_onto, press }
-import ./pens { Pen, blank, circle, path_through, thinned, tiled }
+import ./pens { Pen, blank, circle, is_corner_painted, path_through, thinned, tiled }
 import ./plate { cast_plate }
 import ./ripples { dyed_ground }
 
@@ -23,6 +24,7 @@ pub type Bolt {
   ground: CanvasPattern,
   // A motif with an empty middle holds a small copy of itself, which is this share of its size.
   heart: F64?,
+  losses_before: Int,
 }
 
 pub fn Bolt.new(cloth: Cloth) -> Bolt {
@@ -36,7 +38,16 @@ pub fn Bolt.new(cloth: Cloth) -> Bolt {
     accent_plate: cast_plate(cloth.motif, plate_color(cloth.ground, true)),
     ground: dyed_ground(cloth),
     heart: if room > 0.12 { room } else { none },
+    losses_before: graphics.losses,
   }
+}
+
+// Whether its paint is still there. The page only hears of a loss some time after it.
+pub fn Bolt.is_intact(self) -> Bool {
+  pen = blank(1, 1, 1.0)
+  pen.fill_style = @ground
+  pen.fill_rect(-1, -1, 2, 2)
+  @losses_before == graphics.losses and is_corner_painted(pen)
 }
 
 // Shows the motif where it was ridden, with the dye this share of the way from her track to his.
