@@ -15,12 +15,16 @@ const left_prefix = "cloths.left."
 const left_areas: List<page.StorageArea> = [:local, :session]
 
 // This is only written to. Once a save has failed, its value no longer follows other tabs.
-live slot = storage.slot("cloths", List<Keepsake>(), shows_notice: false)
+live slot = storage.slot(shelf_key, List<Keepsake>(), shows_notice: false)
 live other_tabs = storage.watch(shelf_key, on.outside_change: read_again())
 live closed_tabs = storage.watch(left_prefix, on.outside_change: save())
 
 var backlog = Backlog()
 var must_warn = false
+
+// The saved text that the backlog stands on. Decoding it again would hold a save up, and so give
+// another tab longer to clash with it.
+var last_read: Text? = none
 
 pub live keepsakes = @backlog.shelf
 
@@ -75,6 +79,7 @@ fn write() {
   @slot.set(@backlog.shelf)
   if not @slot.has_failed {
     @backlog.note_saved()
+    @last_read = Storage.get(:local, shelf_key)
     @must_warn = false
   } else if @backlog.note_failure() {
     @must_warn = true
@@ -88,6 +93,7 @@ pub fn leave() {
   for area in left_areas {
     if Storage.set(area, key, text) {
       @backlog = Backlog()
+      @last_read = none
       return
     }
   }
@@ -108,6 +114,8 @@ pub fn take_left_steps() -> List<Step> {
 
 fn read_again(inherited: [Step] = []) {
   text = Storage.get(:local, shelf_key) else "[]"
+  if @last_read == text and inherited.is_empty() { return }
+  @last_read = text
   lost = @backlog.move_onto(json.try_decode<List<Keepsake>>(text) else [], inherited: inherited)
   if @backlog.is_empty() { @must_warn = false }
   for what in Set.of(lost.filter_map(name_of)) {
