@@ -129,8 +129,10 @@ pub fn Backlog.move_onto(
   claim @steps.size + result.size == old @steps.size + inherited.size
 
   var moved = Backlog { saved, shelf: saved }, lost = List<Change>()
-  for step in @steps + inherited {
+  steps = @steps + inherited
+  for i, step in steps {
     var trial = copy moved.shelf
+    if step.change is :shelve(_) { spare_worn(edit trial, steps[i + 1..]) }
     if step.change.make(edit trial) and moved.saved.all(it => step.spares(it, trial)) {
       moved.shelf = trial
       moved.steps.push(step)
@@ -142,6 +144,15 @@ pub fn Backlog.move_onto(
   moved.has_warned = @has_warned and inherited.is_empty() and not moved.is_empty()
   self = moved
   lost
+}
+
+// Another tab may have moved the mark onto a cloth that a later step wears, and perhaps pins.
+fn spare_worn(edit shelf: List<Keepsake>, later: [Step]) {
+  for _ in 0..shelf.size {
+    marked = copy shelf[next_to_go(shelf) else return].id
+    if not later.any(step => step.change == :wear(marked)) { return }
+    note_wearing(edit shelf, marked)
+  }
 }
 
 pub fn Backlog.note_saved(edit self) {

@@ -102,3 +102,15 @@ test "two tabs that inherit the same new cloth shelve it once, and each warns if
   expect second.move_onto(first.shelf).is_empty()
   expect first.shelf == closed.shelf and second.shelf == closed.shelf
 }
+
+test "a cloth that didn't fit spares one that was pinned after it, if another tab moves the mark" {
+  var mine = tab_on(full_shelf(0)), theirs = tab_on(full_shelf(0))
+  for what in [Act.draw, :wear(1), :toggle(1)] {
+    act(edit mine, what, "new")
+    _ = mine.note_failure()
+  }
+
+  act(edit theirs, :wear(0), "")
+  expect mine.move_onto(theirs.shelf).is_empty()
+  expect find(mine.shelf, "1")?.is_pinned == true and find(mine.shelf, "2") is none
+}
