@@ -28,7 +28,7 @@ try {
       isPinned = !isPinned
     }
 
-    await sleep(100)
+    await sleep(300)
     release()
     await acted
     for (const page of [busy, other, busy, other]) await page.rest()

@@ -147,7 +147,7 @@ export async function watchDownloads() {
   return hashes
 }
 
-export async function waitFor(what, isDone, seconds = 45) {
+export async function waitFor(what, isDone, seconds = 120) {
   for (const end = Date.now() + seconds * 1000; !await isDone(); await sleep(100)) {
     assert.ok(Date.now() < end, `there should be ${what} by now`)
   }

@@ -3,7 +3,7 @@
 // browser's storage, which falls behind while it's busy. In a page test it never does.
 import assert from 'node:assert/strict'
 import { setTimeout as sleep } from 'node:timers/promises'
-import { close, hint, openPage, zigzag } from './chromium.mjs'
+import { close, openPage, zigzag } from './chromium.mjs'
 
 const dash = [[0, 0], [100, 0]]
 
@@ -38,9 +38,7 @@ try {
   for (const name of ['Shea', 'Midnight', 'Saffron', 'Shea']) grounds.push(await a.aimAt(name))
   await pin()
   await b.drag(5, dash)
-  await sleep(2000)
-  await Promise.all(grounds.map(click => click()))
-  await b.until(`!${hint}.includes("riding")`)
+  await Promise.all([...grounds.map((click, i) => sleep(100 * i).then(click)), sleep(600).then(b.escape)])
   await expectShelf([[5, 'midnight', false], [12, 'shea', false], [4, 'lagoon', true]])
 } finally {
   await close()
