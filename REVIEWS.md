@@ -1,5 +1,8 @@
 # Reviews
 
+Bugs 1 to 4 have since been fixed. So have the questions about Pin and Ground while she rides, and
+about reporting a failed save. The owner has left the others as they are.
+
 ## 2027-01-08, after pins (at 199f615)
 
 Two bugs, both of which lose saved work and need two tabs. In one tab, with room to save, I found
