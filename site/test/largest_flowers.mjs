@@ -5,12 +5,13 @@ import assert from 'node:assert/strict'
 import { close, hint, openPage } from './chromium.mjs'
 
 try {
-  const { run, until, mouse } = await openPage()
+  const { run, until, mouse, rest } = await openPage()
   const choose = times => run(`document.querySelectorAll(".times button")[${times - 1}].click()`)
 
   async function savedCounts() {
     await until(`${hint}.includes("riding")`)
     await until(`!${hint}.includes("riding")`)
+    await rest()
     return JSON.parse(await run('localStorage.cloths')).map(cloth => cloth.flower.times)
   }
 
@@ -37,6 +38,7 @@ try {
   await choose(12)
   await until(`${hint}.includes("12 times")`)
   assert.match(await run(hint), /^Press, draw one motion/)
+  await rest()
   const shelf = JSON.parse(await run('localStorage.cloths'))
   assert.deepEqual(shelf.map(cloth => [cloth.flower.times, cloth.is_pinned]), [[3, true], [12, false]])
 } finally {
