@@ -133,7 +133,13 @@ fn pass(seconds: F64, may_ride: Bool = true) {
 fn print(finished: Loop) {
   wardrobe.print(finished)
   @grandson.take_credit()
-  if finished.track.steps.size >= most_steps {
-    toasts.show("The dye ran out, so she printed what she had ridden.")
-  }
+  if finished.track.steps.size >= most_steps { say_dye_ran_out() }
+}
+
+// Painting so long a cloth would use up the toast's time.
+action say_dye_ran_out() {
+  overlap if running
+
+  await until not printer.paint.running
+  toasts.show("The dye ran out, so she printed what she had ridden.")
 }

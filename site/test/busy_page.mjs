@@ -7,14 +7,14 @@ import { close, hint, openPage } from './chromium.mjs'
 
 // Returns what the page saved for a loop through those places, which are in the window's pixels.
 async function drawWhileBusy(path) {
-  const { run, until, mouse, rest } = await openPage()
+  const { run, until, mouse, letSave } = await openPage()
   await mouse('mousePressed', path[0])
   const busy = run('for (const end = Date.now() + 2000; Date.now() < end;);')
   await sleep(200)
   await Promise.all([busy, ...path.map(place => mouse('mouseMoved', place))])
   await mouse('mouseReleased', path.at(-1))
   await until(`!${hint}.includes("Come back")`)
-  await rest()
+  await letSave()
   return JSON.parse(await run('localStorage.cloths') ?? '[]')
 }
 

@@ -95,6 +95,9 @@ export async function openPage({ width = 1280, height = 800, density = 1 } = {})
   // Waits until the page has nothing left to do.
   const rest = () => run('new Promise(done => requestAnimationFrame(() => requestIdleCallback(done))).then(() => {})')
 
+  // Waits for any save that has begun, whose task is ahead of this one.
+  const letSave = () => run('scheduler.postTask(() => {}, { priority: "background" })')
+
   // The places are on the ground. She's still riding when this returns.
   async function drag(times, places) {
     if (await run(`${button(`${times}`)}.ariaPressed`) !== 'true') await click(`${times}`)
@@ -130,7 +133,7 @@ export async function openPage({ width = 1280, height = 800, density = 1 } = {})
   await tab('Emulation.setDeviceMetricsOverride', screen)
   await tab('Page.enable')
   await load()
-  return { run, until, mouse, aimAt, click, rest, drag, escape, holdUp, load }
+  return { run, until, mouse, aimAt, click, rest, letSave, drag, escape, holdUp, load }
 }
 
 // Returns a list that gains the hash of each file that's downloaded from now on.

@@ -5,13 +5,13 @@ import assert from 'node:assert/strict'
 import { close, hint, openPage } from './chromium.mjs'
 
 try {
-  const { run, until, mouse, rest } = await openPage()
+  const { run, until, mouse, letSave } = await openPage()
   const choose = times => run(`document.querySelectorAll(".times button")[${times - 1}].click()`)
 
   async function savedCounts() {
     await until(`${hint}.includes("riding")`)
     await until(`!${hint}.includes("riding")`)
-    await rest()
+    await letSave()
     return JSON.parse(await run('localStorage.cloths')).map(cloth => cloth.flower.times)
   }
 
@@ -38,7 +38,7 @@ try {
   await choose(12)
   await until(`${hint}.includes("12 times")`)
   assert.match(await run(hint), /^Press, draw one motion/)
-  await rest()
+  await letSave()
   const shelf = JSON.parse(await run('localStorage.cloths'))
   assert.deepEqual(shelf.map(cloth => [cloth.flower.times, cloth.is_pinned]), [[3, true], [12, false]])
 } finally {
