@@ -1,12 +1,10 @@
 import ./flower { Times }
-import ./plane { point }
+import ./helpers { flower_of }
 
 // Cloths 0 to 11 are on the shelf to begin with, and 0 is marked.
 type Number = Int where 0 <= it < 3
 type Act = draw | wear(Number) | count(Number, Times) | dye(Number, Ground) | toggle(Number)
 type Pins = Int where 0 <= it <= 9
-
-fn flower_of(times: Times) -> Flower { Flower { times, let_go_at: point(100.0, 0.0) } }
 
 fn cloth_named(id: Str) -> Keepsake {
   Keepsake { id, strokes: [], ground: :shea, repeat: :mirror, flower: flower_of(4) }

@@ -3,7 +3,7 @@ import json
 import math { tau }
 import test_tabs { BrowserTab, TestColor, css, open_tab, wait }
 import ./colors { indigo, marigold, red }
-import ./flower { Times }
+import ./flower { Flower, Times }
 import ./keepsake { Keepsake }
 import ./outing { Loop, Outing }
 import ./plane { Point, distance, point, polar }
@@ -169,6 +169,14 @@ pub fn saved_cloths(tab: BrowserTab) -> List<Keepsake> {
     else panic("it should be readable")
 }
 
+// Each saved cloth, newest first, as in "4 on Lagoon in Half-drop, pinned". A plain loop is at 1.
+pub fn saved_shelf(tab: BrowserTab) -> List<Text> {
+  saved_cloths(tab).map(kept => {
+    pin = if kept.is_pinned { ", pinned" } else { "" }
+    "{kept.flower?.times else 1} on {kept.ground.label} in {kept.repeat.label}{pin}"
+  })
+}
+
 pub fn saved_ids(tab: BrowserTab) -> List<Text> { saved_cloths(tab).map(kept => copy kept.id) }
 
 // Cloth 1 is the newest.
@@ -194,3 +202,21 @@ pub fn draw_dash(tab: BrowserTab, length: Int = 100) {
   drag_through(tab, through([(0, 0), (length, 0)]))
   tab.pointer_up()
 }
+
+// Draws a dash at 4, and prints it without waiting for her.
+pub fn print_flower(tab: BrowserTab, length: Int = 100) {
+  choose(tab, 4)
+  draw_dash(tab, length: length)
+  tab.press("escape")
+}
+
+// The cloth on the ground is a flower at 4, on Lagoon in Half-drop. The shelf has that many others.
+pub fn page_with_flower(others: Int = 0) -> BrowserTab {
+  tab = open_page()
+  tab.store(:local, "cloths", saved_triangles(others, 90.0))
+  print_flower(tab)
+  tab
+}
+
+// What's saved for a dash of 100, besides its stroke.
+pub fn flower_of(times: Times) -> Flower { Flower { times, let_go_at: point(100.0, 0.0) } }

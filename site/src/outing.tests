@@ -130,7 +130,7 @@ fn watch(edit outing: Outing, seconds: F64) -> List<Tandem> {
   seen
 }
 
-const square = Motion {
+const dash_at_four = Motion {
   strokes: [[point(0.0, 0.0), point(100.0, 0.0)]],
   flower: Flower { times: 4, let_go_at: point(100.0, 0.0) },
 }
@@ -152,7 +152,7 @@ fn film(events: [Event]) -> List<Tandem> {
       }
       :lesson(lesson) => _ = outing.teach(lesson, 0)
       :rub_out => _ = outing.rub_out()
-      :choose(times) => _ = outing.choose(times, square)
+      :choose(times) => _ = outing.choose(times, dash_at_four)
       :pause(pause) => seen.append(watch(edit outing, pause.seconds))
     }
 

@@ -1,16 +1,10 @@
 // What reaches the browser's storage when it's full, and when other tabs are saving too.
 import json
 import test_tabs { BrowserTab, css, wait }
-import ./helpers { choose, draw_dash, open_page, saved_cloths, saved_triangles }
+import ./helpers { choose, draw_dash, open_page, print_flower, saved_cloths, saved_triangles }
 import ./keepsake { Keepsake }
 
 with test_tabs
-
-fn print_flower(tab: BrowserTab, length: Int) {
-  choose(tab, 4)
-  draw_dash(tab, length: length)
-  tab.press("escape")
-}
 
 fn is_warning(tab: BrowserTab) -> Bool { tab.has_text(css("body"), "couldn't be saved") }
 
@@ -30,16 +24,16 @@ fn swatch_labels(tab: BrowserTab) -> List<Text> {
 test "after a save has failed and another tab has saved, this tab still saves" {
   set_time_limit(3m)
   first = open_page()
-  print_flower(first, 100)
+  print_flower(first)
   second = open_page()
   second.click("Wear cloth 1")
   first.set_storage_full(true)
-  print_flower(first, 150)
+  print_flower(first, length: 150)
   dismiss_warning(first)
 
   first.set_storage_full(false)
   second.click("Pin")
-  print_flower(first, 60)
+  print_flower(first, length: 60)
   first.click("Pin")
   labels: List<Text> = ["Wear cloth 1, pinned", "Wear cloth 2", "Wear cloth 3, pinned"]
   expect swatch_labels(first) == labels and swatch_labels(second) == labels
@@ -53,15 +47,15 @@ test "each cloth or pin that doesn't fit brings the warning back, and all are sa
   set_time_limit(3m)
   tab = open_page()
   tab.set_storage_full(true)
-  print_flower(tab, 100)
+  print_flower(tab)
   dismiss_warning(tab)
-  print_flower(tab, 100)
+  print_flower(tab)
   dismiss_warning(tab)
   tab.click("Pin")
   expect is_warning(tab)
 
   tab.set_storage_full(false)
-  print_flower(tab, 100)
+  print_flower(tab)
   wait(500ms)
   expect not is_warning(tab)
   tab.reload()
@@ -102,7 +96,7 @@ test "whatever didn't fit is saved later or said to be lost, and undoes no other
   tab.click("Wear cloth 1")
   tab.set_storage_full(true)
   match mine {
-    :draw => print_flower(tab, 100)
+    :draw => print_flower(tab)
     :pin => tab.click("Pin")
     :dye => tab.click("Saffron")
   }

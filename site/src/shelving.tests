@@ -1,7 +1,5 @@
 import ./flower { Times }
-import ./plane { point }
-
-fn flower_of(times: Times) -> Flower { Flower { times, let_go_at: point(100.0, 0.0) } }
+import ./helpers { flower_of }
 
 fn draw(edit shelf: List<Keepsake>, id: Str) {
   shelve(edit shelf, Keepsake {

@@ -3,7 +3,8 @@ import test_tabs { css, role, wait }
 import ./colors { red }
 import ./helpers {
   choose, chosen_times, cloth_sample, color_on, drag_through, draw_dash, expect_to_visit, move_to,
-  open_page, pixel_on, pixel_circle, saved_cloths, saved_track, saved_triangles, zigzag,
+  open_page, page_with_flower, pixel_circle, pixel_on, saved_cloths, saved_track, saved_triangles,
+  zigzag,
 }
 import ./plane { point }
 
@@ -113,7 +114,7 @@ test "lessons and other cloths ignore Times, and leave it alone" {
   expect chosen_times(tab) == ["7"]
 }
 
-test "a faint guide shows the other three sides of a square, and is never printed" {
+test "a faint guide shows the other three sides of a flower at 4, and is never printed" {
   set_time_limit(3m)
   tab = open_page()
   choose(tab, 4)
@@ -150,10 +151,7 @@ test "the guide follows a move that's too small to steer her, though she has lon
 
 test "choosing 6 while she waits makes a new cloth of the open line, and leaves the last alone" {
   set_time_limit(2m)
-  tab = open_page()
-  choose(tab, 4)
-  draw_dash(tab)
-  tab.press("escape")
+  tab = page_with_flower()
   before = saved_cloths(tab)
 
   choose(tab, 1)
