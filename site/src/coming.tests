@@ -2,7 +2,8 @@
 import test_tabs { BrowserTab, css, wait }
 import ./cloth { Ground, Repeat }
 import ./helpers {
-  choose, cloth_sample, drag_through, draw_dash, page_with_flower, saved_shelf, through,
+  choose, cloth_sample, drag_through, draw_dash, expect_mark_on, page_with_flower, page_with_loops,
+  print_flower, saved_ids, saved_shelf, through,
 }
 
 with test_tabs
@@ -94,4 +95,59 @@ test "during a retry or an open line, Ground and Repeat restyle the cloth on the
   tab.pointer_up()
   tab.click("Mirror")
   expect saved_shelf(tab) == ["6 on Shea in Mirror"] and tab.is_visible("Rub it out")
+}
+
+test "each new cloth takes the next ground, and the sixth is on the first again" {
+  set_time_limit(3m)
+  tab = page_with_loops(0)
+  for _ in 0..6 { print_flower(tab) }
+  grounds = ["Lagoon", "Midnight", "Hibiscus", "Saffron", "Shea", "Lagoon"]
+  expect saved_shelf(tab).reversed() == grounds.map(ground => "4 on {ground} in Half-drop")
+}
+
+test "a flower keeps the style that was chosen for it when it's ridden at another count" {
+  set_time_limit(2m)
+  tab = page_with_flower()
+  draw_dash(tab)
+  for label in ["Saffron", "Mirror", "6"] { tab.click(label) }
+  expect saved_shelf(tab) == ["4 on Saffron in Mirror", "4 on Lagoon in Half-drop"]
+  expect tab.is_disabled("Pin")
+
+  wait(5s)
+  expect saved_shelf(tab) == ["6 on Saffron in Mirror", "4 on Lagoon in Half-drop"]
+  expect not tab.is_disabled("Pin")
+}
+
+test "Ground is for the last cloth while she waits, and for the new one once a count closes it" {
+  set_time_limit(2m)
+  tab = page_with_flower()
+  choose(tab, 1)
+  draw_dash(tab)
+  for label in ["Shea", "6", "Hibiscus"] { tab.click(label) }
+  wait(5s)
+  expect saved_shelf(tab) == ["6 on Hibiscus in Half-drop", "4 on Shea in Half-drop"]
+}
+
+test "a flower keeps its chosen ground if a cloth is worn as she rides, marked or not" {
+  set_time_limit(3m)
+  tab = page_with_loops(12)
+  before = saved_ids(tab)
+  expect_mark_on(tab, 12)
+  tab.click("Wear cloth 1")
+  choose(tab, 4)
+  draw_dash(tab)
+  tab.click("Saffron")
+  if each(true, false) {
+    tab.click("Wear cloth 12")
+    expect tab.has_text(css(".hint p"), "She's riding") and tab.is_disabled("Pin")
+    expect saved_ids(tab) == before
+    wait(5s)
+    expect saved_ids(tab)[1..] == before[..10] + before[11..]
+  } else {
+    tab.click("Wear cloth 5")
+    expect saved_ids(tab)[1..] == before[..11]
+  }
+
+  expect saved_shelf(tab)[0] == "4 on Saffron in Mirror"
+  expect saved_shelf(tab)[1..].all(cloth => cloth == "1 on Shea in Mirror")
 }

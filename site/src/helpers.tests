@@ -210,10 +210,17 @@ pub fn print_flower(tab: BrowserTab, length: Int = 100) {
   tab.press("escape")
 }
 
+// The opening lesson has been given up, and the shelf has that many loops on Shea in Mirror.
+pub fn page_with_loops(count: Int) -> BrowserTab {
+  tab = open_page()
+  if count > 0 { tab.store(:local, "cloths", saved_triangles(count, 90.0)) }
+  tab.press("escape")
+  tab
+}
+
 // The cloth on the ground is a flower at 4, on Lagoon in Half-drop. The shelf has that many others.
 pub fn page_with_flower(others: Int = 0) -> BrowserTab {
-  tab = open_page()
-  tab.store(:local, "cloths", saved_triangles(others, 90.0))
+  tab = page_with_loops(others)
   print_flower(tab)
   tab
 }

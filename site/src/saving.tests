@@ -1,7 +1,10 @@
 // What reaches the browser's storage when it's full, and when other tabs are saving too.
 import json
 import test_tabs { BrowserTab, css, wait }
-import ./helpers { choose, draw_dash, open_page, print_flower, saved_cloths, saved_triangles }
+import ./helpers {
+  choose, draw_dash, open_page, page_with_flower, page_with_loops, print_flower, saved_cloths,
+  saved_shelf, saved_triangles,
+}
 import ./keepsake { Keepsake }
 
 with test_tabs
@@ -60,6 +63,21 @@ test "each cloth or pin that doesn't fit brings the warning back, and all are sa
   expect not is_warning(tab)
   tab.reload()
   expect swatch_labels(tab) == ["Wear cloth 1", "Wear cloth 2, pinned", "Wear cloth 3"]
+}
+
+test "Try again warns again while storage is full, and saves once there's room" {
+  set_time_limit(2m)
+  tab = page_with_loops(0)
+  tab.set_storage_full(true)
+  print_flower(tab)
+  tab.click("Try again")
+  wait(1s)
+  expect is_warning(tab) and tab.stored_keys(:local).is_empty()
+
+  tab.set_storage_full(false)
+  tab.click("Try again")
+  wait(500ms)
+  expect not is_warning(tab) and saved_shelf(tab) == ["4 on Lagoon in Half-drop"]
 }
 
 // These are done to a full shelf, whose first cloth this tab is wearing and whose last is marked.
@@ -138,4 +156,30 @@ test "a cloth that a closing tab leaves is saved by one that's open, and only on
   first.close()
   expect swatch_labels(second) == ["Wear cloth 1"] and saved_cloths(second).size == 1
   expect second.stored_keys(:local) == ["cloths"]
+}
+
+test "a cloth that the only tab leaves is saved, in its chosen style, by the next to open" {
+  set_time_limit(2m)
+  tab = page_with_flower()
+  draw_dash(tab, length: 150)
+  tab.click("Saffron")
+  tab.close()
+
+  next = open_page()
+  expect saved_shelf(next) == ["4 on Saffron in Half-drop", "4 on Lagoon in Half-drop"]
+  expect next.stored_keys(:local) == ["cloths"]
+}
+
+test "a shelf with an unreadable cloth opens empty, and the next save sets its text aside" {
+  set_time_limit(2m)
+  tab = page_with_flower()
+  print_flower(tab)
+  unreadable = (tab.stored(:local, "cloths") else "").replace("midnight", "plaid")
+  tab.store(:local, "cloths", unreadable)
+  tab.reload()
+  expect swatch_labels(tab).is_empty()
+
+  print_flower(tab)
+  expect saved_shelf(tab) == ["4 on Lagoon in Half-drop"]
+  expect tab.stored(:local, "cloths.unread") == unreadable
 }
