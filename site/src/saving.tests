@@ -183,3 +183,42 @@ test "a shelf with an unreadable cloth opens empty, and the next save sets its t
   expect saved_shelf(tab) == ["4 on Lagoon in Half-drop"]
   expect tab.stored(:local, "cloths.unread") == unreadable
 }
+
+// Browsers hold text in these forms, so they're spelt out and not made from the types.
+const shelf_before: List<Text> = [
+  `[{"id":"old","strokes":[[{"x":0,"y":0},{"x":100,"y":0}]],"ground":"shea","repeat":"mirror",`,
+  `"has_seam":false,"last_used":0,"flower":{"times":4,"let_go_at":{"x":100,"y":0}},`,
+  `"is_pinned":false}]`,
+]
+
+const changes_left: List<Text> = [
+  `[{"change":{"redye":["old","lagoon","mirror"]},"failed_on":[{"id":"old","ground":"shea",`,
+  `"repeat":"mirror","flower":{"times":4,"let_go_at":{"x":100,"y":0}},"is_pinned":false,`,
+  `"last_used":0}]},`,
+  `{"change":{"wear":"old"}},`,
+  `{"change":{"recount":["old",{"times":5,"let_go_at":{"x":100,"y":0}}]}},`,
+  `{"change":{"pin":["old",null]}},`,
+  `{"change":{"unpin":"old"}},`,
+  `{"change":{"shelve":{"id":"new","strokes":[[{"x":0,"y":0},{"x":20,"y":0},{"x":0,"y":1.5}]],`,
+  `"ground":"shea","repeat":"rosette","has_seam":true,"last_used":0,"is_pinned":false}}},`,
+  `{"change":{"pin":["old",{"times":3,"let_go_at":{"x":100,"y":0}}]}}]`,
+]
+
+const shelf_after: List<Text> = [
+  `[{"id":"new","strokes":[[{"x":0,"y":0},{"x":20,"y":0},{"x":0,"y":1.5}]],"ground":"shea",`,
+  `"repeat":"rosette","has_seam":true,"last_used":2,"is_pinned":false},`,
+  `{"id":"old","strokes":[[{"x":0,"y":0},{"x":100,"y":0}]],"ground":"lagoon","repeat":"mirror",`,
+  `"has_seam":false,"last_used":1,"flower":{"times":3,"let_go_at":{"x":100,"y":0}},`,
+  `"is_pinned":true}]`,
+]
+
+test "the shelf, and each kind of change that a closing tab leaves, keep their saved forms" {
+  left = changes_left.join("")
+  expect json.try_decode<List<Step>>(left).map(it => json.encode(it)) == left
+
+  tab = open_page()
+  tab.store(:local, "cloths", shelf_before.join(""))
+  tab.store(:local, "cloths.left.earlier", left)
+  expect tab.stored(:local, "cloths") == shelf_after.join("")
+  expect tab.stored_keys(:local) == ["cloths"]
+}
