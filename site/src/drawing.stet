@@ -2,22 +2,14 @@
 import ./flower { Flower, Motion, Times }
 import ./plane { Point, distance, distance_to_segment, rounded }
 import ./ride { Ride }
+import ./rings { home_radius, pickup_radius }
 import ./route { paces }
 import ./seam { seam_of }
 import ./tandem { Tandem }
 import ./track { Track }
 
-// Coming this near to the start closes the loop, once the pointer has been twice as far away.
-pub const home_radius = 24.0
-
-// A press this near to the waiting tandem carries on with the same loop.
-pub const pickup_radius = 50.0
-
 // Her line meets itself where it comes back this near.
 pub const meeting_distance = 9.5
-
-// The dye runs out after this many steps, which is some twenty laps of a large circle.
-pub const most_steps = 16_000
 
 pub type Stage = held | waiting | closed
 
@@ -194,7 +186,7 @@ fn Drawing.come_home(edit self) {
 
 fn Drawing.ride_on(edit self, place: Point) {
   @ride.follow(place)
-  if @ride.course_size() >= most_steps { @stage = :closed }
+  if @ride.is_out_of_dye() { @stage = :closed }
 }
 
 // Whether her wheel comes back to a place that it had left well behind.

@@ -1,4 +1,5 @@
 import ./plane { point, polar }
+import ./ride { most_steps }
 
 fn drawn(places: [(Int, Int)]) -> Drawing {
   var drawing = Drawing(Track(Tandem()), point(0.0, 0.0))

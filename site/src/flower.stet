@@ -1,7 +1,6 @@
 // How she makes a whole loop of one motion, by riding it again and again.
 import json { Json }
 import math { tau }
-import ./drawing { most_steps }
 import ./plane { Point, is_within, point }
 import ./ride { Ride }
 
@@ -25,7 +24,7 @@ const hair = 1e-9
 pub fn Flower.complete(self, edit ride: Ride) {
   claim ride.only_extends(old ride)
 
-  if ride.course_size() >= most_steps { return }
+  if ride.is_out_of_dye() { return }
   share = tau / F64(@times)
 
   // Any shortfall would be nearly four times as large across a flower of twelve.
@@ -37,7 +36,7 @@ pub fn Flower.complete(self, edit ride: Ride) {
   petal = ride.course().steps
   for done in 1..@times {
     for i in 1..petal.size {
-      if ride.course_size() >= most_steps { return }
+      if ride.is_out_of_dye() { return }
       ride.step_as(petal[i - 1], petal[i], share * F64(done))
     }
   }

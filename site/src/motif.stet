@@ -1,6 +1,7 @@
 // The shape that one closed loop gives to a cloth. Every line in it comes from the track.
-import ./drawing { home_radius, meeting_distance, meets_itself }
+import ./drawing { meeting_distance, meets_itself }
 import ./plane { Point, distance }
+import ./rings { home_radius }
 import ./tandem { Tandem }
 import ./track { Track }
 

@@ -1,7 +1,7 @@
 // A press that didn't pick her up. What it comes to is judged by the pointer itself, since at this
 // size a tremor matters.
-import ./drawing { home_radius }
 import ./plane { Point, distance }
+import ./rings { home_radius }
 
 const click_radius = 12.0
 

@@ -9,6 +9,9 @@ import ./track { Track }
 const stride = 2.0
 const longest_swing = 4.0
 
+// The dye runs out after this many steps, which is some twenty laps of a large circle.
+pub const most_steps = 16_000
+
 pub type Ride {
   route: Route,
   last_pace: Point,
@@ -97,6 +100,8 @@ pub fn Ride.rest_of_lead_in(self) -> Track {
 pub fn Ride.course(self) -> Track { @plan.since(@plan.steps.size - @course_size()) }
 
 pub fn Ride.course_size(self) -> Int { @set_off_at.map(first => @plan.steps.size - first) else 1 }
+
+pub fn Ride.is_out_of_dye(self) -> Bool { @course_size() >= most_steps }
 
 // The steps that she has ridden so far on the course.
 pub fn Ride.behind(self) -> [Tandem] {

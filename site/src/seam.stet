@@ -1,7 +1,7 @@
 // How she joins his ribbon when a loop is let go inside the red ring.
 import math { pi }
-import ./drawing { home_radius }
 import ./plane { Direction, Point, angle_between, distance }
+import ./rings { home_radius }
 import ./tandem { Tandem, wheelbase }
 
 // Two stretches of ribbon that are this near look like one.

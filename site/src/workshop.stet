@@ -3,13 +3,13 @@ import browser
 import widgets/toasts
 import ./camera { Camera }
 import ./cloth { Wish }
-import ./drawing { most_steps }
 import ./flower { Times }
 import ./grandson { Grandson }
 import ./lessons { Lesson }
 import ./outing { Loop, Outing }
 import ./plane { Point }
 import ./printer
+import ./ride { most_steps }
 import ./saving
 import ./viewport { Viewport }
 import ./wardrobe

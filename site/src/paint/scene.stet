@@ -4,12 +4,13 @@ import ../art/bicycle { bicycle }
 import ../art/boy { seated_grandson }
 import ../art/grandmother { seated_grandmother }
 import ../colors { green, red, wax }
-import ../drawing { Drawing, home_radius, pickup_radius }
+import ../drawing { Drawing }
 import ../grandson { Grandson }
 import ../outing { Outing }
 import ../plane { Point }
 import ../printing { Phase }
 import ../ride { Ride }
+import ../rings { home_radius, pickup_radius }
 import ./figures { paint_backing, paint_figures, paint_shadow }
 import ./pens { Pen, circle, dot, fill, path_through, stroke }
 import ./tyres { paint_dry_tracks, paint_tracks }
