@@ -1,8 +1,9 @@
 import test_tabs { BrowserTab, open_blank_tab, wait }
 import ./colors { red }
-import ./flower { Flower, Motion, Times }
+import ./flower { Flower, Times }
 import ./helpers { choose, color_on, drag_through, draw_dash, move_to, open_page, through }
 import ./plane { Point, point }
+import ./sketch { Sketch }
 
 const laptop = Viewport { width: 980.0, height: 800.0 }
 const phone = Viewport { width: 390.0, height: 576.0 }
@@ -52,7 +53,7 @@ test "she's in sight all the way round, within five seconds, and then the view i
   if not outing.has_closed() { return }
 
   // Another count is chosen at any moment, while she rides or while it floods or settles.
-  motion = Motion { strokes: [path], flower: Flower { times, let_go_at: path[1] } }
+  motion = Sketch { strokes: [path], has_seam: false, flower: Flower { times, let_go_at: path[1] } }
   for _ in 0..retry.1 / 2 { pass_frame(edit outing, edit camera, viewport) }
   _ = outing.choose(retry.0, motion)
   if not outing.has_closed() { return }

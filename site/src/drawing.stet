@@ -1,10 +1,11 @@
 // One loop in the making, from the first press until it closes.
-import ./flower { Flower, Motion, Times }
+import ./flower { Flower, Times }
 import ./plane { Point, distance, distance_to_segment, rounded }
 import ./ride { Ride }
 import ./rings { home_radius, pickup_radius }
 import ./route { paces }
 import ./seam { seam_of }
+import ./sketch { Sketch }
 import ./tandem { Tandem }
 import ./track { Track }
 
@@ -14,8 +15,7 @@ pub const meeting_distance = 9.5
 pub type Stage = held | waiting | closed
 
 pub type Drawing {
-  // Where the pointer went during each press. Replaying these rides the same tracks again.
-  pub readonly strokes: List<List<Point>>,
+  pub readonly sketch: Sketch,
   pub readonly ride: Ride,
   pub readonly stage: Stage = :held,
   pub readonly home: Point,
@@ -26,10 +26,7 @@ pub type Drawing {
   // How far the pointer has to be from `last_seen` to count.
   slack: F64 = 0.0,
   pub readonly has_left_home: Bool = false,
-  // Whether it was closed by letting go inside the red ring.
-  pub readonly has_seam: Bool = false,
-  // At 2 or more the line is a motion, which has no red ring.
-  pub readonly times: Times,
+  // Where a motion would end. A plain line needs this too, since a count can still make it one.
   let_go_at: Point,
   // Whether it's the motion of the cloth on the ground, which is being ridden at another count.
   pub readonly is_retry: Bool = false,
@@ -37,15 +34,14 @@ pub type Drawing {
   claim not @is_retry or @stage == :closed
 
 pub fn Drawing.new(lead_in: Track, home: Point, times: Times = 1) -> Drawing {
+  flower = if times > 1 { Flower { times, let_go_at: home } } else { none }
+  sketch = Sketch { strokes: [[home]], has_seam: false, flower }
   ride = Ride(lead_in, home)
-  Drawing { strokes: [[home]], ride, home, last_seen: home, pointer: home, times, let_go_at: home }
+  Drawing { sketch, ride, home, last_seen: home, pointer: home, let_go_at: home }
 }
 
-pub fn Drawing.is_motion(self) -> Bool { @times > 1 }
-
-pub fn Drawing.flower(self) -> Flower? {
-  if @is_motion() { Flower { times: @times, let_go_at: @let_go_at } } else { none }
-}
+// At 2 or more the line is a motion, which has no red ring.
+pub fn Drawing.is_motion(self) -> Bool { @sketch.times() > 1 }
 
 pub fn Drawing.move_to(edit self, place: Point) {
   if @stage is :waiting | :closed { return }
@@ -77,7 +73,7 @@ fn Drawing.see(edit self, place: Point) {
   is_home = @leads_home(place)
   if not is_home and not @is_a_move(place) { return }
 
-  @strokes[@strokes.size - 1].push(place)
+  @sketch.strokes[@sketch.strokes.size - 1].push(place)
   @last_seen = place
   @slack = 0.0
   if distance(@home, place) > 2.0 * home_radius { @has_left_home = true }
@@ -92,7 +88,9 @@ pub fn Drawing.release(edit self, has_come_back: Bool = false, at: Point? = none
 
   // A press that picked her up says nothing about her line until it has begun to lead her.
   if @slack == 0.0 { @let_go_at = at else @last_seen }
-  if @flower() is some(flower) { return @ride_round(flower) }
+  if @is_motion() {
+    return @ride_round(Flower { times: @sketch.times(), let_go_at: @let_go_at })
+  }
 
   // Until it's let go, a small loop can't be told from a curl at the start of a large one.
   is_in_ring = distance(@home, @last_seen) <= home_radius
@@ -110,21 +108,20 @@ fn Drawing.stop(edit self) {
 
 fn Drawing.ride_round(edit self, flower: Flower) {
   if @stage == :waiting { flower.complete(edit @ride) }
-  @times = flower.times
-  @let_go_at = flower.let_go_at
+  @sketch.flower = flower
   @stage = :closed
 }
 
 fn Drawing.is_back_in_ring(self) -> Bool {
   distance(@home, @last_seen) <= home_radius
-    and @strokes.any(stroke => stroke.any(place => distance(@home, place) > home_radius))
+    and @sketch.strokes.any(stroke => stroke.any(place => distance(@home, place) > home_radius))
 }
 
 // Returns false, and changes nothing, unless she's waiting by that place.
 pub fn Drawing.pick_up(edit self, place: Point) -> Bool {
   gap = distance_to_segment(place, @last_seen, @ride.plan.end().front())
   if @stage != :waiting or gap > pickup_radius { return false }
-  @strokes.push([])
+  @sketch.strokes.push([])
   @pointer = place
   @stage = :held
 
@@ -142,29 +139,24 @@ pub fn Drawing.repeat(edit self, times: Times) {
 
 pub fn Drawing.advance(edit self, steps: F64) { @ride.advance(steps) }
 
-pub fn retry(lead_in: Track, motion: Motion, times: Times) -> Drawing? {
-  flower = Flower { ..motion.flower, times }
-  var drawing = try replay(motion.strokes, flower: flower, lead_in: lead_in)
+pub fn retry(lead_in: Track, sketch: Sketch, times: Times) -> Drawing? {
+  var drawing = try replay(try sketch.at_count(times), lead_in: lead_in)
   drawing.is_retry = true
   drawing
 }
 
-pub fn replay(
-  strokes: [List<Point>],
-  has_seam: Bool = false,
-  flower: Flower? = none,
-  lead_in: Track = Track(Tandem()),
-) -> Drawing? {
-  home = try (try strokes.first()).first()
-  var drawing = Drawing(lead_in, home, times: flower?.times else 1)
-  for stroke in strokes {
+// Returns none if the sketch has no start. The lead-in only changes how she gets there.
+pub fn replay(sketch: Sketch, lead_in: Track = Track(Tandem())) -> Drawing? {
+  home = try sketch.strokes.first()?.first()
+  var drawing = Drawing(lead_in, home, times: sketch.times())
+  for stroke in sketch.strokes {
     _ = drawing.pick_up(drawing.last_seen)
     for place in stroke { drawing.see(place) }
     drawing.stop()
   }
 
-  if has_seam { drawing.join_ribbon() }
-  if flower is some(it) { drawing.ride_round(it) }
+  if sketch.has_seam { drawing.join_ribbon() }
+  if sketch.flower is some(flower) { drawing.ride_round(flower) }
 
   // Only a cloth that was saved before there were seams can end like this.
   if drawing.stage == :waiting and drawing.is_back_in_ring() { drawing.come_home() }
@@ -173,7 +165,7 @@ pub fn replay(
 
 fn Drawing.join_ribbon(edit self) {
   if seam_of(@ride.course().steps) is some(seam) { @ride.cut_across(seam.offset, seam.heading) }
-  @has_seam = true
+  @sketch.has_seam = true
   @stage = :closed
 }
 

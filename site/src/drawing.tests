@@ -1,3 +1,4 @@
+import ./helpers { expect_same_track, plain, replayed }
 import ./plane { point, polar }
 import ./ride { most_steps }
 
@@ -65,31 +66,8 @@ test "an endless scribble closes when the dye runs out" {
   expect most_steps <= drawing.ride.course_size() < most_steps + 20
 }
 
-test "a replay rides the same tracks, wherever the tandem was" (moves: List<(i8, i8, Bool)>) {
-  expect_same_replay(moves)
-}
-
-test "rounding decides neither a near miss nor the way round a hairpin" {
-  expect_same_replay([(41, 16, true), (-18, -122, true), (7, 78, false)])
-  expect_same_replay([(0, 0, false), (100, 0, false), (-100, 0, false)])
-}
-
-test "a cloth that the first release saved is still ridden as it was then" {
-  strokes: List<List<Point>> = [
-    [point(0.0, 0.0), point(60.0, 1.0), point(120.0, 1.0), point(200.0, 30.0), point(230.0, 110.0)],
-    [point(180.0, 190.0), point(40.0, 220.0), point(20.0, -60.0)],
-  ]
-
-  steps = (replay(strokes) else panic("it has a stroke")).ride.course().steps
-  expect steps.size == 503
-  his = [
-    (129.98, 2.17), (296.27, 68.99), (186.07, 233.04), (11.22, 231.91), (-5.33, 90.68),
-    (18.35, -83.11),
-  ]
-  for i, (x, y) in his { expect distance(steps[90 * i].front(), point(x, y)) < 0.01 }
-}
-
-fn expect_same_replay(moves: [(i8, i8, Bool)]) {
+// Each move may end with letting go and picking her up again.
+fn drawn_from_elsewhere(moves: [(i8, i8, Bool)]) -> Drawing {
   elsewhere = drawn([(-90, 70)]).ride.plan.end()
   var drawing = Drawing(Track(elsewhere), point(300.0, 0.0))
   drawing.move_to(point(250.0, 0.0))
@@ -102,13 +80,37 @@ fn expect_same_replay(moves: [(i8, i8, Bool)]) {
   }
 
   drawing.release()
-  replayed = replay(drawing.strokes) else panic("it has a stroke")
-  (first, second) = (drawing.ride.course().steps, replayed.ride.course().steps)
-  expect replayed.stage == drawing.stage and first.size == second.size
-  for i, step in first {
-    expect distance(step.rear, second[i].rear) < 1e-3
-    expect distance(step.front(), second[i].front()) < 1e-3
-  }
+  drawing
 }
 
-expect replay([]) is none
+test "a replay rides the same tracks, wherever the tandem was" (moves: List<(i8, i8, Bool)>) {
+  drawing = drawn_from_elsewhere(moves)
+  expect replay(drawing.sketch)?.stage == drawing.stage
+  expect_same_track(replayed(drawing.sketch), drawing.ride.course(), within: 1e-3)
+}
+
+test "rounding decides neither a near miss nor the way round a hairpin" {
+  near_miss: List<(i8, i8, Bool)> = [(41, 16, true), (-18, -122, true), (7, 78, false)]
+  hairpin: List<(i8, i8, Bool)> = [(0, 0, false), (100, 0, false), (-100, 0, false)]
+  moves = each(near_miss, hairpin)
+  drawing = drawn_from_elsewhere(moves)
+  expect replay(drawing.sketch)?.stage == drawing.stage
+  expect_same_track(replayed(drawing.sketch), drawing.ride.course(), within: 1e-3)
+}
+
+test "a cloth that the first release saved is still ridden as it was then" {
+  strokes: List<List<Point>> = [
+    [point(0.0, 0.0), point(60.0, 1.0), point(120.0, 1.0), point(200.0, 30.0), point(230.0, 110.0)],
+    [point(180.0, 190.0), point(40.0, 220.0), point(20.0, -60.0)],
+  ]
+
+  steps = replayed(plain(strokes)).steps
+  expect steps.size == 503
+  his = [
+    (129.98, 2.17), (296.27, 68.99), (186.07, 233.04), (11.22, 231.91), (-5.33, 90.68),
+    (18.35, -83.11),
+  ]
+  for i, (x, y) in his { expect distance(steps[90 * i].front(), point(x, y)) < 0.01 }
+}
+
+expect replay(plain([])) is none

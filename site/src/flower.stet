@@ -13,9 +13,6 @@ pub data Flower { times: Times, let_go_at: Point } where is_within(let_go_at, 50
 
 pub Flower is Json
 
-// All that it takes to ride a cloth afresh.
-pub data Motion { strokes: List<List<Point>>, flower: Flower }
-
 // A half turn is as short either way. She aims this far short of each share of the full turn, so
 // that she then swings clockwise, and rounding has no say.
 const hair = 1e-9

@@ -1,16 +1,14 @@
 import math { pi }
-import ./drawing { replay }
 import ./helpers {
-  draw, expect_same_track, expect_to_visit, loop_from, pixel_circle, through, zigzag,
+  closed_track, draw, expect_same_track, expect_to_visit, loop_from, pixel_circle, replayed,
+  through, zigzag,
 }
 import ./outing { Loop, Outing }
 import ./plane { angle_between, distance, polar }
 import ./sweeps { net_sweeps }
 import ./track { Track }
 
-fn flower_from(path: [Point], times: Times) -> Track {
-  loop_from(path, times: times)?.track else panic("it should close")
-}
+fn flower_from(path: [Point], times: Times) -> Track { closed_track(loop_from(path, times: times)) }
 
 fn straight_drag(length: Int, pixels_a_move: Int) -> List<Point> {
   through(List.filled_by(length / pixels_a_move + 1, i => (i * pixels_a_move, 0)))
@@ -108,8 +106,7 @@ test "the dye runs out on twelve zigzags, and the same strokes make three whole 
   finished = loop_from(zigzag(), times: 12) else panic("it should close")
   expect finished.track.steps.size == 16_000
 
-  three = finished.flower.map(it => Flower { ..it, times: 3 })
-  track = replay(finished.strokes, flower: three)?.ride.course() else panic("it has a stroke")
+  track = replayed(finished.sketch?.at_count(3))
   expect_to_visit(track, [(0, 300), (-260, 150), (0, 0)])
   expect_alike(track, 3)
 }
@@ -122,8 +119,7 @@ test "a motion that uses up all the dye ends there, and is replayed the same" {
   finished = outing.pass(60.0) else panic("it should have closed")
   expect 16_000 <= finished.track.steps.size < 16_020
 
-  again = replay(finished.strokes, flower: finished.flower) else panic("it has a stroke")
-  expect_same_track(again.ride.course(), finished.track)
+  expect_same_track(replayed(finished.sketch), finished.track)
 }
 
 // Turning both tracks by one share about their middle lays each step on the one a petal later.
@@ -177,8 +173,7 @@ test "a replay rides the same flower, wherever the tandem came from" (
     _ = draw(edit outing, [point(F64(parked.0), F64(parked.1))])
     outing.times = times
     finished = draw(edit outing, path) else continue
-    again = replay(finished.strokes, flower: finished.flower) else panic("it has a stroke")
-    expect_same_track(again.ride.course(), finished.track)
+    expect_same_track(replayed(finished.sketch), finished.track)
   }
 }
 
@@ -229,8 +224,7 @@ test "an open line of several strokes is one motion, and is replayed the same" (
     < 0.5
   expect_alike(finished.track, times)
 
-  again = replay(finished.strokes, flower: finished.flower) else panic("it has a stroke")
-  expect_same_track(again.ride.course(), finished.track)
+  expect_same_track(replayed(finished.sketch), finished.track)
 }
 
 test "an open line makes the same flower as if the count had been chosen first" {
@@ -258,7 +252,7 @@ test "however counts are tried, there's one new cloth, and it ends as if drawn a
   outing.release()
   for (times, is_patient) in tries {
     if outing.pass(if is_patient { 60.0 } else { 0.1 }) is some(it) { printed.push(it) }
-    if outing.choose(times, printed.last()?.motion()) is some(it) { printed.push(it) }
+    if outing.choose(times, printed.last()?.sketch) is some(it) { printed.push(it) }
     expect outing.times == times
     if times > 1 { latest = times }
   }

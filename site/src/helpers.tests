@@ -3,10 +3,12 @@ import json
 import math { tau }
 import test_tabs { BrowserTab, TestColor, css, open_tab, wait }
 import ./colors { indigo, marigold, red }
+import ./drawing { replay }
 import ./flower { Flower, Times }
 import ./keepsake { Keepsake }
 import ./outing { Loop, Outing }
 import ./plane { Point, distance, point, polar }
+import ./sketch { Sketch }
 import ./sweeps { Band }
 import ./track { Track }
 
@@ -128,14 +130,26 @@ pub fn loop_from(path: [Point], times: Times = 1) -> Loop? {
   draw(edit outing, path)
 }
 
+pub fn closed_track(finished: Loop?) -> Track { finished?.track else panic("it should close") }
+
 // Ten straight strokes, from the origin down to (0, 300).
 pub fn zigzag() -> List<Point> { through(List.filled_by(11, i => (i % 2 * 300, i * 30))) }
 
-pub fn expect_same_track(one: Track, other: Track) {
+// Strokes with neither a seam nor a flower, as the first release saved them.
+pub fn plain(strokes: List<List<Point>>) -> Sketch {
+  Sketch { strokes, has_seam: false, flower: none }
+}
+
+// The track that a sketch gives when it's ridden again, as it is after a reload.
+pub fn replayed(sketch: Sketch?) -> Track {
+  (replay(sketch else panic("it was drawn")) else panic("it has a stroke")).ride.course()
+}
+
+pub fn expect_same_track(one: Track, other: Track, within: F64 = 1e-4) {
   expect one.steps.size == other.steps.size
   for i, step in one.steps {
-    expect distance(step.rear, other.steps[i].rear) < 1e-4
-    expect distance(step.front(), other.steps[i].front()) < 1e-4
+    expect distance(step.rear, other.steps[i].rear) < within
+    expect distance(step.front(), other.steps[i].front()) < within
   }
 }
 

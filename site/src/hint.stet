@@ -22,7 +22,8 @@ fn advice(activity: Activity, times: Times) -> Text {
       "It isn't a loop yet. Drag her on to the red ring, or choose 2 or more Times."
     :dyeing(drawing) if drawing.is_motion() and drawing.stage == :held =>
       "Draw one motion. There's no ring, so it ends when you let go."
-    :dyeing(drawing) if drawing.is_motion() => "She's riding your motion {drawing.times} times."
+    :dyeing(drawing) if drawing.is_motion() =>
+      "She's riding your motion {drawing.sketch.times()} times."
     :dyeing(_) => "Come back to the red ring, or cross her dots and let go."
     :strolling(_) | :celebrating(_, _) if times > 1 =>
       "Press, draw one motion and let go. She'll ride it {times} times."

@@ -1,12 +1,10 @@
 import math { pi }
 import ./drawing { replay }
+import ./helpers { plain, replayed, through }
 import ./plane { angle_between, point, polar }
 import ./sweeps { Shape, net_sweeps, track_of }
 
-fn motif_of(corners: [(Int, Int)]) -> Motif {
-  stroke = corners.map(((x, y)) => point(F64(x), F64(y)))
-  Motif((replay([stroke]) else panic("it has a stroke")).ride.course())
-}
+fn motif_of(corners: [(Int, Int)]) -> Motif { Motif(replayed(plain([through(corners)]))) }
 
 fn area(edge: [Point]) -> F64 {
   List.filled_by(edge.size, i => edge[i].cross(edge[(i + 1) % edge.size])).sum() / 2.0
@@ -107,7 +105,7 @@ test "whenever letting go closes a line, her loop is the ground that it goes rou
   corners: List<Point> = [point(150.0, 0.0), point(150.0, bottom), point(left, bottom)]
   for short_by in -3..=9 {
     end = point(left + F64(slant) / 2.0, F64(short_by))
-    drawing = replay([[point(-200.0, 0.0)] + corners + [end]]) else panic("it has a stroke")
+    drawing = replay(plain([[point(-200.0, 0.0)] + corners + [end]])) else panic("it has a stroke")
     if short_by < 0 { expect drawing.stage == :closed }
     filled = area(Motif(drawing.ride.course()).her_loop())
     if drawing.stage == :closed { expect (filled / area(corners + [end])).is_near(1.0, 0.1) }

@@ -1,7 +1,7 @@
 // What the two of them are up to, and how the pointer and the passing of time change that.
 import ./cloth { Wish }
 import ./drawing { Drawing, retry }
-import ./flower { Flower, Motion, Times }
+import ./flower { Times }
 import ./hand { Hand }
 import ./lap { lap_of_honor }
 import ./lessons { Lesson }
@@ -9,6 +9,7 @@ import ./plane { Point, distance }
 import ./press { Press }
 import ./printing { Phase, laid_at, phase_at, printed_at }
 import ./ride { Ride }
+import ./sketch { Sketch }
 import ./tandem { Tandem }
 import ./track { Track }
 
@@ -33,18 +34,14 @@ pub type Activity =
   // A loop closed this long ago, and she rides a lap once its cloth is laid.
   | celebrating(ride: Ride, seconds: F64)
 
-// A loop that has been ridden to its end, and the strokes of the pointer that made it, if any did.
+// A loop that has been ridden to its end, and the sketch that it was ridden from, if any.
 pub data Loop {
   track: Track,
-  strokes: List<List<Point>>,
-  has_seam: Bool = false,
-  flower: Flower? = none,
+  sketch: Sketch?,
   // A retry changes the cloth on the ground, and makes no new one.
   is_retry: Bool = false,
   wish: Wish = Wish {},
 }
-
-pub fn Loop.motion(self) -> Motion? { Motion { strokes: @strokes, flower: try @flower } }
 
 pub type Outing {
   pub readonly activity: Activity,
@@ -181,8 +178,8 @@ pub fn Outing.teach(edit self, lesson: Lesson, showing: Int) -> Loop? {
   finished
 }
 
-// `on_ground` is the motion that the cloth on the ground came from, if it came from one.
-pub fn Outing.choose(edit self, times: Times, on_ground: Motion?) -> Loop? {
+// `on_ground` is the sketch of the cloth on the ground, if that may be ridden afresh.
+pub fn Outing.choose(edit self, times: Times, on_ground: Sketch?) -> Loop? {
   claim identical(@tandem(), old @tandem())
   claim if old @is_pressed() { identical(self, old self) } else { @times == times }
 
@@ -204,16 +201,17 @@ pub fn Outing.choose(edit self, times: Times, on_ground: Motion?) -> Loop? {
   // Over a cloth that came from a motion, another count does set her off.
   claim if is_chosen
       and not old @has_wet_tyres()
-      and on_ground is some(motion)
-      and motion.flower.times != times
-      and motion.strokes.first()?.first() is not none {
-    @activity is :dyeing(drawing) and drawing.is_retry and drawing.times == times
+      and on_ground is some(sketch)
+      and sketch.flower is some(flower)
+      and flower.times != times
+      and sketch.strokes.first()?.first() is not none {
+    @activity is :dyeing(drawing) and drawing.is_retry and drawing.sketch.times() == times
   }
 
   // During a lesson or over any other cloth, it only sets the count.
   claim if old @activity is :teaching(_, _) { @carries_on(old self, result) }
   claim if old @has_closed() and not old @is_riding_flower() { @carries_on(old self, result) }
-  claim if on_ground is none and not old @has_closed() and not old @is_waiting() {
+  claim if on_ground?.flower is none and not old @has_closed() and not old @is_waiting() {
     @carries_on(old self, result)
   }
 
@@ -228,9 +226,9 @@ pub fn Outing.choose(edit self, times: Times, on_ground: Motion?) -> Loop? {
 
   // A loop that she's still finishing is about to be the cloth on the ground.
   finished = @closed_loop()
-  motion = try if finished is some(closed) { closed.motion() } else { on_ground }
-  if motion.flower.times == times { return none }
-  @activity = :dyeing(try retry(@lead_in(), motion, times))
+  sketch = try if finished is some(closed) { closed.sketch } else { on_ground }
+  if sketch.flower is none or sketch.times() == times { return none }
+  @activity = :dyeing(try retry(@lead_in(), sketch, times))
   @wish = Wish {}
   finished
 }
@@ -411,7 +409,7 @@ fn hurried(steps: Int, seconds: F64) -> F64 { F64(steps) * min(1.0, seconds / se
 fn Outing.finished_loop(self) -> Loop? {
   if @ride().steps_left() > 0 { return none }
   if @activity is :teaching(_, ride) {
-    return Loop { track: ride.course(), strokes: [], wish: @wish }
+    return Loop { track: ride.course(), sketch: none, wish: @wish }
   }
 
   @closed_loop()
@@ -421,9 +419,7 @@ fn Outing.closed_loop(self) -> Loop? {
   match @activity {
     :dyeing(drawing) if @has_closed() => Loop {
       track: drawing.ride.course(),
-      strokes: drawing.strokes,
-      has_seam: drawing.has_seam,
-      flower: drawing.flower(),
+      sketch: drawing.sketch,
       is_retry: drawing.is_retry,
       wish: @wish,
     }

@@ -1,4 +1,4 @@
-import ./drawing { replay }
+import ./helpers { expect_same_track, flower_of, replayed }
 import ./plane { distance, distance_to_segment, point, polar }
 
 fn with_square_drawn() -> Outing {
@@ -74,8 +74,7 @@ test "a line of any size that leaves the red ring, and is let go back in it, bec
   loops = loops_within(edit outing, 20)
   if path.any(place => place.length() > 29.0) { expect loops.size == 1 }
   for finished in loops {
-    again = replay(finished.strokes, has_seam: finished.has_seam) else panic("it has a stroke")
-    expect again.ride.course_size() == finished.track.steps.size
+    expect_same_track(replayed(finished.sketch), finished.track, within: 1e-3)
   }
 }
 
@@ -130,9 +129,10 @@ fn watch(edit outing: Outing, seconds: F64) -> List<Tandem> {
   seen
 }
 
-const dash_at_four = Motion {
+const dash_at_four = Sketch {
   strokes: [[point(0.0, 0.0), point(100.0, 0.0)]],
-  flower: Flower { times: 4, let_go_at: point(100.0, 0.0) },
+  has_seam: false,
+  flower: flower_of(4),
 }
 
 // Returns everywhere that the tandem was, in order.
@@ -276,10 +276,7 @@ fn expect_to_follow(gestures: [Gesture], pixel: F64 = 1.0) {
 
   // What would be saved rides the same track, though the pointer was steadied and filled in.
   if outing.activity is :dyeing(drawing) {
-    replayed = replay(drawing.strokes, has_seam: drawing.has_seam) else panic("it has a stroke")
-    again = replayed.ride.course().steps
-    expect again.size == hers.size
-    for i, step in again { expect distance(step.rear, hers[i]) < 1e-3 }
+    expect_same_track(replayed(drawing.sketch), drawing.ride.course(), within: 1e-3)
   }
 
   // She leaves none of the path out. A ride may turn 12 short of a hairpin's tip, and the last 3

@@ -1,6 +1,6 @@
 // Presses away from her while she waits on an open line.
-import ./helpers { draw, loop_from, pixel_circle }
-import ./outing { Loop, Outing }
+import ./helpers { closed_track, draw, expect_same_track, loop_from, pixel_circle }
+import ./outing { Outing }
 import ./plane { point, polar }
 
 // This is 300 from the end of the half circle.
@@ -13,28 +13,23 @@ fn with_half_circle_open() -> Outing {
   outing
 }
 
-fn expect_same_loop(one: Loop?, other: Loop?) {
-  (some(first), some(second)) = (one, other) else panic("both should close")
-  expect first.strokes == second.strokes and first.track.steps.size == second.track.steps.size
-  for i, step in first.track.steps {
-    expect distance(step.rear, second.track.steps[i].rear) < 1e-6
-    expect distance(step.front(), second.track.steps[i].front()) < 1e-6
-  }
-}
-
 test "a stray click leaves an open line to be finished, and the cloth is the same" {
   var clicked = with_half_circle_open(), untouched = with_half_circle_open()
   expect draw(edit clicked, [far_off, far_off + point(5.0, 0.0)]) is none
   expect clicked.is_waiting() and clicked.activity == untouched.activity
 
   rest = pixel_circle(120.0)[12..]
-  expect_same_loop(draw(edit clicked, rest), draw(edit untouched, rest))
+  (finished, expected) = (draw(edit clicked, rest), draw(edit untouched, rest))
+  expect finished?.sketch == expected?.sketch
+  expect_same_track(closed_track(finished), closed_track(expected), within: 1e-6)
 }
 
 test "a circle that's drawn away from an open line replaces it" {
   var outing = with_half_circle_open()
   circle = pixel_circle(60.0).map(place => far_off + place)
-  expect_same_loop(draw(edit outing, circle), loop_from(circle))
+  (finished, expected) = (draw(edit outing, circle), loop_from(circle))
+  expect finished?.sketch == expected?.sketch
+  expect_same_track(closed_track(finished), closed_track(expected), within: 1e-6)
 }
 
 type Moves = List<(i8, i8)> where it.size <= 12
@@ -50,7 +45,8 @@ test "a press away from her changes nothing if it's a click, and otherwise draws
     if path.all(place => distance(far_off, place) <= 12.0) {
       expect finished is none and outing.activity == with_half_circle_open().activity
     } else {
-      expect_same_loop(finished, expected)
+      expect finished?.sketch == expected?.sketch
+      expect_same_track(closed_track(finished), closed_track(expected), within: 1e-6)
     }
   }
 }

@@ -1,14 +1,15 @@
 // Loops that are closed by letting go in the red ring.
 import math { tau }
-import ./drawing { replay }
-import ./helpers { draw, loop_from, pixel_circle, through }
+import ./helpers {
+  closed_track, draw, expect_same_track, loop_from, pixel_circle, replayed, through,
+}
 import ./motif { Motif }
 import ./outing { Outing }
 import ./plane { Point, angle_between, distance, point, polar }
 import ./sweeps { net_sweeps }
 import ./track { Track }
 
-fn track_from(path: [Point]) -> Track { loop_from(path)?.track else panic("it should close") }
+fn track_from(path: [Point]) -> Track { closed_track(loop_from(path)) }
 
 fn gap_in_ribbon(track: Track) -> F64 { distance(track.steps[0].front(), track.end().front()) }
 
@@ -126,11 +127,7 @@ test "a replay makes the same seam, wherever the tandem came from" (
   var outing = Outing()
   _ = draw(edit outing, [point(F64(parked.0), F64(parked.1))])
   finished = draw(edit outing, path) else return
-  again = replay(finished.strokes, has_seam: finished.has_seam) else panic("it has a stroke")
-  expect again.ride.course_size() == finished.track.steps.size
-  for i, step in again.ride.course().steps {
-    expect distance(step.front(), finished.track.steps[i].front()) < 1e-3
-  }
+  expect_same_track(replayed(finished.sketch), finished.track, within: 1e-3)
 }
 
 test "a short straight drag only calls her over" {

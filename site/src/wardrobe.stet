@@ -2,12 +2,12 @@
 import page
 import widgets/toasts
 import ./cloth { Ground, Repeat }
-import ./flower { Motion }
 import ./keepsake { Keepsake }
 import ./outing { Loop }
 import ./printer
 import ./saving
 import ./shelving { most_pins, next_to_go }
+import ./sketch { Sketch }
 
 pub live keepsakes = saving.keepsakes
 
@@ -20,12 +20,12 @@ pub var worn: Text? = none
 pub live is_on_shelf = @keepsakes.any(kept => @worn == kept.id)
 pub live is_pinned = @keepsakes.any(kept => @worn == kept.id and kept.is_pinned)
 
-// The motion that the cloth on the ground came from. That cloth may not be on the shelf, if another
+// The sketch that the cloth on the ground came from. That cloth may not be on the shelf, if another
 // tab has pushed it out.
-pub var motion: Motion? = none
+pub var sketch: Sketch? = none
 
 pub fn print(finished: Loop) {
-  @motion = finished.motion()
+  @sketch = finished.sketch
   if finished.is_retry {
     keep_count(finished)
     printer.reprint(finished.track)
@@ -36,7 +36,7 @@ pub fn print(finished: Loop) {
 }
 
 pub fn keep_count(finished: Loop) {
-  (some(id), some(flower)) = (@worn, finished.flower) else return
+  (some(id), some(flower)) = (@worn, finished.sketch?.flower) else return
   _ = saving.make(:recount(id, flower))
 
   // What she rode is still printed, but it's no longer the cloth on the shelf.
@@ -49,17 +49,9 @@ pub fn keep_count(finished: Loop) {
 // A lesson's cloth isn't kept, so that it can't push out one of yours.
 pub fn keep(finished: Loop) {
   @worn = none
-  if finished.strokes.is_empty() { return }
-
-  newest = Keepsake {
-    id: page.uuid(),
-    strokes: finished.strokes,
-    ground: printer.ground_for(finished.wish),
-    repeat: printer.repeat_for(finished.wish),
-    has_seam: finished.has_seam,
-    flower: finished.flower,
-  }
-
+  drawn = finished.sketch else return
+  (ground, repeat) = (printer.ground_for(finished.wish), printer.repeat_for(finished.wish))
+  newest = Keepsake(page.uuid(), drawn, ground, repeat)
   @worn = newest.id
   _ = saving.make(:shelve(newest))
 }
@@ -67,14 +59,14 @@ pub fn keep(finished: Loop) {
 pub fn wear(kept: Keepsake) {
   cloth = kept.cloth() else return
   @worn = kept.id
-  @motion = kept.flower.map(flower => Motion { strokes: kept.strokes, flower })
+  @sketch = kept.sketch()
   _ = saving.make(:wear(kept.id))
   printer.lay(cloth)
 }
 
 pub fn toggle_pin() {
   id = @worn else return
-  seen = @motion?.flower
+  seen = @sketch?.flower
   if @is_pinned {
     _ = saving.make(:unpin(id))
   } else if not saving.make(:pin(id, seen)) {

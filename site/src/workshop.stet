@@ -82,8 +82,8 @@ pub fn teach(lesson: Lesson) {
 }
 
 pub fn choose(count: Times) {
-  motion = if wardrobe.is_pinned { none } else { wardrobe.motion }
-  if @outing.choose(count, motion) is some(finished) { print(finished) }
+  on_ground = if wardrobe.is_pinned { none } else { wardrobe.sketch }
+  if @outing.choose(count, on_ground) is some(finished) { print(finished) }
 }
 
 pub fn restyle(wish: Wish) {
