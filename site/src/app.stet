@@ -8,7 +8,7 @@ import ./wardrobe
 import ./workshop
 
 // Painting a cloth can take seconds, and a tab that's closing doesn't wait for it.
-claim before printer.print(_, _) { wardrobe.keep(_) returned _ }
+claim never uses printer.print except [wardrobe.print]
 claim before printer.reprint(_) { wardrobe.keep_count(_) returned _ }
 claim before Bolt.new(_) { saving.let_save_finish() returned _ }
 
@@ -16,7 +16,7 @@ claim before Bolt.new(_) { saving.let_save_finish() returned _ }
 claim never uses Storage.set except [saving.save, saving.leave, saving.take_left_steps]
 
 // Trying a count never adds a cloth to the shelf, and so never pushes one out.
-claim before wardrobe.keep(finished) { not finished.is_retry }
+claim never uses wardrobe.keep except [wardrobe.print]
 
 // While a new cloth is coming, nothing restyles, pins or unpins the one before it.
 claim before wardrobe.restyle(_, _) { not workshop.outing.is_cloth_coming() }

@@ -3,7 +3,8 @@ import ./helpers {
   closed_track, draw, expect_same_track, expect_to_visit, loop_from, pixel_circle, replayed,
   through, zigzag,
 }
-import ./outing { Loop, Outing }
+import ./loops { Loop }
+import ./outing { Outing }
 import ./plane { angle_between, distance, polar }
 import ./sweeps { net_sweeps }
 import ./track { Track }
@@ -106,7 +107,7 @@ test "the dye runs out on twelve zigzags, and the same strokes make three whole 
   finished = loop_from(zigzag(), times: 12) else panic("it should close")
   expect finished.track.steps.size == 16_000
 
-  track = replayed(finished.sketch?.at_count(3))
+  track = replayed(finished.sketch()?.at_count(3))
   expect_to_visit(track, [(0, 300), (-260, 150), (0, 0)])
   expect_alike(track, 3)
 }
@@ -119,7 +120,7 @@ test "a motion that uses up all the dye ends there, and is replayed the same" {
   finished = outing.pass(60.0) else panic("it should have closed")
   expect 16_000 <= finished.track.steps.size < 16_020
 
-  expect_same_track(replayed(finished.sketch), finished.track)
+  expect_same_track(replayed(finished.sketch()), finished.track)
 }
 
 // Turning both tracks by one share about their middle lays each step on the one a petal later.
@@ -173,7 +174,7 @@ test "a replay rides the same flower, wherever the tandem came from" (
     _ = draw(edit outing, [point(F64(parked.0), F64(parked.1))])
     outing.times = times
     finished = draw(edit outing, path) else continue
-    expect_same_track(replayed(finished.sketch), finished.track)
+    expect_same_track(replayed(finished.sketch()), finished.track)
   }
 }
 
@@ -224,7 +225,7 @@ test "an open line of several strokes is one motion, and is replayed the same" (
     < 0.5
   expect_alike(finished.track, times)
 
-  expect_same_track(replayed(finished.sketch), finished.track)
+  expect_same_track(replayed(finished.sketch()), finished.track)
 }
 
 test "an open line makes the same flower as if the count had been chosen first" {
@@ -252,13 +253,13 @@ test "however counts are tried, there's one new cloth, and it ends as if drawn a
   outing.release()
   for (times, is_patient) in tries {
     if outing.pass(if is_patient { 60.0 } else { 0.1 }) is some(it) { printed.push(it) }
-    if outing.choose(times, printed.last()?.sketch) is some(it) { printed.push(it) }
+    if outing.choose(times, printed.last()?.sketch()) is some(it) { printed.push(it) }
     expect outing.times == times
     if times > 1 { latest = times }
   }
 
   if outing.pass(60.0) is some(it) { printed.push(it) }
-  expect not printed[0].is_retry and printed[1..].all(it => it.is_retry)
+  expect printed[0].source is :drawn(_, _) and printed[1..].all(it => it.source is :retried(_))
   expect_same_track(printed[printed.size - 1].track, flower_from(path, latest))
 }
 

@@ -6,7 +6,8 @@ import ./colors { indigo, marigold, red }
 import ./drawing { replay }
 import ./flower { Flower, Times }
 import ./keepsake { Keepsake }
-import ./outing { Loop, Outing }
+import ./loops { Loop }
+import ./outing { Outing }
 import ./plane { Point, distance, point, polar }
 import ./sketch { Sketch }
 import ./sweeps { Band }

@@ -5,6 +5,7 @@ import ./flower { Times }
 import ./hand { Hand }
 import ./lap { lap_of_honor }
 import ./lessons { Lesson }
+import ./loops { Loop }
 import ./plane { Point, distance }
 import ./press { Press }
 import ./printing { Phase, laid_at, phase_at, printed_at }
@@ -33,15 +34,6 @@ pub type Activity =
   | teaching(lesson: Lesson, ride: Ride)
   // A loop closed this long ago, and she rides a lap once its cloth is laid.
   | celebrating(ride: Ride, seconds: F64)
-
-// A loop that has been ridden to its end, and the sketch that it was ridden from, if any.
-pub data Loop {
-  track: Track,
-  sketch: Sketch?,
-  // A retry changes the cloth on the ground, and makes no new one.
-  is_retry: Bool = false,
-  wish: Wish = Wish {},
-}
 
 pub type Outing {
   pub readonly activity: Activity,
@@ -121,8 +113,7 @@ spec fn Outing.takes_over(self, before: Outing, returned: Loop?) -> Bool {
 spec fn Outing.hands_over(self, before: Outing, closed: Loop) -> Bool {
   (was, now) = (before.ride(), @ride())
   before.has_closed()
-    and closed.is_retry == before.is_retrying()
-    and closed.wish == before.wish
+    and before.is_source_of(closed)
     and is_course_of(closed, was)
     and now.position == 0
     and now.plan.begins_with(was.plan.since(was.position))
@@ -130,6 +121,15 @@ spec fn Outing.hands_over(self, before: Outing, closed: Loop) -> Bool {
 
 spec fn Outing.carries_on(self, before: Outing, returned: Loop?) -> Bool {
   returned is none and identical(@activity, before.activity) and @wish == before.wish
+}
+
+// A loop is said to be what she was riding, and has the wish that was made for it.
+spec fn Outing.is_source_of(self, closed: Loop) -> Bool {
+  match closed.source {
+    :drawn(_, wish) => @activity is :dyeing(_) and not @is_retrying() and wish == @wish
+    :retried(_) => @is_retrying()
+    :taught(wish) => @activity is :teaching(_, _) and wish == @wish
+  }
 }
 
 // A loop's track is all of a plan from where she set off, step for step.
@@ -226,7 +226,7 @@ pub fn Outing.choose(edit self, times: Times, on_ground: Sketch?) -> Loop? {
 
   // A loop that she's still finishing is about to be the cloth on the ground.
   finished = @closed_loop()
-  sketch = try if finished is some(closed) { closed.sketch } else { on_ground }
+  sketch = try if finished is some(closed) { closed.sketch() } else { on_ground }
   if sketch.flower is none or sketch.times() == times { return none }
   @activity = :dyeing(try retry(@lead_in(), sketch, times))
   @wish = Wish {}
@@ -346,10 +346,10 @@ pub fn Outing.pass(edit self, seconds: F64) -> Loop? {
   claim if result is some(closed) {
     is_course_of(closed, was)
       and identical(@tandem(), closed.track.end())
-      and closed.is_retry == old @is_retrying()
+      and (old self).is_source_of(closed)
   }
 
-  claim (if result is some(closed) { closed.wish } else { @wish }) == old @wish
+  claim if result is none { @wish == old @wish }
 
   // A closed loop waits unchanged until it's returned, which happens only once.
   claim if old @has_closed() {
@@ -409,7 +409,7 @@ fn hurried(steps: Int, seconds: F64) -> F64 { F64(steps) * min(1.0, seconds / se
 fn Outing.finished_loop(self) -> Loop? {
   if @ride().steps_left() > 0 { return none }
   if @activity is :teaching(_, ride) {
-    return Loop { track: ride.course(), sketch: none, wish: @wish }
+    return Loop { track: ride.course(), source: :taught(@wish) }
   }
 
   @closed_loop()
@@ -419,9 +419,11 @@ fn Outing.closed_loop(self) -> Loop? {
   match @activity {
     :dyeing(drawing) if @has_closed() => Loop {
       track: drawing.ride.course(),
-      sketch: drawing.sketch,
-      is_retry: drawing.is_retry,
-      wish: @wish,
+      source: if drawing.is_retry {
+        :retried(drawing.sketch)
+      } else {
+        :drawn(drawing.sketch, @wish)
+      },
     }
     else => none
   }

@@ -74,7 +74,7 @@ test "a line of any size that leaves the red ring, and is let go back in it, bec
   loops = loops_within(edit outing, 20)
   if path.any(place => place.length() > 29.0) { expect loops.size == 1 }
   for finished in loops {
-    expect_same_track(replayed(finished.sketch), finished.track, within: 1e-3)
+    expect_same_track(replayed(finished.sketch()), finished.track, within: 1e-3)
   }
 }
 

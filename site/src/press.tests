@@ -20,7 +20,7 @@ test "a stray click leaves an open line to be finished, and the cloth is the sam
 
   rest = pixel_circle(120.0)[12..]
   (finished, expected) = (draw(edit clicked, rest), draw(edit untouched, rest))
-  expect finished?.sketch == expected?.sketch
+  expect finished?.sketch() == expected?.sketch()
   expect_same_track(closed_track(finished), closed_track(expected), within: 1e-6)
 }
 
@@ -28,7 +28,7 @@ test "a circle that's drawn away from an open line replaces it" {
   var outing = with_half_circle_open()
   circle = pixel_circle(60.0).map(place => far_off + place)
   (finished, expected) = (draw(edit outing, circle), loop_from(circle))
-  expect finished?.sketch == expected?.sketch
+  expect finished?.sketch() == expected?.sketch()
   expect_same_track(closed_track(finished), closed_track(expected), within: 1e-6)
 }
 
@@ -45,7 +45,7 @@ test "a press away from her changes nothing if it's a click, and otherwise draws
     if path.all(place => distance(far_off, place) <= 12.0) {
       expect finished is none and outing.activity == with_half_circle_open().activity
     } else {
-      expect finished?.sketch == expected?.sketch
+      expect finished?.sketch() == expected?.sketch()
       expect_same_track(closed_track(finished), closed_track(expected), within: 1e-6)
     }
   }

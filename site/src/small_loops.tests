@@ -127,7 +127,7 @@ test "a replay makes the same seam, wherever the tandem came from" (
   var outing = Outing()
   _ = draw(edit outing, [point(F64(parked.0), F64(parked.1))])
   finished = draw(edit outing, path) else return
-  expect_same_track(replayed(finished.sketch), finished.track, within: 1e-3)
+  expect_same_track(replayed(finished.sketch()), finished.track, within: 1e-3)
 }
 
 test "a short straight drag only calls her over" {

@@ -1,9 +1,9 @@
 // The cloths that have been drawn in this browser, newest first.
 import page
 import widgets/toasts
-import ./cloth { Ground, Repeat }
+import ./cloth { Ground, Repeat, Wish }
 import ./keepsake { Keepsake }
-import ./outing { Loop }
+import ./loops { Loop }
 import ./printer
 import ./saving
 import ./shelving { most_pins, next_to_go }
@@ -25,18 +25,29 @@ pub live is_pinned = @keepsakes.any(kept => @worn == kept.id and kept.is_pinned)
 pub var sketch: Sketch? = none
 
 pub fn print(finished: Loop) {
-  @sketch = finished.sketch
-  if finished.is_retry {
-    keep_count(finished)
-    printer.reprint(finished.track)
-  } else {
-    keep(finished)
-    printer.print(finished.track, finished.wish)
+  // A new cloth goes to the shelf before it's printed, and nothing else adds one.
+  claim before printer.print(_, _) { finished.source is :taught(_) or keep(_, _) returned _ }
+  claim before keep(_, _) { finished.source is :drawn(_, _) }
+
+  @sketch = finished.sketch()
+  match finished.source {
+    :drawn(drawn, wish) => {
+      keep(drawn, wish)
+      printer.print(finished.track, wish)
+    }
+    :retried(retried) => {
+      keep_count(retried)
+      printer.reprint(finished.track)
+    }
+    :taught(wish) => {
+      @worn = none
+      printer.print(finished.track, wish)
+    }
   }
 }
 
-pub fn keep_count(finished: Loop) {
-  (some(id), some(flower)) = (@worn, finished.sketch?.flower) else return
+pub fn keep_count(retried: Sketch) {
+  (some(id), some(flower)) = (@worn, retried.flower) else return
   _ = saving.make(:recount(id, flower))
 
   // What she rode is still printed, but it's no longer the cloth on the shelf.
@@ -46,12 +57,8 @@ pub fn keep_count(finished: Loop) {
   }
 }
 
-// A lesson's cloth isn't kept, so that it can't push out one of yours.
-pub fn keep(finished: Loop) {
-  @worn = none
-  drawn = finished.sketch else return
-  (ground, repeat) = (printer.ground_for(finished.wish), printer.repeat_for(finished.wish))
-  newest = Keepsake(page.uuid(), drawn, ground, repeat)
+pub fn keep(drawn: Sketch, wish: Wish) {
+  newest = Keepsake(page.uuid(), drawn, printer.ground_for(wish), printer.repeat_for(wish))
   @worn = newest.id
   _ = saving.make(:shelve(newest))
 }

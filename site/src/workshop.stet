@@ -6,7 +6,8 @@ import ./cloth { Wish }
 import ./flower { Times }
 import ./grandson { Grandson }
 import ./lessons { Lesson }
-import ./outing { Loop, Outing }
+import ./loops { Loop }
+import ./outing { Outing }
 import ./plane { Point }
 import ./printer
 import ./ride { most_steps }
