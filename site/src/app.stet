@@ -19,8 +19,8 @@ claim never uses Storage.set except [saving.save, saving.leave, saving.take_left
 claim never uses wardrobe.keep except [wardrobe.print]
 
 // While a new cloth is coming, nothing restyles, pins or unpins the one before it.
-claim before wardrobe.restyle(_, _) { not workshop.outing.is_cloth_coming() }
-claim before wardrobe.toggle_pin() { not workshop.outing.is_cloth_coming() }
+claim before wardrobe.restyle(_, _) { not workshop.outing.activity.is_cloth_coming() }
+claim before wardrobe.toggle_pin() { not workshop.outing.activity.is_cloth_coming() }
 
 view Page() {
   <main class="page" on.keydown.escape={workshop.rub_out()}>

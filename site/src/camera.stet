@@ -1,5 +1,5 @@
 // How far the view has drawn back from the stage's middle, to keep a flower in sight.
-import ./outing { Outing }
+import ./activity { Activity }
 import ./printing { eased }
 import ./viewport { Viewport }
 
@@ -21,13 +21,19 @@ pub type Camera {
 pub fn Camera.new() -> Camera { Camera {} }
 
 // She waits until this is true, since she can ride faster than the view can smoothly draw back.
-pub fn Camera.shows_all(self, outing: Outing, viewport: Viewport) -> Bool {
-  not outing.is_riding_flower() or @distance >= distance_to_fit(outing, viewport)
+pub fn Camera.shows_all(self, activity: Activity, viewport: Viewport) -> Bool {
+  not activity.is_riding_flower() or @distance >= distance_to_fit(activity, viewport)
 }
 
-pub fn Camera.follow(edit self, outing: Outing, viewport: Viewport, seconds: F64, is_sudden: Bool) {
-  if outing.is_riding_flower() {
-    goal = distance_to_fit(outing, viewport)
+pub fn Camera.follow(
+  edit self,
+  activity: Activity,
+  viewport: Viewport,
+  seconds: F64,
+  is_sudden: Bool,
+) {
+  if activity.is_riding_flower() {
+    goal = distance_to_fit(activity, viewport)
     if goal != @goal { self = Camera { distance: @distance, from: @distance, goal } }
     @seconds += seconds
     share = if is_sudden { 1.0 } else { eased(@seconds / moving_seconds) }
@@ -35,7 +41,7 @@ pub fn Camera.follow(edit self, outing: Outing, viewport: Viewport, seconds: F64
     return
   }
 
-  match outing.phase() {
+  match activity.phase() {
     :flooding(_) => @from = @distance
     // It comes back in step with the motif's shrinking, so that stays in sight too.
     :settling(share) => @distance = part_way(@from, 1.0, share)
@@ -48,8 +54,8 @@ pub fn Camera.follow(edit self, outing: Outing, viewport: Viewport, seconds: F64
 fn part_way(from: F64, goal: F64, share: F64) -> F64 { goal + (from - goal) * (1.0 - share) }
 
 // On her way to the start she may still have the last flower to finish, which has to fit too.
-fn distance_to_fit(outing: Outing, viewport: Viewport) -> F64 {
-  ride = outing.ride()
+fn distance_to_fit(activity: Activity, viewport: Viewport) -> F64 {
+  ride = activity.ride()
 
   // A very narrow window leaves the stage no width at all.
   corner = viewport.corner().map(part => max(part, 1.0))

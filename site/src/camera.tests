@@ -2,6 +2,7 @@ import test_tabs { BrowserTab, open_blank_tab, wait }
 import ./colors { red }
 import ./flower { Flower, Times }
 import ./helpers { choose, color_on, drag_through, draw_dash, move_to, open_page, through }
+import ./outing { Outing }
 import ./plane { Point, point }
 import ./sketch { Sketch }
 
@@ -28,9 +29,9 @@ fn is_in_sight(place: Point, viewport: Viewport, camera: Camera) -> Bool {
 // Passes a frame as the page does. She only moves while both wheels are in sight.
 fn pass_frame(edit outing: Outing, edit camera: Camera, viewport: Viewport) {
   before = outing.tandem()
-  was_riding = outing.is_riding_flower()
-  if camera.shows_all(outing, viewport) { _ = outing.pass(frame_seconds) }
-  camera.follow(outing, viewport, frame_seconds, false)
+  was_riding = outing.activity.is_riding_flower()
+  if camera.shows_all(outing.activity, viewport) { _ = outing.pass(frame_seconds) }
+  camera.follow(outing.activity, viewport, frame_seconds, false)
   if was_riding and outing.tandem() != before {
     for wheel in [outing.tandem().rear, outing.tandem().front()] {
       expect is_in_sight(wheel, viewport, camera)
@@ -50,16 +51,16 @@ test "she's in sight all the way round, within five seconds, and then the view i
   viewport = if is_phone { phone } else { laptop }
   path = [from, to].map(((x, y)) => point(F64(x), F64(y)) * 2.5)
   var outing = let_go_after(path, times), camera = Camera(), seconds = 0.0
-  if not outing.has_closed() { return }
+  if not outing.activity.has_closed() { return }
 
   // Another count is chosen at any moment, while she rides or while it floods or settles.
   motion = Sketch { strokes: [path], has_seam: false, flower: Flower { times, let_go_at: path[1] } }
   for _ in 0..retry.1 / 2 { pass_frame(edit outing, edit camera, viewport) }
   _ = outing.choose(retry.0, motion)
-  if not outing.has_closed() { return }
+  if not outing.activity.has_closed() { return }
 
   steps = outing.ride().course().steps
-  while outing.has_closed() {
+  while outing.activity.has_closed() {
     pass_frame(edit outing, edit camera, viewport)
     seconds += frame_seconds
   }
@@ -69,14 +70,17 @@ test "she's in sight all the way round, within five seconds, and then the view i
     expect is_in_sight(step.rear, viewport, camera) and is_in_sight(step.front(), viewport, camera)
   }
 
-  while outing.phase() is not :repeating(_) { pass_frame(edit outing, edit camera, viewport) }
+  while outing.activity.phase() is not :repeating(_) {
+    pass_frame(edit outing, edit camera, viewport)
+  }
+
   expect camera.distance == 1.0
 }
 
 // The camera's distance in each frame, until the cloth is laid.
 fn distances_for(path: [(Int, Int)], times: Times, viewport: Viewport) -> List<F64> {
   var outing = let_go_after(through(path), times), camera = Camera(), distances: List<F64> = [1.0]
-  while outing.has_closed() or outing.phase() is not :repeating(_) {
+  while outing.activity.has_closed() or outing.activity.phase() is not :repeating(_) {
     pass_frame(edit outing, edit camera, viewport)
     distances.push(camera.distance)
   }
@@ -100,8 +104,8 @@ test "the view stays as it is for a flower that just fits" {
 test "she still finishes on a stage that has no width" {
   var outing = let_go_after(through([(0, 0), (100, 0)]), 4), camera = Camera()
   viewport = Viewport { width: 0.0, height: 800.0 }
-  camera.follow(outing, viewport, 1.0, false)
-  expect camera.shows_all(outing, viewport)
+  camera.follow(outing.activity, viewport, 1.0, false)
+  expect camera.shows_all(outing.activity, viewport)
 }
 
 // Where the far side of twelve drags of 200 is, once the view has drawn back.

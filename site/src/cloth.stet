@@ -43,6 +43,12 @@ pub Repeat is Json
 // What has been chosen for a cloth that isn't printed yet.
 pub data Wish { ground: Ground? = none, repeat: Repeat? = none }
 
+// Whatever the new wish leaves open stays as it was.
+pub fn Wish.add(edit self, new: Wish) {
+  if new.ground is not none { @ground = new.ground }
+  if new.repeat is not none { @repeat = new.repeat }
+}
+
 pub data Cloth { motif: Motif, ground: Ground, repeat: Repeat }
 
 // A large loop gets a larger repeat on the ground, or its lines would shrink to threads.

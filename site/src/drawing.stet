@@ -28,10 +28,7 @@ pub type Drawing {
   pub readonly has_left_home: Bool = false,
   // Where a motion would end. A plain line needs this too, since a count can still make it one.
   let_go_at: Point,
-  // Whether it's the motion of the cloth on the ground, which is being ridden at another count.
-  pub readonly is_retry: Bool = false,
 }
-  claim not @is_retry or @stage == :closed
 
 pub fn Drawing.new(lead_in: Track, home: Point, times: Times = 1) -> Drawing {
   flower = if times > 1 { Flower { times, let_go_at: home } } else { none }
@@ -138,12 +135,6 @@ pub fn Drawing.repeat(edit self, times: Times) {
 }
 
 pub fn Drawing.advance(edit self, steps: F64) { @ride.advance(steps) }
-
-pub fn retry(lead_in: Track, sketch: Sketch, times: Times) -> Drawing? {
-  var drawing = try replay(try sketch.at_count(times), lead_in: lead_in)
-  drawing.is_retry = true
-  drawing
-}
 
 // Returns none if the sketch has no start. The lead-in only changes how she gets there.
 pub fn replay(sketch: Sketch, lead_in: Track = Track(Tandem())) -> Drawing? {

@@ -61,10 +61,10 @@ test "a circle doesn't close until it's let go, and is then ridden six times thr
   outing.times = 6
   _ = outing.press(point(0.0, 0.0))
   for place in pixel_circle(30.0) { outing.move_to(place) }
-  expect outing.pass(60.0) is none and not outing.has_closed()
+  expect outing.pass(60.0) is none and not outing.activity.has_closed()
 
   outing.release()
-  expect outing.has_closed()
+  expect outing.activity.has_closed()
   far_sides = [(-60, 0), (-30, -52), (30, -52), (60, 0), (30, 52), (-30, 52)]
   expect_to_visit(outing.ride().course(), far_sides.flat_map(far => [far, (0, 0)]))
 }
@@ -214,7 +214,7 @@ test "the guide is just where she then goes, and a click or a plain line has non
 test "an open line of several strokes is one motion, and is replayed the same" (times: Count) {
   var outing = Outing()
   for stroke in [[(0, 0), (100, 0)], [(100, 0), (100, 60)], [(100, 150)], [(-300, 0), (-295, 0)]] {
-    expect draw(edit outing, through(stroke)) is none and outing.is_waiting()
+    expect draw(edit outing, through(stroke)) is none and outing.activity.is_waiting()
   }
 
   // The last two were clicks, on the frame and far away, so they're no part of it.
@@ -233,7 +233,7 @@ test "an open line makes the same flower as if the count had been chosen first" 
   var outing = Outing()
   _ = draw(edit outing, path)
   expect outing.choose(1, none) is none
-  expect outing.is_waiting()
+  expect outing.activity.is_waiting()
   expect outing.choose(12, none) is none
   expect outing.pass(60.0) == loop_from(path, times: 12)
 }

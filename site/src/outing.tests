@@ -238,7 +238,6 @@ fn expect_to_follow(gestures: [Gesture], pixel: F64 = 1.0) {
       :pick_up(x, y) => {
         outing.release()
         :dyeing(drawing) = outing.activity else break
-        if drawing.stage == :closed { break }
         expect distance(drawing.last_seen, pointer) < tremor + 1.3 * pixel
           or joins.last()?.wheel == drawing.last_seen
         gap = point(F64(x), F64(y)) * 0.27
@@ -252,7 +251,7 @@ fn expect_to_follow(gestures: [Gesture], pixel: F64 = 1.0) {
     outing.move_to(pointer, pixel: pixel)
     miss = distance_to_segment(home, from, pointer)
     is_led = outside_by(from, joins) > 5.0
-    if outing.has_closed() {
+    if outing.activity.has_closed() {
       expect furthest > 43.0 and (miss < 29.0 or not is_led)
 
       // Where the pointer went after it had passed the start doesn't count.
@@ -275,7 +274,7 @@ fn expect_to_follow(gestures: [Gesture], pixel: F64 = 1.0) {
   }
 
   // What would be saved rides the same track, though the pointer was steadied and filled in.
-  if outing.activity is :dyeing(drawing) {
+  if outing.activity.drawing() is some(drawing) {
     expect_same_track(replayed(drawing.sketch), drawing.ride.course(), within: 1e-3)
   }
 

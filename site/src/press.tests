@@ -9,14 +9,14 @@ const far_off = point(-240.0, 300.0)
 fn with_half_circle_open() -> Outing {
   var outing = Outing()
   expect draw(edit outing, pixel_circle(120.0)[..=12]) is none
-  expect outing.is_waiting()
+  expect outing.activity.is_waiting()
   outing
 }
 
 test "a stray click leaves an open line to be finished, and the cloth is the same" {
   var clicked = with_half_circle_open(), untouched = with_half_circle_open()
   expect draw(edit clicked, [far_off, far_off + point(5.0, 0.0)]) is none
-  expect clicked.is_waiting() and clicked.activity == untouched.activity
+  expect clicked.activity.is_waiting() and clicked.activity == untouched.activity
 
   rest = pixel_circle(120.0)[12..]
   (finished, expected) = (draw(edit clicked, rest), draw(edit untouched, rest))
@@ -57,5 +57,5 @@ test "a line that's given up during a click doesn't come back, and no other begi
   _ = if each(true, false) { outing.rub_out() } else { outing.teach(:fans, 0) }
   outing.move_to(far_off + polar(100.0, 1.0))
   outing.release()
-  expect outing.activity is not :dyeing(_)
+  expect outing.activity.drawing() is none
 }

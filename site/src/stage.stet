@@ -62,7 +62,7 @@ pub view Stage() {
 // The cloth has a canvas of its own, which is only painted when it changes. It fades while new
 // tracks are being laid, so that they can be seen.
 view ClothOnGround() {
-  live phase = workshop.outing.phase()
+  live phase = workshop.outing.activity.phase()
 
   task paint {
     restart on printer.edition, @viewport, @phase
@@ -76,7 +76,11 @@ view ClothOnGround() {
     bolt.unroll(pen, @viewport.corner() / scale, share: share)
   }
 
-  <canvas id="cloth" aria-hidden="true" class.faded={workshop.outing.has_wet_tyres()}></canvas>
+  <canvas
+    id="cloth"
+    aria-hidden="true"
+    class.faded={workshop.outing.activity.has_wet_tyres()}
+  ></canvas>
 }
 
 // The styles make the bubble trail after him, since nobody could read one that kept up.
@@ -125,9 +129,9 @@ fn has_settled(seconds: F64) -> Bool {
   look = Look {
     viewport: @drawn_back,
     tandem: workshop.outing.tandem(),
-    phase: workshop.outing.phase(),
-    has_wet_tyres: workshop.outing.has_wet_tyres(),
-    is_waiting: workshop.outing.is_waiting(),
+    phase: workshop.outing.activity.phase(),
+    has_wet_tyres: workshop.outing.activity.has_wet_tyres(),
+    is_waiting: workshop.outing.activity.is_waiting(),
     tip_of_motion: workshop.outing.tip_of_motion(),
     dress_edition: printer.dress_edition,
     recoveries: graphics.recoveries,

@@ -30,12 +30,23 @@ pub live is_pressed = @holder is not none
 pub live times = @outing.times
 
 // Ground and Repeat are for the cloth that's coming, or else the one on the ground.
-live is_cloth_coming = @outing.is_cloth_coming()
-pub live ground = if @is_cloth_coming { printer.ground_for(@outing.wish) } else { printer.ground }
-pub live repeat = if @is_cloth_coming { printer.repeat_for(@outing.wish) } else { printer.repeat }
+live is_cloth_coming = @outing.activity.is_cloth_coming()
+
+pub live ground = if @is_cloth_coming {
+  printer.ground_for(@outing.activity.wish())
+} else {
+  printer.ground
+}
+
+pub live repeat = if @is_cloth_coming {
+  printer.repeat_for(@outing.activity.wish())
+} else {
+  printer.repeat
+}
 
 // During a retry it isn't clear which count is meant, and a pinned cloth couldn't take the new one.
-pub live can_pin = wardrobe.is_on_shelf and not @is_cloth_coming and not @outing.is_retrying()
+live is_retrying = @outing.activity is :retrying(_)
+pub live can_pin = wardrobe.is_on_shelf and not @is_cloth_coming and not @is_retrying
 
 task open_with_a_lesson {
   teach(:daisies)
@@ -52,7 +63,7 @@ task print_before_leaving {
 }
 
 fn print_if_closed() {
-  if @outing.has_closed() { rub_out() }
+  if @outing.activity.has_closed() { rub_out() }
 }
 
 fn prefers_stillness() -> Bool { Window.matches_media("(prefers-reduced-motion: reduce)") }
@@ -105,9 +116,8 @@ pub fn rub_out() {
 
 pub fn wear(id: Text) {
   // Printing a new loop now would push out the marked cloth, so she's left to finish it.
-  if not (@outing.has_closed() and not @outing.is_retrying() and wardrobe.marked == id) {
-    rub_out()
-  }
+  would_be_pushed_out = @outing.activity is :finishing(_, _) and wardrobe.marked == id
+  if not would_be_pushed_out { rub_out() }
 
   // It's looked up only now, since printing a retry may have changed its count.
   kept = wardrobe.keepsakes.first_where(it => it.id == id) else return
@@ -116,8 +126,8 @@ pub fn wear(id: Text) {
 }
 
 pub fn pass_frame(seconds: F64, viewport: Viewport) {
-  pass(seconds, may_ride: @camera.shows_all(@outing, viewport))
-  @camera.follow(@outing, viewport, seconds, prefers_stillness())
+  pass(seconds, may_ride: @camera.shows_all(@outing.activity, viewport))
+  @camera.follow(@outing.activity, viewport, seconds, prefers_stillness())
 }
 
 fn pass(seconds: F64, may_ride: Bool = true) {
@@ -125,10 +135,10 @@ fn pass(seconds: F64, may_ride: Bool = true) {
   if may_ride and @outing.pass(seconds) is some(finished) { print(finished) }
   @grandson.endure(before, @outing.tandem(), seconds)
 
-  if @outing.phase() is :flooding(_) and prefers_stillness() { @outing.stop_celebrating() }
+  if @outing.activity.phase() is :flooding(_) and prefers_stillness() { @outing.stop_celebrating() }
 
   // The dress waits until there's cloth to cut it from.
-  if @outing.phase() is :repeating(_) { printer.sew_dress() }
+  if @outing.activity.phase() is :repeating(_) { printer.sew_dress() }
 }
 
 fn print(finished: Loop) {

@@ -25,29 +25,33 @@ pub fn paint_scene(
 ) {
   match outing.activity {
     :strolling(ride) => paint_dry_tracks(pen, ride.behind())
-    :dyeing(drawing) => {
+    :dyeing(drawing) | :finishing(drawing, _) | :retrying(drawing) => {
       paint_chalk_line(pen, outing.guide())
       paint_wet_tracks(pen, drawing.ride)
     }
-    :teaching(_, ride) => {
+    :teaching(_, ride, _) => {
       paint_chalk_line(pen, ride.course().steps.map(step => step.rear))
       paint_wet_tracks(pen, ride)
     }
     :celebrating(ride, _) => {
-      if bolt is some(new) { paint_new_motif(pen, new, outing.phase()) }
+      if bolt is some(new) { paint_new_motif(pen, new, outing.activity.phase()) }
       paint_dry_tracks(pen, ride.behind())
     }
   }
 
   tandem = outing.tandem()
   figures = bicycle(tandem) + [seated_grandmother(tandem)] + seated_grandson(tandem, grandson)
-  if bolt is not none and not outing.has_wet_tyres() and outing.phase() is :repeating(share) {
+  if bolt is not none
+      and not outing.activity.has_wet_tyres()
+      and outing.activity.phase() is :repeating(share) {
     paint_shadow(pen, figures, share)
   }
 
   paint_backing(pen, figures)
   paint_figures(pen, figures, dress)
-  if outing.activity is :dyeing(drawing) and not drawing.is_motion() { paint_rings(pen, drawing) }
+  if outing.activity.drawing() is some(drawing) and not drawing.is_motion() {
+    paint_rings(pen, drawing)
+  }
 }
 
 fn paint_wet_tracks(pen: Pen, ride: Ride) {

@@ -1,7 +1,7 @@
 // The marks that the two tyres leave.
 import browser
+import ../activity { dry_steps }
 import ../colors { indigo, ink, marigold, red, wax }
-import ../outing { dry_steps }
 import ../plane { Point }
 import ../tandem { Tandem }
 import ./pens { Pen, dot, path_through, stroke }
