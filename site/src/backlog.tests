@@ -93,8 +93,8 @@ test "two tabs that inherit the same new cloth shelve it once, and each warns if
   var closed = tab_on(full_shelf(0)), first = Backlog(), second = Backlog()
   act(edit closed, :draw, "new")
   _ = closed.note_failure()
-  expect first.move_onto(full_shelf(0), inherited: closed.steps).is_empty()
-  expect second.move_onto(full_shelf(0), inherited: closed.steps).is_empty()
+  expect first.move_onto(full_shelf(0), inherited: closed.unsaved).is_empty()
+  expect second.move_onto(full_shelf(0), inherited: closed.unsaved).is_empty()
   expect first.note_failure() and second.note_failure()
 
   expect second.move_onto(first.shelf).is_empty()

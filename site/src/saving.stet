@@ -4,7 +4,8 @@ import json
 import page
 import storage
 import widgets/toasts
-import ./backlog { Backlog, Change, Step }
+import ./backlog { Backlog, Unsaved }
+import ./change { Change }
 import ./keepsake { Keepsake }
 
 const shelf_key = "cloths"
@@ -29,10 +30,10 @@ var last_read: Text? = none
 pub live keepsakes = @backlog.shelf
 
 // A save is waiting for the page to be idle, so nothing slow should begin.
-pub live is_waiting = save.running
+pub live is_pending = save.running
 
 task open {
-  read_again(inherited: take_left_steps())
+  read_again(inherited: take_left_changes())
   if not @backlog.is_empty() { save() }
 }
 
@@ -52,7 +53,7 @@ pub fn make(change: Change) -> Bool {
 }
 
 // Painting can take seconds, and a tab that's closing doesn't wait for it, so a save goes first.
-pub fn let_save_finish() { await until not @is_waiting }
+pub fn let_save_finish() { await until not @is_pending }
 
 pub action save() {
   skip if running
@@ -74,7 +75,7 @@ fn hear_other_tabs() {
 }
 
 fn write() {
-  read_again(inherited: take_left_steps())
+  read_again(inherited: take_left_changes())
   if @backlog.is_empty() { return }
   @slot.set(@backlog.shelf)
   if not @slot.has_failed {
@@ -88,8 +89,8 @@ fn write() {
 
 // There's no time to hear other tabs, so the shelf is left for one of them, or the next to open.
 pub fn leave() {
-  if not @is_waiting or @backlog.is_empty() { return }
-  (key, text) = ("{left_prefix}{page.uuid()}", json.encode(@backlog.steps))
+  if not @is_pending or @backlog.is_empty() { return }
+  (key, text) = ("{left_prefix}{page.uuid()}", json.encode(@backlog.unsaved))
   for area in left_areas {
     if Storage.set(area, key, text) {
       @backlog = Backlog()
@@ -99,20 +100,20 @@ pub fn leave() {
   }
 }
 
-pub fn take_left_steps() -> List<Step> {
-  var steps = List<Step>()
+pub fn take_left_changes() -> List<Unsaved> {
+  var unsaved = List<Unsaved>()
   for area in left_areas {
     for key in Storage.keys(area).filter(it => it.starts_with(left_prefix)) {
       text = Storage.get(area, key) else continue
-      steps.append(json.try_decode<List<Step>>(text) else continue)
+      unsaved.append(json.try_decode<List<Unsaved>>(text) else continue)
       _ = Storage.set(area, key, none)
     }
   }
 
-  steps
+  unsaved
 }
 
-fn read_again(inherited: [Step] = []) {
+fn read_again(inherited: [Unsaved] = []) {
   text = Storage.get(:local, shelf_key) else "[]"
   if @last_read == text and inherited.is_empty() { return }
   @last_read = text

@@ -214,7 +214,7 @@ const shelf_after: List<Text> = [
 
 test "the shelf, and each kind of change that a closing tab leaves, keep their saved forms" {
   left = changes_left.join("")
-  expect json.try_decode<List<Step>>(left).map(it => json.encode(it)) == left
+  expect json.try_decode<List<Unsaved>>(left).map(it => json.encode(it)) == left
 
   tab = open_page()
   tab.store(:local, "cloths", shelf_before.join(""))

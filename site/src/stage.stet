@@ -117,7 +117,7 @@ fn animate(canvas: HTMLCanvasElement) {
     last_frame = now
     @viewport = viewport_of(canvas)
     workshop.pass_frame(seconds, @viewport)
-    if saving.is_waiting or printer.paint.running or has_settled(seconds) { continue }
+    if saving.is_pending or printer.paint.running or has_settled(seconds) { continue }
 
     pen = wiped(canvas, @drawn_back)
     paint_scene(pen, workshop.outing, workshop.grandson, printer.bolt, printer.dress)
