@@ -42,11 +42,13 @@ fn Unsaved.keeps_others_work(self, saved: Keepsake, shelf: [Keepsake]) -> Bool {
     and (saved.is_pinned == was.is_pinned or saved.is_pinned == kept.is_pinned)
 }
 
+// The warning that the unsaved changes didn't fit in storage.
+pub type Warning = not_given | showing | dismissed
+
 pub type Backlog {
   saved: List<Keepsake> = [],
   pub readonly unsaved: List<Unsaved> = [],
-  // Whether this page has warned about any of them. Those that it inherits may have failed before.
-  has_warned: Bool = false,
+  pub readonly warning: Warning = :not_given,
   // What was last found saved, with each unsaved change made on it.
   pub readonly shelf: List<Keepsake> = [],
 }
@@ -91,7 +93,11 @@ pub fn Backlog.move_onto(
     }
   }
 
-  moved.has_warned = @has_warned and inherited.is_empty() and not moved.is_empty()
+  // Nobody has dismissed a warning about inherited changes, even if they failed in the other tab.
+  if not moved.is_empty() and (@warning == :showing or inherited.is_empty()) {
+    moved.warning = @warning
+  }
+
   self = moved
   lost
 }
@@ -108,23 +114,31 @@ fn move_mark_off_worn(edit shelf: List<Keepsake>, later: [Unsaved]) {
 pub fn Backlog.note_saved(edit self) {
   @saved = copy @shelf
   @unsaved = []
-  @has_warned = false
+  @warning = :not_given
 }
 
-// Returns whether that calls for a warning, as the first failure does, and each new cloth or pin.
-pub fn Backlog.note_failure(edit self) -> Bool {
+// The first failure shows the warning, and so does that of each new cloth or pin.
+pub fn Backlog.note_failure(edit self) {
   claim if any entry in old @unsaved {
     entry.failed_on is none and entry.change is :shelve(_) | :pin(_, _)
   } {
-    result
+    @warning == :showing
   }
 
-  must_warn = not @has_warned
-    or @unsaved.any(entry => entry.failed_on is none and entry.change is :shelve(_) | :pin(_, _))
+  has_new_work =
+    @unsaved.any(entry => entry.failed_on is none and entry.change is :shelve(_) | :pin(_, _))
+  if @warning == :not_given or has_new_work { @warning = :showing }
   for edit entry in @unsaved {
     if entry.failed_on is none { entry.failed_on = @saved.map(traits_of) }
   }
+}
 
-  @has_warned = true
-  must_warn
+pub fn Backlog.dismiss_warning(edit self) {
+  if @warning == :showing { @warning = :dismissed }
+}
+
+// The changes have been left for another tab. They still aren't saved, so a warning goes on
+// showing.
+pub fn Backlog.note_left(edit self) {
+  self = Backlog { warning: if @warning == :showing { :showing } else { :not_given } }
 }

@@ -42,7 +42,7 @@ test "work that didn't fit never undoes another tab's, and only goes if that's r
   var mine = tab_on(start), theirs = tab_on(start)
   for i, what in my_acts {
     act(edit mine, what, "mine {i}")
-    _ = mine.note_failure()
+    mine.note_failure()
   }
 
   for i, what in their_acts { act(edit theirs, what, "theirs {i}") }
@@ -70,7 +70,7 @@ test "work that didn't fit never undoes another tab's, and only goes if that's r
 test "a change that's made after another tab's may overrule it, though an earlier one may not" {
   var mine = tab_on(full_shelf(0)), theirs = tab_on(full_shelf(0))
   act(edit mine, :dye(1, :saffron), "")
-  _ = mine.note_failure()
+  mine.note_failure()
   act(edit theirs, :dye(1, :midnight), "")
   act(edit mine, :dye(1, :lagoon), "")
   expect mine.move_onto(theirs.shelf) == [:redye("1", :saffron, :mirror)]
@@ -83,19 +83,40 @@ test "after the first failure, only a new cloth or a pin calls for another warni
   var warnings = List<Bool>()
   for what in acts {
     act(edit tab, what, "new")
-    warnings.push(tab.note_failure())
+    tab.note_failure()
+    warnings.push(tab.warning == :showing)
+    tab.dismiss_warning()
   }
 
   expect warnings == [true, false, true, false, true]
 }
 
+test "a dismissed warning comes back for inherited changes, and goes when nothing is left to save" {
+  var tab = tab_on(full_shelf(0)), closed = tab_on(full_shelf(0))
+  act(edit closed, :wear(2), "")
+  act(edit tab, :dye(1, :lagoon), "")
+  tab.note_failure()
+  tab.dismiss_warning()
+  expect tab.move_onto(full_shelf(0)).is_empty()
+  tab.note_failure()
+  expect tab.warning == :dismissed
+
+  expect tab.move_onto(full_shelf(0), inherited: closed.unsaved).is_empty()
+  tab.note_failure()
+  expect tab.warning == :showing
+  expect tab.move_onto([]).size == 2
+  expect tab.warning == :not_given
+}
+
 test "two tabs that inherit the same new cloth shelve it once, and each warns if it doesn't fit" {
   var closed = tab_on(full_shelf(0)), first = Backlog(), second = Backlog()
   act(edit closed, :draw, "new")
-  _ = closed.note_failure()
+  closed.note_failure()
   expect first.move_onto(full_shelf(0), inherited: closed.unsaved).is_empty()
   expect second.move_onto(full_shelf(0), inherited: closed.unsaved).is_empty()
-  expect first.note_failure() and second.note_failure()
+  first.note_failure()
+  second.note_failure()
+  expect first.warning == :showing and second.warning == :showing
 
   expect second.move_onto(first.shelf).is_empty()
   expect first.shelf == closed.shelf and second.shelf == closed.shelf
@@ -105,7 +126,7 @@ test "a cloth that didn't fit spares one that was pinned after it, if another ta
   var mine = tab_on(full_shelf(0)), theirs = tab_on(full_shelf(0))
   for what in [Act.draw, :wear(1), :toggle(1)] {
     act(edit mine, what, "new")
-    _ = mine.note_failure()
+    mine.note_failure()
   }
 
   act(edit theirs, :wear(0), "")

@@ -21,7 +21,6 @@ live other_tabs = storage.watch(shelf_key, on.outside_change: read_again())
 live closed_tabs = storage.watch(left_prefix, on.outside_change: save())
 
 var backlog = Backlog()
-var must_warn = false
 
 // The saved text that the backlog stands on. Decoding it again would hold a save up, and so give
 // another tab longer to clash with it.
@@ -38,11 +37,11 @@ task open {
 }
 
 task warn {
-  run while @must_warn
+  run while @backlog.warning == :showing
 
   words = "Your changes couldn't be saved on this device."
   while await toasts.show_with_button(words, "Try again", kind: :error, duration: 0s) { save() }
-  @must_warn = false
+  @backlog.dismiss_warning()
 }
 
 // Returns false, and changes nothing, if the shelf doesn't allow it.
@@ -81,9 +80,8 @@ fn write() {
   if not @slot.has_failed {
     @backlog.note_saved()
     @last_read = Storage.get(:local, shelf_key)
-    @must_warn = false
-  } else if @backlog.note_failure() {
-    @must_warn = true
+  } else {
+    @backlog.note_failure()
   }
 }
 
@@ -93,7 +91,7 @@ pub fn leave() {
   (key, text) = ("{left_prefix}{page.uuid()}", json.encode(@backlog.unsaved))
   for area in left_areas {
     if Storage.set(area, key, text) {
-      @backlog = Backlog()
+      @backlog.note_left()
       @last_read = none
       return
     }
@@ -118,7 +116,6 @@ fn read_again(inherited: [Unsaved] = []) {
   if @last_read == text and inherited.is_empty() { return }
   @last_read = text
   lost = @backlog.move_onto(json.try_decode<List<Keepsake>>(text) else [], inherited: inherited)
-  if @backlog.is_empty() { @must_warn = false }
   for what in Set.of(lost.filter_map(name_of)) {
     toasts.show(
       "{what} that wasn't saved here has been lost, since another tab changed the shelf.",
