@@ -4,6 +4,7 @@ import ./paint/yardage { Bolt }
 import ./printer
 import ./saving
 import ./stage { Stage }
+import ./store
 import ./wardrobe
 import ./workshop
 
@@ -13,7 +14,7 @@ claim before printer.reprint(_) { wardrobe.keep_count(_) returned _ }
 claim before Bolt.new(_) { saving.let_save_finish() returned _ }
 
 // Nothing goes round the save that waits to hear other tabs.
-claim never uses Storage.set except [saving.save, saving.leave, saving.take_left_changes]
+claim never uses Storage.set except [saving.save, saving.leave, store.take_left_changes]
 
 // Trying a count never adds a cloth to the shelf, and so never pushes one out.
 claim never uses wardrobe.keep except [wardrobe.print]

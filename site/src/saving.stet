@@ -1,30 +1,16 @@
-// Keeps the shelf in the browser's storage, which other tabs write to and which can be full.
+// When the shelf is saved, and what the page says if that fails or another tab got there first.
 import browser
-import json
-import page
 import storage
 import widgets/toasts
 import ./backlog { Backlog, Unsaved }
 import ./change { Change }
-import ./keepsake { Keepsake }
+import ./store
 
-const shelf_key = "cloths"
-
-// A page that closes before it has saved leaves its changes under a key that begins with this. If
-// the site's storage is full, the tab's own lets it say so after a reload.
-const left_prefix = "cloths.left."
-const left_areas: List<page.StorageArea> = [:local, :session]
-
-// This is only written to. Once a save has failed, its value no longer follows other tabs.
-live slot = storage.slot(shelf_key, List<Keepsake>(), shows_notice: false)
-live other_tabs = storage.watch(shelf_key, on.outside_change: read_again())
-live closed_tabs = storage.watch(left_prefix, on.outside_change: save())
+// What an open tab saves is shown here, and what a closing tab leaves is saved from here.
+live open_tabs = storage.watch(store.shelf_key, on.outside_change: catch_up())
+live closing_tabs = storage.watch(store.left_prefix, on.outside_change: save())
 
 var backlog = Backlog()
-
-// The saved text that the backlog stands on. Decoding it again would hold a save up, and so give
-// another tab longer to clash with it.
-var last_read: Text? = none
 
 pub live keepsakes = @backlog.shelf
 
@@ -32,7 +18,7 @@ pub live keepsakes = @backlog.shelf
 pub live is_pending = save.running
 
 task open {
-  read_again(inherited: take_left_changes())
+  catch_up(inherited: store.take_left_changes())
   if not @backlog.is_empty() { save() }
 }
 
@@ -74,48 +60,22 @@ fn hear_other_tabs() {
 }
 
 fn write() {
-  read_again(inherited: take_left_changes())
+  catch_up(inherited: store.take_left_changes())
   if @backlog.is_empty() { return }
-  @slot.set(@backlog.shelf)
-  if not @slot.has_failed {
-    @backlog.note_saved()
-    @last_read = Storage.get(:local, shelf_key)
-  } else {
-    @backlog.note_failure()
-  }
+  if store.write_shelf(@backlog.shelf) { @backlog.note_saved() } else { @backlog.note_failure() }
 }
 
 // There's no time to hear other tabs, so the shelf is left for one of them, or the next to open.
 pub fn leave() {
   if not @is_pending or @backlog.is_empty() { return }
-  (key, text) = ("{left_prefix}{page.uuid()}", json.encode(@backlog.unsaved))
-  for area in left_areas {
-    if Storage.set(area, key, text) {
-      @backlog.note_left()
-      @last_read = none
-      return
-    }
-  }
+  if store.leave_changes(@backlog.unsaved) { @backlog.note_left() }
 }
 
-pub fn take_left_changes() -> List<Unsaved> {
-  var unsaved = List<Unsaved>()
-  for area in left_areas {
-    for key in Storage.keys(area).filter(it => it.starts_with(left_prefix)) {
-      text = Storage.get(area, key) else continue
-      unsaved.append(json.try_decode<List<Unsaved>>(text) else continue)
-      _ = Storage.set(area, key, none)
-    }
-  }
-
-  unsaved
-}
-
-fn read_again(inherited: [Unsaved] = []) {
-  text = Storage.get(:local, shelf_key) else "[]"
-  if @last_read == text and inherited.is_empty() { return }
-  @last_read = text
-  lost = @backlog.move_onto(json.try_decode<List<Keepsake>>(text) else [], inherited: inherited)
+// Moves the backlog onto what's saved now.
+fn catch_up(inherited: [Unsaved] = []) {
+  // Decoding the shelf again would hold a save up, and give another tab longer to clash with it.
+  if inherited.is_empty() and not store.has_shelf_changed() { return }
+  lost = @backlog.move_onto(store.read_shelf(), inherited: inherited)
   for what in Set.of(lost.filter_map(name_of)) {
     toasts.show(
       "{what} that wasn't saved here has been lost, since another tab changed the shelf.",
