@@ -1,7 +1,7 @@
 import widgets/toasts
+import ./laid
 import ./panel { Panel }
 import ./paint/yardage { Bolt }
-import ./printer
 import ./saving
 import ./stage { Stage }
 import ./store
@@ -9,14 +9,20 @@ import ./wardrobe
 import ./workshop
 
 // Painting a cloth can take seconds, and a tab that's closing doesn't wait for it.
-claim never uses printer.print except [wardrobe.print]
-claim before printer.reprint(_) { wardrobe.keep_count(_) returned _ }
+claim before laid.print(finished, _) {
+  match finished.source {
+    :drawn(_, _) => wardrobe.keep(_, _) returned _
+    :retried(_) => wardrobe.keep_count(_) returned _
+    :taught(_) => true
+  }
+}
+
 claim before Bolt.new(_) { saving.let_save_finish() returned _ }
 
 // Nothing goes round the save that waits to hear other tabs.
 claim never uses Storage.set except [saving.save, saving.leave, store.take_left_changes]
 
-// Trying a count never adds a cloth to the shelf, and so never pushes one out.
+// Trying a count never adds a cloth to the shelf, since `print` claims to keep only a new drawing.
 claim never uses wardrobe.keep except [wardrobe.print]
 
 // While a new cloth is coming, nothing restyles, pins or unpins the one before it.

@@ -1,10 +1,11 @@
 // The controls beside the stage.
 import icons { Icon }
 import ./cloth { Ground, Repeat, Wish }
+import ./download
 import ./flower { most_times }
+import ./laid
 import ./lessons { Lesson }
 import ./portrait { Portrait }
-import ./printer
 import ./shelf { Shelf }
 import ./workshop
 
@@ -19,7 +20,7 @@ pub view Panel() {
     </Choices>
     <Styles/>
     <Shelf/>
-    <button disabled={printer.cloth is none} on.click={printer.save_picture()}>
+    <button disabled={laid.current is none} on.click={download.save_picture()}>
       <Icon name={icons.download}/>
       "Save as a picture"
     </button>
@@ -52,7 +53,7 @@ view Styles() {
         aria-pressed={workshop.ground == ground}
         style.--color={ground.color}
         style.--echo={ground.echo}
-        disabled={printer.cloth is none}
+        disabled={laid.current is none}
         on.click={workshop.restyle(Wish { ground })}
       ></button>
     }
@@ -61,7 +62,7 @@ view Styles() {
     for repeat in Repeat.all {
       <button
         aria-pressed={workshop.repeat == repeat}
-        disabled={printer.cloth is none}
+        disabled={laid.current is none}
         on.click={workshop.restyle(Wish { repeat })}
       >
         {repeat.label}

@@ -4,6 +4,7 @@ import icons { Icon }
 import ./colors { marigold }
 import ./graphics
 import ./keepsake { Keepsake }
+import ./laid
 import ./paint/block { carve }
 import ./paint/pens { pen_for }
 import ./saving
@@ -38,7 +39,7 @@ pub view Shelf() {
           aria-label={
             if kept.is_pinned { "Wear cloth {i + 1}, pinned" } else { "Wear cloth {i + 1}" }
           }
-          aria-pressed={wardrobe.worn == kept.id}
+          aria-pressed={laid.id == kept.id}
           aria-describedby={if wardrobe.marked == kept.id { "goes-next" } else { none }}
           style.--color={kept.ground.color}
           style.--echo={kept.ground.color}

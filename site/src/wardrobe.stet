@@ -1,87 +1,79 @@
-// The cloths that have been drawn in this browser, newest first.
+// Keeps the shelf and the cloth on the ground in step. Each change goes to the shelf first, then to
+// the ground, and is painted last.
 import page
 import widgets/toasts
 import ./cloth { Ground, Repeat, Wish }
 import ./keepsake { Keepsake }
+import ./laid
 import ./loops { Loop }
 import ./printer
 import ./saving
 import ./shelving { most_pins, next_to_go }
 import ./sketch { Sketch }
 
+// The cloths that have been drawn in this browser, newest first.
 pub live keepsakes = saving.keepsakes
 
 // The id of the one that the next new cloth will push out.
 pub live marked = next_to_go(@keepsakes).map(at => copy @keepsakes[at].id)
 
-// The id of the one that's on the ground.
-pub var worn: Text? = none
-
-pub live is_on_shelf = @keepsakes.any(kept => @worn == kept.id)
-pub live is_pinned = @keepsakes.any(kept => @worn == kept.id and kept.is_pinned)
-
-// The sketch that the cloth on the ground came from. That cloth may not be on the shelf, if another
-// tab has pushed it out.
-pub var sketch: Sketch? = none
+// These are about the cloth on the ground.
+pub live is_on_shelf = @keepsakes.any(kept => laid.id == kept.id)
+pub live is_pinned = @keepsakes.any(kept => laid.id == kept.id and kept.is_pinned)
 
 pub fn print(finished: Loop) {
-  // A new cloth goes to the shelf before it's printed, and nothing else adds one.
-  claim before printer.print(_, _) { finished.source is :taught(_) or keep(_, _) returned _ }
+  // Neither a count nor a lesson adds a cloth to the shelf, so neither pushes one out.
   claim before keep(_, _) { finished.source is :drawn(_, _) }
 
-  @sketch = finished.sketch()
-  match finished.source {
-    :drawn(drawn, wish) => {
-      keep(drawn, wish)
-      printer.print(finished.track, wish)
-    }
-    :retried(retried) => {
-      keep_count(retried)
-      printer.reprint(finished.track)
-    }
-    :taught(wish) => {
-      @worn = none
-      printer.print(finished.track, wish)
-    }
+  kept_as: Text? = match finished.source {
+    :drawn(sketch, wish) => keep(sketch, wish)
+    :retried(sketch) => keep_count(sketch)
+    :taught(_) => none
   }
+
+  laid.print(finished, kept_as)
+  printer.paint()
 }
 
-pub fn keep_count(retried: Sketch) {
-  (some(id), some(flower)) = (@worn, retried.flower) else return
+// Returns the new cloth's id.
+pub fn keep(sketch: Sketch, wish: Wish) -> Text {
+  id = page.uuid()
+  _ = saving.make(:shelve(Keepsake(id, sketch, laid.ground_for(wish), laid.repeat_for(wish))))
+  id
+}
+
+// Returns the id of the cloth on the ground, unless what she rode is no longer that cloth.
+pub fn keep_count(sketch: Sketch) -> Text? {
+  id = try laid.id
+  flower = sketch.flower else panic("only a flower is retried")
   _ = saving.make(:recount(id, flower))
-
-  // What she rode is still printed, but it's no longer the cloth on the shelf.
   if @keepsakes.any(kept => kept.id == id and kept.is_pinned and kept.flower != flower) {
-    @worn = none
     toasts.show("That flower was pinned in another tab, so this count isn't kept.")
+    return none
   }
-}
 
-pub fn keep(drawn: Sketch, wish: Wish) {
-  newest = Keepsake(page.uuid(), drawn, printer.ground_for(wish), printer.repeat_for(wish))
-  @worn = newest.id
-  _ = saving.make(:shelve(newest))
+  id
 }
 
 pub fn wear(kept: Keepsake) {
   cloth = kept.cloth() else return
-  @worn = kept.id
-  @sketch = kept.sketch()
   _ = saving.make(:wear(kept.id))
-  printer.lay(cloth)
-}
-
-pub fn toggle_pin() {
-  id = @worn else return
-  seen = @sketch?.flower
-  if @is_pinned {
-    _ = saving.make(:unpin(id))
-  } else if not saving.make(:pin(id, seen)) {
-    toasts.show("You can pin {most_pins}, which leaves room for your next cloth. Unpin one first.")
-  }
+  laid.lay(cloth, kept.sketch(), kept.id)
+  printer.paint()
 }
 
 pub fn restyle(ground: Ground, repeat: Repeat) {
-  if @worn is some(id) { _ = saving.make(:redye(id, ground, repeat)) }
-  printer.restyle(ground, repeat)
+  if laid.current is none { return }
+  if laid.id is some(id) { _ = saving.make(:redye(id, ground, repeat)) }
+  laid.restyle(ground, repeat)
+  printer.paint()
+}
+
+pub fn toggle_pin() {
+  id = laid.id else return
+  if @is_pinned {
+    _ = saving.make(:unpin(id))
+  } else if not saving.make(:pin(id, laid.current?.sketch?.flower)) {
+    toasts.show("You can pin {most_pins}, which leaves room for your next cloth. Unpin one first.")
+  }
 }

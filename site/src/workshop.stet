@@ -5,6 +5,7 @@ import ./camera { Camera }
 import ./cloth { Wish }
 import ./flower { Times }
 import ./grandson { Grandson }
+import ./laid
 import ./lessons { Lesson }
 import ./loops { Loop }
 import ./outing { Outing }
@@ -32,17 +33,9 @@ pub live times = @outing.times
 // Ground and Repeat are for the cloth that's coming, or else the one on the ground.
 live is_cloth_coming = @outing.activity.is_cloth_coming()
 
-pub live ground = if @is_cloth_coming {
-  printer.ground_for(@outing.activity.wish())
-} else {
-  printer.ground
-}
-
-pub live repeat = if @is_cloth_coming {
-  printer.repeat_for(@outing.activity.wish())
-} else {
-  printer.repeat
-}
+live coming_style = @outing.activity.wish()
+pub live ground = if @is_cloth_coming { laid.ground_for(@coming_style) } else { laid.ground }
+pub live repeat = if @is_cloth_coming { laid.repeat_for(@coming_style) } else { laid.repeat }
 
 // During a retry it isn't clear which count is meant, and a pinned cloth couldn't take the new one.
 live is_retrying = @outing.activity is :retrying(_)
@@ -94,7 +87,7 @@ pub fn teach(lesson: Lesson) {
 }
 
 pub fn choose(count: Times) {
-  on_ground = if wardrobe.is_pinned { none } else { wardrobe.sketch }
+  on_ground = if wardrobe.is_pinned { none } else { laid.current?.sketch }
   if @outing.choose(count, on_ground) is some(finished) { print(finished) }
 }
 
@@ -102,7 +95,7 @@ pub fn restyle(wish: Wish) {
   if @is_cloth_coming {
     @outing.wish_for(wish)
   } else {
-    wardrobe.restyle(wish.ground else printer.ground, wish.repeat else printer.repeat)
+    wardrobe.restyle(wish.ground else laid.ground, wish.repeat else laid.repeat)
   }
 }
 
