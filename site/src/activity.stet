@@ -5,8 +5,8 @@ import ./lap { lap_of_honor }
 import ./lessons { Lesson }
 import ./loops { Loop }
 import ./pace
-import ./printing { Phase, laid_at, phase_at, printed_at }
 import ./ride { Ride }
+import ./timetable { Phase, laid_at, phase_at, printed_at }
 import ./track { Track }
 
 // How many steps of dry tyre marks show before they fade.

@@ -1,11 +1,11 @@
 // How far the view has drawn back from the stage's middle, to keep a flower in sight.
 import ./activity { Activity }
-import ./printing { eased }
+import ./easing { eased }
 import ./viewport { Viewport }
 
 const moving_seconds = 0.45
 
-// His ribbon overhangs his track by this much.
+// His ribbon is 20 wide, so it overhangs his track by this much.
 const overhang = 10.0
 
 // Once the view has to draw back, it leaves room for the riders and the hint beyond the tracks.

@@ -1,5 +1,6 @@
 // How the grandson is coping. Nothing here has any effect on where the tandem goes.
 import math { pi }
+import ./easing { drifted }
 import ./plane { Point, angle_between, distance }
 import ./tandem { Tandem }
 
@@ -53,8 +54,9 @@ pub fn Grandson.endure(edit self, before: Tandem, after: Tandem, seconds: F64) {
   alarm = (swerve / alarming_swerve).clamp(-1.0, 1.0)
 
   // He loses his dignity much faster than he gets it back.
-  @fluster = eased(@fluster, alarm.abs(), seconds / if alarm.abs() > @fluster { 0.06 } else { 0.4 })
-  @lean = eased(@lean, -alarm, seconds / 0.08)
+  @fluster =
+    drifted(@fluster, alarm.abs(), seconds / if alarm.abs() > @fluster { 0.06 } else { 0.4 })
+  @lean = drifted(@lean, -alarm, seconds / 0.08)
   @pedal_angle += min(distance(before.front(), after.front()) / 20.0, 22.0 * seconds)
   @since_remark += seconds
   @fly_cap(seconds)
@@ -99,5 +101,3 @@ fn Grandson.make_excuse(edit self) {
   @say(excuses[@excuses_made % excuses.size])
   @excuses_made += 1
 }
-
-fn eased(value: F64, goal: F64, time: F64) -> F64 { goal + (value - goal) * (-time).exp() }

@@ -1,7 +1,7 @@
 // The lap of honor on which Grandmother shows off a new dress.
 import math { pi, tau }
+import ./easing { eased }
 import ./plane { polar }
-import ./printing { eased }
 import ./ride { Ride }
 import ./tandem { Tandem }
 import ./track { Track }

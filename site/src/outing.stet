@@ -8,10 +8,10 @@ import ./lessons { Lesson }
 import ./loops { Loop }
 import ./plane { Point, distance }
 import ./press { Press }
-import ./printing { printed_at }
 import ./ride { Ride }
 import ./sketch { Sketch }
 import ./tandem { Tandem }
+import ./timetable { printed_at }
 import ./track { Track }
 
 part outing/counts, outing/pointer

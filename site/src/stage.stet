@@ -6,9 +6,9 @@ import ./paint/pens { viewport_of, wiped }
 import ./paint/scene { paint_scene }
 import ./plane { Point }
 import ./printer
-import ./printing { Phase }
 import ./saving
 import ./tandem { Tandem }
+import ./timetable { Phase }
 import ./viewport { Viewport }
 import ./workshop
 

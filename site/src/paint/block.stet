@@ -6,7 +6,7 @@ import ./flood { paint_flood }
 import ./pens { Pen, blank }
 import ./tyres { paint_tracks }
 
-// His ribbon overhangs his track by this much.
+// A block reaches this far beyond the tracks, which holds his ribbon with a little to spare.
 const margin = 12.0
 
 pub fn carve(

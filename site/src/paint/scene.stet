@@ -8,9 +8,9 @@ import ../drawing { Drawing }
 import ../grandson { Grandson }
 import ../outing { Outing }
 import ../plane { Point }
-import ../printing { Phase }
 import ../ride { Ride }
 import ../rings { home_radius, pickup_radius }
+import ../timetable { Phase }
 import ./figures { paint_backing, paint_figures, paint_shadow }
 import ./pens { Pen, circle, dot, fill, path_through, stroke }
 import ./tyres { paint_dry_tracks, paint_tracks }

@@ -2,9 +2,9 @@
 import browser
 import ../cloth { Cloth, Stamp, plate_color }
 import ../colors { marigold, wax }
+import ../easing { eased }
 import ../graphics
 import ../plane { Point, point }
-import ../printing { eased }
 import ./block { as_ridden, carve, move_onto, press }
 import ./pens { Pen, blank, circle, is_corner_painted, path_through, thinned, tiled }
 import ./plate { cast_plate }

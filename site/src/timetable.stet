@@ -1,4 +1,5 @@
 // The timetable for printing a cloth, from the moment that its loop closes.
+import ./easing { eased }
 
 const flooded_at = 1.0
 const lifted_at = 1.6
@@ -21,12 +22,6 @@ pub fn phase_at(seconds: F64) -> Phase {
   }
 
   :repeating(min(1.0, (seconds - laid_at) / (printed_at - laid_at)))
-}
-
-// Starts and stops gently.
-pub fn eased(share: F64) -> F64 {
-  along = share.clamp(0.0, 1.0)
-  along * along * (3.0 - 2.0 * along)
 }
 
 expect phase_at(0.5) == :flooding(0.5)
