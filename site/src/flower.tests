@@ -26,7 +26,7 @@ fn swing_at(track: Track, place: Point) -> F64 {
     .sum()
 }
 
-test "four straight drags make a square, with a quarter circle at each corner" {
+test "a straight drag at 4 has four equal sides, with a quarter circle at each corner" {
   track = flower_from(straight_drag(100, each(1, 2, 10, 100)), 4)
   corners = [(100, 0), (100, 100), (0, 100), (0, 0)]
   expect_to_visit(track, corners)

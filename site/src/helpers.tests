@@ -2,6 +2,7 @@
 import json
 import math { tau }
 import test_tabs { BrowserTab, TestColor, css, open_tab, wait }
+import ./cloth { Ground }
 import ./colors { indigo, marigold, red }
 import ./drawing { replay }
 import ./flower { Flower, Times }
@@ -87,6 +88,11 @@ pub fn draw_square(tab: BrowserTab) {
   tab.pointer_up()
 }
 
+pub fn print_square(tab: BrowserTab) {
+  draw_square(tab)
+  tab.press("escape")
+}
+
 // The colors in a row across the skirt of the portrait.
 pub fn skirt_colors(tab: BrowserTab) -> List<TestColor> {
   box = tab.bounding_box(css("#portrait"))
@@ -169,6 +175,13 @@ pub fn cloth_sample(tab: BrowserTab) -> List<Text> {
   List.filled_by(12, i => color_on(tab, "#cloth", polar(70.0 + 8.0 * F64(i), F64(i))))
 }
 
+pub fn swatch_sample(tab: BrowserTab) -> List<Text> {
+  List.filled_by(12, i => {
+    place = point(16.0, 16.0) + polar(4.0 + F64(i), 2.4 * F64(i))
+    hex(tab.color_at(css(".shelf button:first-child canvas"), place.x, place.y))
+  })
+}
+
 pub fn saved_triangles(count: Int, size: F64) -> Text {
   stroke: List<Point> = [point(0.0, 0.0), point(size, 0.0), point(0.0, size), point(0.0, 0.0)]
   json.encode(List.filled_by(count, i => Keepsake {
@@ -237,6 +250,20 @@ pub fn page_with_loops(count: Int) -> BrowserTab {
 pub fn page_with_flower(others: Int = 0) -> BrowserTab {
   tab = page_with_loops(others)
   print_flower(tab)
+  tab
+}
+
+// A full shelf that has a cloth on each ground in turn, and has those numbers pinned.
+pub fn page_with_pins(numbers: [Int]) -> BrowserTab {
+  tab = open_page()
+  tab.store(:local, "cloths", saved_triangles(12, 90.0))
+  var shelf = saved_cloths(tab)
+  for i in 0..12 {
+    shelf[i].ground = Ground.all[i % 5]
+    shelf[i].is_pinned = numbers.has(i + 1)
+  }
+
+  tab.store(:local, "cloths", json.encode(shelf))
   tab
 }
 

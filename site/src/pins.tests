@@ -1,27 +1,13 @@
-// The Pin button, and what it does to the shelf.
-import json
+// The Pin button, and what a pin does to the shelf, to counts and to other tabs.
 import test_tabs { BrowserTab, css, role, wait }
-import ./cloth { Ground }
 import ./helpers {
-  drag_through, draw_square, expect_mark_on, open_page, saved_cloths, saved_ids, saved_triangles,
-  through,
+  choose, chosen_times, cloth_sample, drag_through, draw_dash, draw_square, expect_mark_on,
+  expect_to_visit, open_page, page_with_flower, page_with_pins, print_square, saved_cloths,
+  saved_ids, saved_shelf, saved_track, saved_triangles, swatch_sample, through,
 }
+import ./keepsake { Keepsake }
 
 with test_tabs
-
-// A full shelf that has a cloth on each ground in turn, and has those numbers pinned.
-fn page_with_pins(numbers: [Int]) -> BrowserTab {
-  tab = open_page()
-  tab.store(:local, "cloths", saved_triangles(12, 90.0))
-  var shelf = saved_cloths(tab)
-  for i in 0..12 {
-    shelf[i].ground = Ground.all[i % 5]
-    shelf[i].is_pinned = numbers.has(i + 1)
-  }
-
-  tab.store(:local, "cloths", json.encode(shelf))
-  tab
-}
 
 // Just those cloths are pinned, for the eye and for a screen reader.
 fn expect_pins_on(tab: BrowserTab, numbers: [Int]) {
@@ -36,11 +22,6 @@ fn expect_pins_on(tab: BrowserTab, numbers: [Int]) {
 }
 
 fn shows_pinned(tab: BrowserTab) -> Bool { tab.attribute("Pin", "aria-pressed") == "true" }
-
-fn print_square(tab: BrowserTab) {
-  draw_square(tab)
-  tab.press("escape")
-}
 
 test "Pin follows the cloth on the ground, and works from the keyboard" {
   set_time_limit(2m)
@@ -117,18 +98,6 @@ test "a cloth that another tab has pushed out can't be pinned" {
   expect tab.is_disabled("Pin")
 }
 
-test "if a pin can't be saved the page says so, and it's saved with the next change" {
-  set_time_limit(2m)
-  tab = page_with_pins([])
-  tab.click("Wear cloth 1")
-  tab.set_storage_full(true)
-  tab.click("Pin")
-  expect tab.has_text(css("body"), "couldn't be saved") and not saved_cloths(tab)[0].is_pinned
-  tab.set_storage_full(false)
-  tab.click("Shea")
-  expect saved_cloths(tab)[0].is_pinned
-}
-
 test "a twelfth pin is refused with a reason, and a new cloth is still kept" {
   set_time_limit(2m)
   tab = page_with_pins([1, 2, 3, 4, 6, 7, 8, 9, 10, 11, 12])
@@ -167,14 +136,160 @@ test "while she finishes a new loop, Pin waits for its cloth" {
   expect_pins_on(tab, [1])
 }
 
-test "pins and the mark have room, on a laptop and on a phone" {
+test "while she rides a new flower, Pin waits, and a style is no change to the pinned one" {
+  set_time_limit(3m)
+  tab = page_with_flower()
+  tab.click("Pin")
+  draw_dash(tab, length: 150)
+  tab.click("Saffron")
+  tab.click("Rosette")
+  expect saved_shelf(tab) == ["4 on Lagoon in Half-drop, pinned"] and tab.is_disabled("Pin")
+
+  is_reloaded = each(false, true)
+  if is_reloaded { tab.reload() } else { wait(5s) }
+  expect saved_shelf(tab) == ["4 on Saffron in Rosette", "4 on Lagoon in Half-drop, pinned"]
+  if not is_reloaded { expect not tab.is_disabled("Pin") }
+}
+
+test "during a lesson, Pin waits, and a style is no change to the pinned cloth" {
+  set_time_limit(3m)
+  tab = page_with_flower()
+  tab.click("Pin")
+  for label in ["Petals", "Shea", "Fans", "Rosette"] {
+    tab.click(label)
+    expect tab.is_disabled("Pin")
+  }
+
+  if each(false, true) { tab.press("escape") } else { wait(6s) }
+  expect saved_shelf(tab) == ["4 on Lagoon in Half-drop, pinned"]
+}
+
+// She has begun no flower, and the next drawing will be ridden that many times.
+fn expect_only_count(tab: BrowserTab, times: Int) {
+  expect chosen_times(tab) == ["{times}"] and tab.count(css("#cloth.faded")) == 0
+  expect tab.has_text(css(".hint p"), "She'll ride it {times} times.")
+}
+
+test "a count over a pinned flower is for the next drawing, until the flower is unpinned" {
+  set_time_limit(4m)
+  tab = page_with_flower()
+  wait(200ms)
+  (at_four, swatch) = (cloth_sample(tab), swatch_sample(tab))
+  tab.click("Pin")
+  pinned = saved_cloths(tab)[0]
+  choose(tab, 6)
+  expect_only_count(tab, 6)
+  wait(1s)
+  expect cloth_sample(tab) == at_four and swatch_sample(tab) == swatch
+
+  draw_dash(tab)
+  wait(7s)
+  expect saved_shelf(tab) == ["6 on Midnight in Half-drop", "4 on Lagoon in Half-drop, pinned"]
+  expect_to_visit(saved_track(tab), [(100, 0), (150, 87), (100, 173), (0, 173), (-50, 87), (0, 0)])
+  expect saved_cloths(tab)[1] == pinned
+
+  tab.reload()
+  tab.click("Wear cloth 2, pinned")
+  wait(200ms)
+  expect chosen_times(tab) == ["4"] and cloth_sample(tab) == at_four
+  tab.click("Hibiscus")
+  tab.click("Mirror")
+  wait(200ms)
+  restyled = cloth_sample(tab)
+  expect restyled != at_four
+  expect saved_cloths(tab)[1]
+    == Keepsake { ..pinned, ground: :hibiscus, repeat: :mirror, last_used: 3 }
+
+  choose(tab, 3)
+  tab.click("Pin")
+  expect_only_count(tab, 3)
+  wait(1s)
+  expect cloth_sample(tab) == restyled
+  expect saved_shelf(tab) == ["6 on Midnight in Half-drop", "4 on Hibiscus in Mirror"]
+
+  choose(tab, 5)
+  wait(7s)
+  expect saved_shelf(tab) == ["6 on Midnight in Half-drop", "5 on Hibiscus in Mirror"]
+  at_five = saved_cloths(tab)[1].cloth()?.motif.track else panic("it has a stroke")
+  expect_to_visit(at_five, [(100, 0), (131, 95), (50, 154), (-31, 95), (0, 0)])
+}
+
+test "over a pinned flower, a count still changes a new flower and finishes an open line" {
   set_time_limit(2m)
-  tab = page_with_pins([1, 2, 3, 4, 5, 7, 8, 9, 10, 11, 12][..each(3, 11)])
-  last = tab.bounding_box("Save as a picture")
-  expect last.y + last.height <= 800.0 and tab.bounding_box(css("#portrait")).height >= 200.0
-  tab.scroll_by(css(".panel"), 0.0, 100.0)
-  expect tab.bounding_box("Save as a picture") == last
-  expect not tab.overflows_horizontally(css(".panel"))
-  tab.resize(390, 800)
-  expect not tab.overflows_horizontally(css("html"))
+  times = each(1, 4)
+  tab = page_with_flower()
+  tab.click("Pin")
+  choose(tab, times)
+  draw_dash(tab)
+  choose(tab, 5)
+  tab.press("escape")
+  expect saved_shelf(tab) == ["5 on Midnight in Half-drop", "4 on Lagoon in Half-drop, pinned"]
+}
+
+test "Pin waits until she has ridden a flower afresh" {
+  set_time_limit(2m)
+  tab = page_with_flower()
+  choose(tab, 3)
+  expect tab.is_disabled("Pin")
+  wait(4s)
+  tab.click("Pin")
+  expect saved_shelf(tab) == ["3 on Lagoon in Half-drop, pinned"]
+}
+
+// Both tabs are wearing the same flower.
+fn pages_with_flower() -> (BrowserTab, BrowserTab) {
+  (first, second) = (page_with_flower(), open_page())
+  second.click("Wear cloth 1")
+  wait(200ms)
+  (first, second)
+}
+
+test "a flower that's pinned in one tab keeps its count in another" {
+  set_time_limit(2m)
+  (first, second) = pages_with_flower()
+  at_four = cloth_sample(first)
+  first.click("Pin")
+  expect second.attribute("Pin", "aria-pressed") == "true" and second.is_visible(css(".pin"))
+  choose(second, 6)
+  expect_only_count(second, 6)
+  wait(1s)
+  expect cloth_sample(first) == at_four and cloth_sample(second) == at_four
+  expect saved_shelf(first) == ["4 on Lagoon in Half-drop, pinned"]
+}
+
+test "a flower keeps its count if it's pinned while another tab is riding it afresh" {
+  set_time_limit(4m)
+  (first, second) = pages_with_flower()
+  choose(second, 6)
+  first.click("Pin")
+  shelf = saved_cloths(first)
+  expect saved_shelf(first) == ["4 on Lagoon in Half-drop, pinned"]
+  match each("patience", "another count", "reload") {
+    "patience" => {
+      wait(5s)
+      expect second.is_visible("That flower was pinned in another tab, so this count isn't kept.")
+      expect second.is_disabled("Pin")
+      expect second.attribute("Wear cloth 1, pinned", "aria-pressed") == "false"
+      second.click("Shea")
+    }
+    "another count" => {
+      choose(second, 3)
+      second.press("escape")
+    }
+    else => second.reload()
+  }
+
+  expect saved_cloths(first) == shelf
+}
+
+test "the count that's pinned is the one on the ground, whatever another tab has tried" {
+  set_time_limit(2m)
+  (first, second) = pages_with_flower()
+  swatch = swatch_sample(first)
+  choose(second, 6)
+  second.press("escape")
+  expect saved_shelf(first) == ["6 on Lagoon in Half-drop"]
+  first.click("Pin")
+  expect saved_shelf(first) == ["4 on Lagoon in Half-drop, pinned"]
+  expect swatch_sample(second) == swatch
 }

@@ -1,22 +1,15 @@
 // Trying another count on a cloth that came from a motion.
-import test_tabs { BrowserTab, css, wait }
+import test_tabs { css, wait }
 import ./flower { Flower }
 import ./helpers {
   choose, chosen_times, cloth_sample, color_on, drag_through, draw_dash, draw_square,
-  expect_to_visit, hex, open_page, page_with_flower, saved_cloths, saved_ids, saved_shelf,
-  saved_track, saved_triangles, zigzag,
+  expect_to_visit, open_page, page_with_flower, saved_cloths, saved_ids, saved_shelf, saved_track,
+  saved_triangles, swatch_sample, zigzag,
 }
 import ./keepsake { Keepsake }
-import ./plane { point, polar }
+import ./plane { point }
 
 with test_tabs
-
-fn swatch_sample(tab: BrowserTab) -> List<Text> {
-  List.filled_by(12, i => {
-    place = point(16.0, 16.0) + polar(4.0 + F64(i), 2.4 * F64(i))
-    hex(tab.color_at(css(".shelf button:first-child canvas"), place.x, place.y))
-  })
-}
 
 test "other counts change the cloth and its swatch, and nothing else on a full shelf" {
   set_time_limit(4m)
@@ -152,134 +145,4 @@ test "one tab's count and another's ground are both kept" {
   first.press("escape")
   second.click("Mirror")
   expect saved_shelf(first) == ["3 on Shea in Mirror"]
-}
-
-// She has begun no flower, and the next drawing will be ridden that many times.
-fn expect_only_count(tab: BrowserTab, times: Int) {
-  expect chosen_times(tab) == ["{times}"] and tab.count(css("#cloth.faded")) == 0
-  expect tab.has_text(css(".hint p"), "She'll ride it {times} times.")
-}
-
-test "a count over a pinned flower is for the next drawing, until the flower is unpinned" {
-  set_time_limit(4m)
-  tab = page_with_flower()
-  wait(200ms)
-  (at_four, swatch) = (cloth_sample(tab), swatch_sample(tab))
-  tab.click("Pin")
-  pinned = saved_cloths(tab)[0]
-  choose(tab, 6)
-  expect_only_count(tab, 6)
-  wait(1s)
-  expect cloth_sample(tab) == at_four and swatch_sample(tab) == swatch
-
-  draw_dash(tab)
-  wait(7s)
-  expect saved_shelf(tab) == ["6 on Midnight in Half-drop", "4 on Lagoon in Half-drop, pinned"]
-  expect_to_visit(saved_track(tab), [(100, 0), (150, 87), (100, 173), (0, 173), (-50, 87), (0, 0)])
-  expect saved_cloths(tab)[1] == pinned
-
-  tab.reload()
-  tab.click("Wear cloth 2, pinned")
-  wait(200ms)
-  expect chosen_times(tab) == ["4"] and cloth_sample(tab) == at_four
-  tab.click("Hibiscus")
-  tab.click("Mirror")
-  wait(200ms)
-  restyled = cloth_sample(tab)
-  expect restyled != at_four
-  expect saved_cloths(tab)[1]
-    == Keepsake { ..pinned, ground: :hibiscus, repeat: :mirror, last_used: 3 }
-
-  choose(tab, 3)
-  tab.click("Pin")
-  expect_only_count(tab, 3)
-  wait(1s)
-  expect cloth_sample(tab) == restyled
-  expect saved_shelf(tab) == ["6 on Midnight in Half-drop", "4 on Hibiscus in Mirror"]
-
-  choose(tab, 5)
-  wait(7s)
-  expect saved_shelf(tab) == ["6 on Midnight in Half-drop", "5 on Hibiscus in Mirror"]
-  at_five = saved_cloths(tab)[1].cloth()?.motif.track else panic("it has a stroke")
-  expect_to_visit(at_five, [(100, 0), (131, 95), (50, 154), (-31, 95), (0, 0)])
-}
-
-test "over a pinned flower, a count still changes a new flower and finishes an open line" {
-  set_time_limit(2m)
-  times = each(1, 4)
-  tab = page_with_flower()
-  tab.click("Pin")
-  choose(tab, times)
-  draw_dash(tab)
-  choose(tab, 5)
-  tab.press("escape")
-  expect saved_shelf(tab) == ["5 on Midnight in Half-drop", "4 on Lagoon in Half-drop, pinned"]
-}
-
-test "Pin waits until she has ridden a flower afresh" {
-  set_time_limit(2m)
-  tab = page_with_flower()
-  choose(tab, 3)
-  expect tab.is_disabled("Pin")
-  wait(4s)
-  tab.click("Pin")
-  expect saved_shelf(tab) == ["3 on Lagoon in Half-drop, pinned"]
-}
-
-// Both tabs are wearing the same flower.
-fn pages_with_flower() -> (BrowserTab, BrowserTab) {
-  (first, second) = (page_with_flower(), open_page())
-  second.click("Wear cloth 1")
-  wait(200ms)
-  (first, second)
-}
-
-test "a flower that's pinned in one tab keeps its count in another" {
-  set_time_limit(2m)
-  (first, second) = pages_with_flower()
-  at_four = cloth_sample(first)
-  first.click("Pin")
-  expect second.attribute("Pin", "aria-pressed") == "true" and second.is_visible(css(".pin"))
-  choose(second, 6)
-  expect_only_count(second, 6)
-  wait(1s)
-  expect cloth_sample(first) == at_four and cloth_sample(second) == at_four
-  expect saved_shelf(first) == ["4 on Lagoon in Half-drop, pinned"]
-}
-
-test "a flower keeps its count if it's pinned while another tab is riding it afresh" {
-  set_time_limit(4m)
-  (first, second) = pages_with_flower()
-  choose(second, 6)
-  first.click("Pin")
-  shelf = saved_cloths(first)
-  expect saved_shelf(first) == ["4 on Lagoon in Half-drop, pinned"]
-  match each("patience", "another count", "reload") {
-    "patience" => {
-      wait(5s)
-      expect second.is_visible("That flower was pinned in another tab, so this count isn't kept.")
-      expect second.is_disabled("Pin")
-      expect second.attribute("Wear cloth 1, pinned", "aria-pressed") == "false"
-      second.click("Shea")
-    }
-    "another count" => {
-      choose(second, 3)
-      second.press("escape")
-    }
-    else => second.reload()
-  }
-
-  expect saved_cloths(first) == shelf
-}
-
-test "the count that's pinned is the one on the ground, whatever another tab has tried" {
-  set_time_limit(2m)
-  (first, second) = pages_with_flower()
-  swatch = swatch_sample(first)
-  choose(second, 6)
-  second.press("escape")
-  expect saved_shelf(first) == ["6 on Lagoon in Half-drop"]
-  first.click("Pin")
-  expect saved_shelf(first) == ["4 on Lagoon in Half-drop, pinned"]
-  expect swatch_sample(second) == swatch
 }

@@ -1,11 +1,13 @@
-// What reaches the browser's storage when it's full, and when other tabs are saving too.
+// What reaches the browser's storage: when it's full, when other tabs are saving too, when a page
+// closes, and when what's there can't be read.
 import json
 import test_tabs { BrowserTab, css, wait }
 import ./helpers {
-  choose, draw_dash, open_page, page_with_flower, page_with_loops, print_flower, saved_cloths,
-  saved_shelf, saved_triangles,
+  choose, cloth_sample, drag_through, draw_dash, draw_square, open_page, page_with_flower,
+  page_with_loops, print_flower, saved_cloths, saved_shelf, saved_triangles,
 }
 import ./keepsake { Keepsake }
+import ./plane { point }
 
 with test_tabs
 
@@ -22,6 +24,38 @@ fn swatch_labels(tab: BrowserTab) -> List<Text> {
   List.filled_by(tab.count(css(".shelf button")), i => {
     tab.name_of(css(".shelf button:nth-child({i + 1})"))
   })
+}
+
+test "two tabs share one shelf, and neither loses the other's cloth" {
+  set_time_limit(2m)
+  (first, second) = (open_page(), open_page())
+  draw_square(first)
+  draw_square(second)
+  wait(1s)
+  first.click("Shea")
+  expect first.count(css(".shelf button")) == 2 and second.count(css(".shelf button")) == 2
+  expect first.attribute("Wear cloth 2", "aria-pressed") == "true"
+  expect second.attribute("Wear cloth 1", "aria-pressed") == "true"
+}
+
+test "a cloth is printed even if it can't be saved" {
+  tab = open_page()
+  tab.set_storage_full(true)
+  draw_square(tab)
+  wait(4s)
+  expect not cloth_sample(tab).has("clear")
+}
+
+test "if a pin can't be saved the page says so, and it's saved with the next change" {
+  set_time_limit(2m)
+  tab = page_with_loops(12)
+  tab.click("Wear cloth 1")
+  tab.set_storage_full(true)
+  tab.click("Pin")
+  expect is_warning(tab) and not saved_cloths(tab)[0].is_pinned
+  tab.set_storage_full(false)
+  tab.click("Midnight")
+  expect saved_cloths(tab)[0].is_pinned
 }
 
 test "after a save has failed and another tab has saved, this tab still saves" {
@@ -148,6 +182,48 @@ test "whatever didn't fit is saved later or said to be lost, and undoes no other
   expect swatch_labels(tab) == shown
 }
 
+test "a loop is kept if the page is reloaded before she has caught up" {
+  tab = open_page()
+  draw_square(tab)
+  tab.reload()
+  expect tab.count(css(".shelf button")) == 1
+  tab.click("Wear cloth 1")
+  expect tab.attribute("Lagoon", "aria-pressed") == "true"
+}
+
+type Sequel = patience | escape | lesson | press | reload | close | hide | hide_and_return
+
+test "whatever comes straight after a loop closes, it's saved once" {
+  set_time_limit(3m)
+  tab = open_page()
+  draw_square(tab)
+  match each(Sequel.all) {
+    :patience => {}
+    :escape => tab.press("escape")
+    :lesson => tab.click("Fans")
+    :press => drag_through(tab, [point(-300.0, 0.0)])
+    :reload => tab.reload()
+    :close => tab.close()
+    :hide => tab.hide()
+    :hide_and_return => {
+      tab.hide()
+      tab.show()
+    }
+  }
+
+  wait(500ms)
+  expect open_page().count(css(".shelf button")) == 1
+}
+
+test "an open line is still waiting after a look at another tab" {
+  tab = open_page()
+  drag_through(tab, [point(-300.0, 0.0), point(0.0, 0.0)])
+  tab.pointer_up()
+  tab.hide()
+  tab.show()
+  expect tab.is_visible("Rub it out")
+}
+
 test "a cloth that a closing tab leaves is saved by one that's open, and only once" {
   set_time_limit(2m)
   (first, second) = (open_page(), open_page())
@@ -168,6 +244,13 @@ test "a cloth that the only tab leaves is saved, in its chosen style, by the nex
   next = open_page()
   expect saved_shelf(next) == ["4 on Saffron in Half-drop", "4 on Lagoon in Half-drop"]
   expect next.stored_keys(:local) == ["cloths"]
+}
+
+test "a saved stroke that no screen could hold is refused" {
+  tab = open_page()
+  tab.store(:local, "cloths", saved_triangles(1, 777.0).replace("777", "777000000"))
+  tab.reload()
+  expect tab.is_visible("Up to 12 that you draw are kept here.")
 }
 
 test "a shelf with an unreadable cloth opens empty, and the next save sets its text aside" {

@@ -1,8 +1,9 @@
+// Which cloths are on the shelf, which one goes next, and wearing them.
 import test_tabs { css, wait }
 import ./colors { marigold }
 import ./helpers {
   cloth_sample, drag_through, draw_square, dye_on, expect_mark_on, hex, open_page, pixel_circle,
-  saved_ids, saved_triangles,
+  print_square, saved_ids, saved_triangles,
 }
 import ./plane { point, polar }
 
@@ -43,7 +44,7 @@ test "a small loop comes back after a reload with his ribbon still joined" {
   expect dye_on(tab, "#cloth", polar(50.0, 1.2)) == marigold
 }
 
-test "the oldest cloth makes room for a new one" {
+test "of cloths that have gone equally long unused, the oldest makes room for a new one" {
   tab = open_page()
   tab.store(:local, "cloths", saved_triangles(12, 90.0))
   draw_square(tab)
@@ -70,8 +71,7 @@ test "the twelfth cloth marks the first, wearing moves the mark, and only the ma
   tab = open_page()
   for _ in 0..12 {
     expect tab.count(css(".mark")) == 0 and tab.count(css("#goes-next")) == 0
-    draw_square(tab)
-    tab.press("escape")
+    print_square(tab)
   }
 
   drawn = saved_ids(tab)
@@ -141,33 +141,6 @@ test "a lesson isn't kept, and dyeing its cloth doesn't change one that is" {
     == saved_triangles(1, 90.0).replace(`"last_used":0`, `"last_used":1`)
 }
 
-test "a saved stroke that no screen could hold is refused" {
-  tab = open_page()
-  tab.store(:local, "cloths", saved_triangles(1, 777.0).replace("777", "777000000"))
-  tab.reload()
-  expect tab.is_visible("Up to 12 that you draw are kept here.")
-}
-
-test "a cloth is printed even if it can't be saved" {
-  tab = open_page()
-  tab.set_storage_full(true)
-  draw_square(tab)
-  wait(4s)
-  expect not cloth_sample(tab).has("clear")
-}
-
-test "two tabs share one shelf, and neither loses the other's cloth" {
-  set_time_limit(2m)
-  (first, second) = (open_page(), open_page())
-  draw_square(first)
-  draw_square(second)
-  wait(1s)
-  first.click("Shea")
-  expect first.count(css(".shelf button")) == 2 and second.count(css(".shelf button")) == 2
-  expect first.attribute("Wear cloth 2", "aria-pressed") == "true"
-  expect second.attribute("Wear cloth 1", "aria-pressed") == "true"
-}
-
 test "a swatch shows its own motif" {
   tab = open_page()
   draw_square(tab)
@@ -178,56 +151,4 @@ test "a swatch shows its own motif" {
   // The square's bottom fan is right of the middle, and there's nothing opposite it on the left.
   expect tab.color_at(swatch, 0.62 * side, 0.86 * side).a == 255
   expect tab.color_at(swatch, 0.38 * side, 0.86 * side).a == 0
-}
-
-test "a loop is kept if the page is reloaded before she has caught up" {
-  tab = open_page()
-  draw_square(tab)
-  tab.reload()
-  expect tab.count(css(".shelf button")) == 1
-  tab.click("Wear cloth 1")
-  expect tab.attribute("Lagoon", "aria-pressed") == "true"
-}
-
-test "a new cloth is saved with the ground that it's printed on" {
-  tab = open_page()
-  draw_square(tab)
-  draw_square(tab)
-  tab.press("escape")
-  expect tab.attribute("Midnight", "aria-pressed") == "true"
-  tab.click("Wear cloth 1")
-  expect tab.attribute("Midnight", "aria-pressed") == "true"
-}
-
-type Sequel = patience | escape | lesson | press | reload | close | hide | hide_and_return
-
-test "whatever comes straight after a loop closes, it's saved once" {
-  set_time_limit(3m)
-  tab = open_page()
-  draw_square(tab)
-  match each(Sequel.all) {
-    :patience => {}
-    :escape => tab.press("escape")
-    :lesson => tab.click("Fans")
-    :press => drag_through(tab, [point(-300.0, 0.0)])
-    :reload => tab.reload()
-    :close => tab.close()
-    :hide => tab.hide()
-    :hide_and_return => {
-      tab.hide()
-      tab.show()
-    }
-  }
-
-  wait(500ms)
-  expect open_page().count(css(".shelf button")) == 1
-}
-
-test "an open line is still waiting after a look at another tab" {
-  tab = open_page()
-  drag_through(tab, [point(-300.0, 0.0), point(0.0, 0.0)])
-  tab.pointer_up()
-  tab.hide()
-  tab.show()
-  expect tab.is_visible("Rub it out")
 }

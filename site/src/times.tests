@@ -33,16 +33,6 @@ test "Times can't be changed during a press, which may end off the stage" {
   expect tab.count(css(".times button:disabled")) == 0
 }
 
-test "at 1280 by 800 a full shelf needs no scrolling, and her portrait is 200 high" {
-  tab = open_page()
-  tab.store(:local, "cloths", saved_triangles(12, 90.0))
-  last = tab.bounding_box("Save as a picture")
-  expect last.y + last.height <= 800.0 and tab.bounding_box(css("#portrait")).height >= 200.0
-  tab.scroll_by(css(".panel"), 0.0, 100.0)
-  expect tab.bounding_box("Save as a picture") == last
-  expect not tab.overflows_horizontally(css(".panel"))
-}
-
 test "a motion has no red ring, and only letting go ends it, as the hint says" {
   set_time_limit(2m)
   tab = open_page()

@@ -1,35 +1,111 @@
-// Ground, Repeat and Pin while she's riding to a new cloth.
+// Ground and Repeat, for the cloth on the ground and for one that's coming.
 import test_tabs { BrowserTab, css, wait }
 import ./cloth { Ground, Repeat }
+import ./colors { indigo, marigold }
 import ./helpers {
-  choose, cloth_sample, drag_through, draw_dash, expect_mark_on, page_with_flower, page_with_loops,
-  print_flower, saved_ids, saved_shelf, through,
+  choose, cloth_sample, color_on, drag_through, draw_dash, draw_square, dye_on, expect_mark_on,
+  is_greenish, open_page, page_with_flower, page_with_loops, parked_skirt_colors, print_flower,
+  saved_ids, saved_shelf, skirt_colors, through,
 }
+import ./plane { point }
 
 with test_tabs
+
+fn page_with_cloth() -> BrowserTab {
+  tab = open_page()
+  draw_square(tab)
+  wait(4s)
+  tab
+}
+
+fn colors_between_motifs(tab: BrowserTab) -> List<Text> {
+  List.filled_by(6, i => color_on(tab, "#cloth", point(110.0 + 2.0 * F64(i), 115.0)))
+}
 
 fn shows_style(tab: BrowserTab, ground: Ground, repeat: Repeat) -> Bool {
   tab.attribute(ground.label, "aria-pressed") == "true"
     and tab.attribute(repeat.label, "aria-pressed") == "true"
 }
 
-test "Ground and Repeat are for the flower that she's riding, and Pin waits for it" {
+test "choosing a ground dyes both the cloth and the dress" {
+  tab = page_with_cloth()
+  expect tab.attribute("Lagoon", "aria-pressed") == "true"
+  expect colors_between_motifs(tab).has("#0b8472")
+
+  tab.click("Hibiscus")
+  wait(200ms)
+  expect tab.attribute("Lagoon", "aria-pressed") == "false"
+  expect colors_between_motifs(tab).has("#a51650")
+  expect not colors_between_motifs(tab).has("#0b8472")
+  expect not skirt_colors(tab).any(is_greenish)
+}
+
+test "the mirror repeat reflects the motif, and swaps its dyes" {
+  tab = page_with_cloth()
+  tab.click("Mirror")
+  wait(200ms)
+
+  // This is in the inner band of the bottom right fan, at this repeat's size.
+  expect dye_on(tab, "#cloth", point(42.0, 66.0)) == marigold
+  expect dye_on(tab, "#cloth", point(280.0 - 42.0, 66.0)) == indigo
+  expect dye_on(tab, "#cloth", point(42.0, 280.0 - 66.0)) == indigo
+  expect dye_on(tab, "#cloth", point(280.0 - 42.0, 280.0 - 66.0)) == marigold
+}
+
+test "her dress changes on the tandem too, even when she has long been parked" {
+  tab = page_with_cloth()
+  drag_through(tab, [point(-100.0, 0.0), point(0.0, 0.0)])
+  tab.pointer_up()
+  wait(5s)
+  expect parked_skirt_colors(tab).any(is_greenish)
+  tab.click("Shea")
+  wait(200ms)
+  expect not parked_skirt_colors(tab).any(is_greenish)
+}
+
+test "the next cloth has the next ground, and the same repeat" {
+  tab = page_with_cloth()
+  tab.click("Rosette")
+  draw_square(tab)
+  wait(1s)
+  expect tab.attribute("Midnight", "aria-pressed") == "true"
+  expect tab.attribute("Rosette", "aria-pressed") == "true"
+}
+
+test "a new cloth is saved with the ground that it's printed on" {
+  tab = open_page()
+  draw_square(tab)
+  draw_square(tab)
+  tab.press("escape")
+  expect tab.attribute("Midnight", "aria-pressed") == "true"
+  tab.click("Wear cloth 1")
+  expect tab.attribute("Midnight", "aria-pressed") == "true"
+}
+
+test "each new cloth takes the next ground, and the sixth is on the first again" {
+  set_time_limit(3m)
+  tab = page_with_loops(0)
+  for _ in 0..6 { print_flower(tab) }
+  grounds = ["Lagoon", "Midnight", "Hibiscus", "Saffron", "Shea", "Lagoon"]
+  expect saved_shelf(tab).reversed() == grounds.map(ground => "4 on {ground} in Half-drop")
+}
+
+test "Ground and Repeat are for the flower that she's riding" {
   set_time_limit(3m)
   tab = page_with_flower()
-  tab.click("Pin")
   draw_dash(tab, length: 150)
   tab.click("Saffron")
   tab.click("Rosette")
-  expect saved_shelf(tab) == ["4 on Lagoon in Half-drop, pinned"]
-  expect shows_style(tab, :saffron, :rosette) and tab.is_disabled("Pin")
+  expect saved_shelf(tab) == ["4 on Lagoon in Half-drop"]
+  expect shows_style(tab, :saffron, :rosette)
   expect tab.has_text(css(".hint p"), "She's riding")
 
   is_reloaded = each(false, true)
   if is_reloaded { tab.reload() } else { wait(5s) }
-  expect saved_shelf(tab) == ["4 on Saffron in Rosette", "4 on Lagoon in Half-drop, pinned"]
+  expect saved_shelf(tab) == ["4 on Saffron in Rosette", "4 on Lagoon in Half-drop"]
   if is_reloaded { return }
 
-  expect shows_style(tab, :saffron, :rosette) and not tab.is_disabled("Pin")
+  expect shows_style(tab, :saffron, :rosette)
   draw_dash(tab)
   tab.press("escape")
   expect saved_shelf(tab)[0] == "4 on Shea in Rosette"
@@ -38,28 +114,26 @@ test "Ground and Repeat are for the flower that she's riding, and Pin waits for 
 test "a ground that's chosen during a lesson is for its cloth, and is given up with it" {
   set_time_limit(3m)
   tab = page_with_flower()
-  tab.click("Pin")
   wait(200ms)
   flower = cloth_sample(tab)
   tab.click("Petals")
   tab.click("Hibiscus")
   wait(6s)
   expect shows_style(tab, :hibiscus, :half_drop)
-  expect saved_shelf(tab) == ["4 on Lagoon in Half-drop, pinned"]
+  expect saved_shelf(tab) == ["4 on Lagoon in Half-drop"]
 
-  tab.click("Wear cloth 1, pinned")
+  tab.click("Wear cloth 1")
   tab.click("Petals")
   tab.click("Hibiscus")
   tab.press("escape")
   wait(200ms)
   expect shows_style(tab, :lagoon, :half_drop) and cloth_sample(tab) == flower
-  expect saved_shelf(tab) == ["4 on Lagoon in Half-drop, pinned"]
+  expect saved_shelf(tab) == ["4 on Lagoon in Half-drop"]
 }
 
 test "the last choice wins, and with no choice the cloth takes the next ground" {
   set_time_limit(2m)
   tab = page_with_flower()
-  tab.click("Pin")
   draw_dash(tab)
   tab.click("Mirror")
   expect shows_style(tab, :midnight, :mirror)
@@ -73,15 +147,14 @@ test "the last choice wins, and with no choice the cloth takes the next ground" 
 test "a choice isn't handed on from a lesson that another lesson or a drawing interrupts" {
   set_time_limit(2m)
   tab = page_with_flower()
-  tab.click("Pin")
   tab.click("Petals")
   tab.click("Shea")
   tab.click("Fans")
-  expect shows_style(tab, :midnight, :half_drop) and tab.is_disabled("Pin")
+  expect shows_style(tab, :midnight, :half_drop)
   tab.click("Rosette")
   draw_dash(tab)
   tab.press("escape")
-  expect saved_shelf(tab) == ["4 on Midnight in Half-drop", "4 on Lagoon in Half-drop, pinned"]
+  expect saved_shelf(tab) == ["4 on Midnight in Half-drop", "4 on Lagoon in Half-drop"]
 }
 
 test "during a retry or an open line, Ground and Repeat restyle the cloth on the ground" {
@@ -95,14 +168,6 @@ test "during a retry or an open line, Ground and Repeat restyle the cloth on the
   tab.pointer_up()
   tab.click("Mirror")
   expect saved_shelf(tab) == ["6 on Shea in Mirror"] and tab.is_visible("Rub it out")
-}
-
-test "each new cloth takes the next ground, and the sixth is on the first again" {
-  set_time_limit(3m)
-  tab = page_with_loops(0)
-  for _ in 0..6 { print_flower(tab) }
-  grounds = ["Lagoon", "Midnight", "Hibiscus", "Saffron", "Shea", "Lagoon"]
-  expect saved_shelf(tab).reversed() == grounds.map(ground => "4 on {ground} in Half-drop")
 }
 
 test "a flower keeps the style that was chosen for it when it's ridden at another count" {
