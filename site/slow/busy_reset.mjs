@@ -1,17 +1,18 @@
 #!/usr/bin/env node
 // Asks for a picture at each stage of a reset of the graphics, and paints a cloth as one begins.
 import assert from 'node:assert/strict'
-import { button, close, openPage, waitFor, watchDownloads } from '../test/chromium.mjs?gpu'
+import { startChromium } from '../test/chromium.mjs'
+import { button, openPage, waitFor } from '../test/page.mjs'
 import { expectToComeBack, lookWhenStill } from '../test/resets.mjs'
 
 const failure =
   '[...document.querySelectorAll(".toast")].find(it => it.textContent.includes("be made"))'
 
+const chromium = await startChromium({ hasGpu: true })
 try {
-  const downloads = await watchDownloads()
-  const page = await openPage()
-  await page.drag(4, [[0, 0], [100, 0]])
-  await page.escape()
+  const downloads = await chromium.watchDownloads()
+  const page = await openPage(chromium)
+  await page.printFlower(4)
   const save = await page.aimAt('Save as a picture')
   await save()
   await waitFor('a picture', () => downloads.length > 0)
@@ -25,16 +26,16 @@ try {
     await page.until(`!${failure}`)
   }
 
-  await expectToComeBack(page, canvases, save)
+  await expectToComeBack(chromium, page, canvases, save)
   await expectRightOrTold()
   for (const event of ['contextlost', 'contextrestored']) {
     const click = `() => ${button('Save as a picture')}.click()`
     await page.run(`addEventListener("${event}", ${click}, { capture: true, once: true })`)
-    await expectToComeBack(page, canvases)
+    await expectToComeBack(chromium, page, canvases)
     await expectRightOrTold()
   }
 
-  await expectToComeBack(page, canvases, await page.aimAt('Lagoon'))
+  await expectToComeBack(chromium, page, canvases, await page.aimAt('Lagoon'))
 } finally {
-  await close()
+  await chromium.close()
 }

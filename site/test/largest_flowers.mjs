@@ -2,45 +2,39 @@
 // Rides the widest flower that the stage allows, and one that uses all the dye, in real time.
 // Then it pins the second.
 import assert from 'node:assert/strict'
-import { close, hint, openPage } from './chromium.mjs'
+import { startChromium } from './chromium.mjs'
+import { hint, openPage, zigzag } from './page.mjs'
 
+const chromium = await startChromium()
 try {
-  const { run, until, mouse, letSave } = await openPage()
-  const choose = times => run(`document.querySelectorAll(".times button")[${times - 1}].click()`)
+  const page = await openPage(chromium)
 
-  async function savedCounts() {
-    await until(`${hint}.includes("riding")`)
-    await until(`!${hint}.includes("riding")`)
-    await letSave()
-    return JSON.parse(await run('localStorage.cloths')).map(cloth => cloth.flower.times)
+  async function countsAfterRide() {
+    await page.until(`${hint}.includes("riding")`)
+    await page.until(`!${hint}.includes("riding")`)
+    await page.letSave()
+    return (await page.savedShelf()).map(cloth => cloth.flower.times)
   }
 
-  async function draw(path) {
-    await mouse('mousePressed', path[0])
-    for (const place of path) await mouse('mouseMoved', place)
-    await mouse('mouseReleased', path.at(-1))
-  }
+  await page.drag(12, [[-489, -399], [489, 399]])
+  assert.deepEqual(await countsAfterRide(), [12])
+  assert.doesNotMatch(await page.text(), /The dye ran out/)
 
-  await choose(12)
-  await draw([{ x: 301, y: 1 }, { x: 1279, y: 799 }])
-  assert.deepEqual(await savedCounts(), [12])
-  assert.doesNotMatch(await run('document.body.textContent'), /The dye ran out/)
+  await page.drag(12, zigzag)
+  assert.deepEqual(await countsAfterRide(), [12, 12])
+  assert.match(await page.text(), /The dye ran out/)
 
-  await draw(Array.from({ length: 11 }, (_, i) => ({ x: 790 + i % 2 * 300, y: 400 + i * 30 })))
-  assert.deepEqual(await savedCounts(), [12, 12])
-  assert.match(await run('document.body.textContent'), /The dye ran out/)
+  await page.choose(3)
+  assert.deepEqual(await countsAfterRide(), [3, 12])
 
-  await choose(3)
-  assert.deepEqual(await savedCounts(), [3, 12])
-
-  await run('document.querySelector(".cloths header button").click()')
-  await until('document.querySelector(".pin") !== null')
-  await choose(12)
-  await until(`${hint}.includes("12 times")`)
-  assert.match(await run(hint), /^Press, draw one motion/)
-  await letSave()
-  const shelf = JSON.parse(await run('localStorage.cloths'))
+  await page.click('Pin')
+  await page.until('document.querySelector(".pin") !== null')
+  await page.choose(12)
+  await page.until(`${hint}.includes("12 times")`)
+  assert.match(await page.run(hint), /^Press, draw one motion/)
+  await page.letSave()
+  const shelf = await page.savedShelf()
   assert.deepEqual(shelf.map(cloth => [cloth.flower.times, cloth.is_pinned]), [[3, true], [12, false]])
 } finally {
-  await close()
+  await chromium.close()
 }

@@ -2,13 +2,14 @@
 // Asks for a picture while the last is being made. In a page test, each is made within its click.
 import assert from 'node:assert/strict'
 import { setTimeout as sleep } from 'node:timers/promises'
-import { close, openPage, waitFor, watchDownloads } from './chromium.mjs'
+import { startChromium } from './chromium.mjs'
+import { dash, openPage, waitFor } from './page.mjs'
 
+const chromium = await startChromium()
 try {
-  const downloads = await watchDownloads()
-  const page = await openPage({ width: 1440, height: 900, density: 2 })
-  await page.drag(5, [[0, 0], [100, 0]])
-  await page.escape()
+  const downloads = await chromium.watchDownloads()
+  const page = await openPage(chromium, { width: 1440, height: 900, density: 2 })
+  await page.printFlower(5)
   const save = await page.aimAt('Save as a picture')
   const mirror = await page.aimAt('Mirror')
 
@@ -28,8 +29,7 @@ try {
   assert.deepEqual(await downloadsFrom(hurry, 2), pictures.toSorted())
 
   // However the cloth changes between clicks, and however fast, each gets the one that it saw.
-  await page.drag(5, [[0, 0], [60, 0]])
-  await page.escape()
+  await page.printFlower(5, dash(60))
   const clicks = [save]
   for (const name of ['Shea', 'Rosette', 'Wear cloth 2']) clicks.push(await page.aimAt(name), save)
   const release = await page.holdUp()
@@ -44,5 +44,5 @@ try {
   assert.equal(new Set(calm).size, 4)
   assert.deepEqual(hurried, calm.toSorted())
 } finally {
-  await close()
+  await chromium.close()
 }

@@ -1,6 +1,6 @@
 // Has the browser lose and restore its canvases, as it does when a graphics driver restarts.
 import { setTimeout as sleep } from 'node:timers/promises'
-import { resetGraphics, waitFor } from './chromium.mjs?gpu'
+import { waitFor } from './page.mjs'
 
 // A small copy of each canvas on the page.
 const look = page => page.run(`[...document.querySelectorAll("canvas")].map(canvas => {
@@ -24,11 +24,11 @@ export async function lookWhenStill(page) {
 }
 
 // `meanwhile` is run once the graphics have gone, which the page may not have heard yet.
-export async function expectToComeBack(page, canvases, meanwhile = () => {}) {
+export async function expectToComeBack(chromium, page, canvases, meanwhile = () => {}) {
   await page.run(`isRestored = false
     addEventListener("contextrestored", () => isRestored = true, true)`)
   const release = await page.holdUp()
-  await resetGraphics()
+  await chromium.resetGraphics()
   const done = meanwhile()
   await sleep(200)
   release()

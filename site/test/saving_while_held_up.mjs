@@ -3,17 +3,15 @@
 // several times. Both windows' changes have to be kept.
 import assert from 'node:assert/strict'
 import { setTimeout as sleep } from 'node:timers/promises'
-import { close, openPage } from './chromium.mjs'
+import { startChromium } from './chromium.mjs'
+import { dash, letWindowsAgree, openPage } from './page.mjs'
 
-const dash = [[0, 0], [60, 0]]
-
+const chromium = await startChromium()
 try {
-  const other = await openPage()
-  await other.drag(4, dash)
-  await other.escape()
-  const busy = await openPage()
-  await busy.drag(4, dash)
-  await busy.escape()
+  const other = await openPage(chromium)
+  await other.printFlower(4, dash(60))
+  const busy = await openPage(chromium)
+  await busy.printFlower(4, dash(60))
   let isPinned = false
 
   // The other window's cloth is always the last, and the busy one works on the first.
@@ -31,8 +29,8 @@ try {
     await sleep(300)
     release()
     await acted
-    for (const page of [busy, other, busy, other]) await page.rest()
-    const shelf = JSON.parse(await other.run('localStorage.cloths'))
+    await letWindowsAgree([busy, other])
+    const shelf = await other.savedShelf()
     assert.equal(shelf.at(-1).is_pinned, isPinned, `${name} undid the other window's save`)
     assert.ok(isKept(shelf[0], shelf), `${name} wasn't saved`)
   }
@@ -43,15 +41,15 @@ try {
   await check('Unpinning', await busy.aimAt('Pin'), it => !it.is_pinned)
   await check('Wearing', await busy.aimAt('Wear cloth 1'), it => it.last_used === 3)
 
-  await busy.click('3')
+  await busy.choose(3)
   await check('A count', busy.escape, it => it.flower.times === 3)
-  await busy.drag(3, dash)
+  await busy.drag(3, dash(60))
   await check('A new cloth', busy.escape, (_, shelf) => shelf.length === 3)
 
   const rosette = await busy.aimAt('Rosette')
   const restyleAndReload = () => Promise.all([rosette(), busy.load()])
   await check('Repeat and a reload', restyleAndReload, it => it.repeat === 'rosette')
-  await busy.drag(3, dash)
+  await busy.drag(3, dash(60))
   await check('A new cloth and a reload', busy.load, (_, shelf) => shelf.length === 4)
 
   // A page that's closing can't warn that storage is full, so the one after the reload has to.
@@ -59,14 +57,14 @@ try {
   await busy.run(`for (let text = "", size = 2 ** 23; size >= 1; size /= 2) {
     try { text = localStorage.filler = text + " ".repeat(size) } catch {}
   }`)
-  await busy.drag(3, dash)
+  await busy.drag(3, dash(60))
   await busy.load()
   await busy.rest()
-  assert.match(await busy.run('document.body.textContent'), /couldn't be saved/)
+  assert.match(await busy.text(), /couldn't be saved/)
   await busy.run('localStorage.removeItem("filler")')
   await busy.click('Try again')
   await busy.rest()
-  assert.equal(JSON.parse(await busy.run('localStorage.cloths')).length, 5)
+  assert.equal((await busy.savedShelf()).length, 5)
 } finally {
-  await close()
+  await chromium.close()
 }

@@ -3,11 +3,12 @@
 // one event, which no step of a page test can bring about.
 import assert from 'node:assert/strict'
 import { setTimeout as sleep } from 'node:timers/promises'
-import { close, hint, openPage } from './chromium.mjs'
+import { startChromium } from './chromium.mjs'
+import { hint, openPage } from './page.mjs'
 
 // Returns what the page saved for a loop through those places, which are in the window's pixels.
-async function drawWhileBusy(path) {
-  const { run, until, mouse, letSave } = await openPage()
+async function drawWhileBusy(page, path) {
+  const { run, until, mouse, letSave } = page
   await mouse('mousePressed', path[0])
   const busy = run('for (const end = Date.now() + 2000; Date.now() < end;);')
   await sleep(200)
@@ -15,16 +16,18 @@ async function drawWhileBusy(path) {
   await mouse('mouseReleased', path.at(-1))
   await until(`!${hint}.includes("Come back")`)
   await letSave()
-  return JSON.parse(await run('localStorage.cloths') ?? '[]')
+  return page.savedShelf()
 }
 
+const chromium = await startChromium()
 try {
   const petals = Array.from({ length: 101 }, (_, i) => {
     const angle = 2 * Math.PI * i / 100, radius = 150 + 20 * Math.sin(6 * angle)
     return { x: radius * Math.cos(angle), y: radius * Math.sin(angle) }
   })
 
-  const cloths = await drawWhileBusy(petals.map(({ x, y }) => ({ x: x + 790, y: y + 400 })))
+  const page = await openPage(chromium)
+  const cloths = await drawWhileBusy(page, petals.map(({ x, y }) => ({ x: x + 790, y: y + 400 })))
   assert.equal(cloths.length, 1, 'the loop should have become a cloth')
 
   // The last few places are inside the red ring.
@@ -33,5 +36,5 @@ try {
     assert.ok(wasSeen, `she should have been led through (${x}, ${y})`)
   }
 } finally {
-  await close()
+  await chromium.close()
 }

@@ -3,24 +3,22 @@
 // browser's storage, which falls behind while it's busy. In a page test it never does.
 import assert from 'node:assert/strict'
 import { setTimeout as sleep } from 'node:timers/promises'
-import { close, openPage, zigzag } from './chromium.mjs'
+import { startChromium } from './chromium.mjs'
+import { dash, letWindowsAgree, openPage, zigzag } from './page.mjs'
 
-const dash = [[0, 0], [100, 0]]
-
+const chromium = await startChromium()
 try {
-  const a = await openPage()
-  await a.drag(4, dash)
-  await a.escape()
+  const a = await openPage(chromium)
+  await a.printFlower(4)
   await a.load()
-  await a.drag(12, zigzag)
-  await a.escape()
-  const b = await openPage()
+  await a.printFlower(12, zigzag)
+  const b = await openPage(chromium)
   await b.click('Wear cloth 2')
 
   async function expectShelf(cloths) {
-    for (const page of [a, b, a, b]) await page.rest()
+    await letWindowsAgree([a, b])
     for (const page of [a, b]) {
-      const saved = JSON.parse(await page.run('localStorage.cloths'))
+      const saved = await page.savedShelf()
       assert.deepEqual(saved.map(it => [it.flower.times, it.ground, it.is_pinned]), cloths)
       assert.equal(await page.run('document.querySelectorAll(".shelf button").length'), cloths.length)
       assert.equal(await page.run('document.querySelectorAll(".pin").length'), cloths.filter(it => it[2]).length)
@@ -37,9 +35,9 @@ try {
   const grounds = []
   for (const name of ['Shea', 'Midnight', 'Saffron', 'Shea']) grounds.push(await a.aimAt(name))
   await pin()
-  await b.drag(5, dash)
+  await b.drag(5, dash())
   await Promise.all([...grounds.map((click, i) => sleep(100 * i).then(click)), sleep(600).then(b.escape)])
   await expectShelf([[5, 'midnight', false], [12, 'shea', false], [4, 'lagoon', true]])
 } finally {
-  await close()
+  await chromium.close()
 }
