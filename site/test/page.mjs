@@ -14,7 +14,8 @@ export const dash = (length = 100) => [[0, 0], [length, 0]]
 export const zigzag = Array.from({ length: 11 }, (_, i) => [i % 2 * 300, i * 30])
 
 // Opens a window. At its usual size the stage's middle is at (790, 400), and a unit is one pixel.
-export async function openPage(chromium, { width = 1280, height = 800, density = 1 } = {}) {
+// `prelude` is a script that runs before the page's own, each time that it loads.
+export async function openPage(chromium, { width = 1280, height = 800, density = 1, prelude } = {}) {
   const { server, send, events } = chromium
   const target = { url: 'about:blank', newWindow: true }
   const { targetId } = await send(undefined, 'Target.createTarget', target)
@@ -92,6 +93,7 @@ export async function openPage(chromium, { width = 1280, height = 800, density =
   const screen = { width, height, deviceScaleFactor: density, mobile: false }
   await tab('Emulation.setDeviceMetricsOverride', screen)
   await tab('Page.enable')
+  if (prelude) await tab('Page.addScriptToEvaluateOnNewDocument', { source: prelude })
   await load()
   return {
     run, until, mouse, aimAt, click, rest, letSave, savedShelf, text, choose, drag, escape,
