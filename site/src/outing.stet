@@ -60,7 +60,10 @@ pub fn Outing.rub_out(edit self) -> Loop? {
 pub fn Outing.wish_for(edit self, new: Wish) {
   require @activity.is_cloth_coming()
 
-  // Only the wish changes, so she isn't interrupted.
+  // The choice is noted, and only the wish changes, so she isn't interrupted.
+  spec was = old @activity.wish()
+  claim @activity.wish().ground == if new.ground is none { was.ground } else { new.ground }
+  claim @activity.wish().repeat == if new.repeat is none { was.repeat } else { new.repeat }
   claim identical(self, Outing { ..old self, activity: with_wish(old @activity, @activity.wish()) })
 
   if edit @activity is :finishing(_, wish) | :teaching(_, _, wish) { wish.add(new) }

@@ -32,7 +32,6 @@ pub live times = @outing.times
 
 // Ground and Repeat are for the cloth that's coming, or else the one on the ground.
 live is_cloth_coming = @outing.activity.is_cloth_coming()
-
 live coming_style = @outing.activity.wish()
 pub live ground = if @is_cloth_coming { laid.ground_for(@coming_style) } else { laid.ground }
 pub live repeat = if @is_cloth_coming { laid.repeat_for(@coming_style) } else { laid.repeat }
