@@ -1,12 +1,30 @@
 import test_tabs { css, wait }
 import ./colors { indigo, ink, marigold, red, wax }
 import ./helpers {
-  color_on, drag_through, draw_square, dye_on, hex, is_greenish, skirt_colors, parked_skirt_colors,
-  move_to, open_page,
+  choose, cloth_sample, color_on, drag_through, draw_dash, draw_square, dye_on, hex, is_greenish,
+  move_to, open_page, parked_skirt_colors, saved_shelf, skirt_colors,
 }
 import ./plane { point, polar }
 
 with test_tabs
+
+test "the first cloth in README.md comes out as it says" {
+  set_time_limit(2m)
+  tab = open_page()
+  choose(tab, 6)
+  draw_dash(tab)
+  wait(8s)
+  expect saved_shelf(tab) == ["6 on Lagoon in Half-drop"] and not cloth_sample(tab).has("clear")
+
+  for label in ["Saffron", "Rosette", "Save as a picture", "Wear cloth 1"] { tab.click(label) }
+  wait(1s)
+  expect saved_shelf(tab) == ["6 on Saffron in Rosette"] and tab.downloads().size == 1
+
+  choose(tab, 1)
+  draw_square(tab)
+  wait(1s)
+  expect saved_shelf(tab)[0] == "1 on Shea in Rosette"
+}
 
 test "her tyre lays dots along the pointer's path, and his swings a ribbon round the corner" {
   tab = open_page()

@@ -35,7 +35,7 @@ test "asking for fans again chalks a square in place of a triangle" {
   expect color_on(tab, "#riders", on_square) != "clear"
 }
 
-test "a full shelf needs no scrolling at 1280 by 800, leaves her portrait 200 high, and fits a phone" {
+test "a full shelf needs no scrolling at 1280 by 800, leaves room for her, and fits a phone" {
   set_time_limit(2m)
   tab = page_with_pins([1, 2, 3, 4, 5, 7, 8, 9, 10, 11, 12][..each(0, 3, 11)])
   last = tab.bounding_box("Save as a picture")
